@@ -1,0 +1,59 @@
+// These tests run the real server on a simulated network, disk and clock.
+import server/access_test { Customer }
+import server/request_search
+import server/scenarios { TestClient, anonymous, as_user, day, wait }
+import ./samples
+
+fn with_server(scenario: fn()) {
+  settings = ["COMMISSION_NAME=commission", "COMMISSION_PASSWORD=commission password"]
+  scenarios.run(main, settings: settings, scenario)
+}
+
+fn sign_up(name: Str) -> TestClient {
+  as_user(name).with_login(anonymous().post("/join", "name={name}&password={name}+password", :form))
+}
+
+fn log_in(name: Str) -> TestClient {
+  as_user(name)
+    .with_login(anonymous().post("/login", "name={name}&password={name}+password", :form))
+}
+
+test "only the commission publishes a script, and only a sound one" with scenarios {
+  with_server(() => {
+    commission = log_in("commission")
+    expect sign_up("ann").post("/scripts", samples.short_json).status() == 403
+    expect commission.post("/scripts", samples.short_json).int_at("scenes") == 8
+
+    refused = commission.post("/scripts", samples.short_json.replace(`"id": "bo"`, `"id": "al"`))
+    expect refused.status() == 422 and refused.text_at("message") == "Two actors are called al."
+
+    sunless = commission.post("/scripts", samples.short_json.replace("18:00", "08:00"))
+    expect sunless.status() == 400 and sunless.text_at("field") == "season.sunset"
+  })
+}
+
+fn set_up_customer(name: Str) -> Customer {
+  (owner, commission) = (sign_up(name), log_in("commission"))
+  expect commission.post("/scripts", samples.short_json).status() == 201
+  Customer { people: [owner], staff: [commission], staff_only: ["POST /scripts"] }
+}
+
+test "each route keeps trainees apart" with scenarios {
+  set_time_limit(5m)
+  access_test.run(with_server, set_up_customer)
+}
+
+// This sends thousands of generated requests, and fails if one breaks a rule in state.stet, causes
+// a panic or gets a 500.
+test "no sequence of requests breaks a rule" (seed: request_search.Seed) with scenarios {
+  request_search.run(with_server, seed, set_up_customer)
+}
+
+test "an old session needs the password to delete the account" with scenarios {
+  with_server(() => {
+    ann = sign_up("ann")
+    wait(day)
+    expect ann.delete("/me").status() == 403
+    expect ann.call("DELETE", "/me", `{"password":"ann password"}`).status() == 204
+  })
+}

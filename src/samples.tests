@@ -1,0 +1,38 @@
+// A small script with round numbers, for tests to share.
+import json
+import ./script { Script }
+
+// On day 1 the sun is up from 07:00 to 18:00. The barn burns in scene 4, and Bo shaves in scene 5.
+pub const short_json = `
+  {
+    "title": "Short", "logline": "A barn burns.", "budget": 20000,
+    "rates": {"crew_day": 1000, "overtime_quarter_hour": 50, "km": 2, "unshot_eighth": 500},
+    "season": {"sunrise": "07:00", "sunset": "18:00", "drift_minutes": 2, "rain_percent": 40},
+    "actors": [
+      {"id": "al", "name": "Al", "day_rate": 100},
+      {"id": "bo", "name": "Bo", "day_rate": 10},
+      {"id": "cy", "name": "Cy", "day_rate": 1, "away": [1,2,6,7,8,9,10,11,12,13,14,15,16,17,18,19,20]}
+    ],
+    "places": [
+      {"id": "house", "name": "House", "is_indoors": true, "east_km": 0, "north_km": 0},
+      {"id": "barn", "name": "Barn", "is_indoors": true, "east_km": 5, "north_km": 0, "closed": [7]},
+      {"id": "field", "name": "Field", "is_indoors": false, "east_km": 5, "north_km": -10}
+    ],
+    "changes": [
+      {"id": "fire", "scene": 4, "subject": {"place": "barn"}, "what": "It burns.", "restore_cost": 3000},
+      {"id": "shave", "scene": 5, "subject": {"actor": "bo"}, "what": "Bo shaves.", "restore_cost": 200}
+    ],
+    "scenes": [
+      {"number": 1, "place": "house", "light": "any", "cast": ["al"], "eighths": 8, "minutes": 120, "action": "Al wakes."},
+      {"number": 2, "place": "barn", "light": "any", "cast": ["al", "bo"], "eighths": 12, "minutes": 180, "action": "They argue."},
+      {"number": 3, "place": "field", "light": "day", "cast": ["bo"], "eighths": 4, "minutes": 240, "action": "Bo runs."},
+      {"number": 4, "place": "barn", "light": "night", "cast": ["al"], "eighths": 3, "minutes": 300, "action": "The fire."},
+      {"number": 5, "place": "house", "light": "any", "cast": ["bo"], "eighths": 2, "minutes": 60, "action": "Bo shaves."},
+      {"number": 6, "place": "field", "light": "dawn", "cast": ["al", "cy"], "eighths": 6, "minutes": 60, "action": "Cy comes."},
+      {"number": 7, "place": "barn", "light": "day", "cast": ["bo", "cy"], "eighths": 9, "minutes": 120, "action": "The ashes."},
+      {"number": 8, "place": "field", "light": "dusk", "cast": [], "eighths": 1, "minutes": 30, "action": "Sunset."}
+    ]
+  }
+  `
+
+pub fn short() -> Script { json.decode<Script>(short_json) }
