@@ -38,6 +38,7 @@ fn main() {
   http_config.validate(host)
   with saved_state.Store = database.open() {
     members.add_admin_from_env("COMMISSION_NAME", "COMMISSION_PASSWORD", database)
+    script_routes.stock_shelf()
     cores.each(config.core_count(port), _ => {
       http.serve(
         host,

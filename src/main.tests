@@ -1,7 +1,7 @@
 // These tests run the real server on a simulated network, disk and clock.
 import server/access_test { Customer }
 import server/request_search
-import server/scenarios { TestClient, anonymous, as_user, day, wait }
+import server/scenarios { TestClient, anonymous, as_user, day, kill, start, wait }
 import ./samples
 
 fn with_server(scenario: fn()) {
@@ -32,6 +32,19 @@ test "only the commission publishes a script, and only a sound one" with scenari
   })
 }
 
+test "trainees can read the game's own script, which is stocked once" with scenarios {
+  with_server(() => {
+    ann = sign_up("ann")
+    kill()
+    start([])
+    expect ann.get("/scripts").int_at("scripts.size") == 1
+    expect ann.get("/scripts").text_at("scripts.0.title") == "Low Water"
+    expect ann.get("/scripts/low-water").int_at("scenes.size") == 40
+    expect ann.get("/scripts/high-water").status() == 404
+    expect anonymous().get("/scripts/low-water").status() == 401
+  })
+}
+
 fn set_up_customer(name: Str) -> Customer {
   (owner, commission) = (sign_up(name), log_in("commission"))
   expect commission.post("/scripts", samples.short_json).status() == 201
@@ -40,7 +53,7 @@ fn set_up_customer(name: Str) -> Customer {
 
 test "each route keeps trainees apart" with scenarios {
   set_time_limit(5m)
-  access_test.run(with_server, set_up_customer)
+  access_test.run(with_server, set_up_customer, [:shared("GET /scripts/*")])
 }
 
 // This sends thousands of generated requests, and fails if one breaks a rule in state.stet, causes
