@@ -84,6 +84,17 @@ pub data Script {
 
 pub Script is Json
 
+// These three are for names and numbers that are known to be the script's own.
+pub fn Script.actor(self, id: Str) -> read Actor {
+  @actors.first_where(actor => actor.id == id) else panic("a sound script lists its actors")
+}
+
+pub fn Script.place(self, id: Str) -> read Place {
+  @places.first_where(place => place.id == id) else panic("a sound script lists its places")
+}
+
+pub fn Script.scene(self, number: SceneNumber) -> read Scene { @scenes[number - 1] }
+
 pub fn Scene.shows(self, subject: Subject) -> Bool {
   match subject {
     :actor(id) => @cast.has(id)

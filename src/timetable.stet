@@ -1,0 +1,65 @@
+// Turns a call time and a list of scenes into the day's hours and miles.
+import ./clock_time { Minute, minutes_per_day }
+import ./daylight
+import ./refusal { Refusal }
+import ./script { DayNumber, Kilometers, Scene, SceneNumber, Script }
+
+pub const first_call = 4 * 60
+pub const regular_minutes = 10 * 60
+pub const longest_minutes = 14 * 60
+const minutes_per_km = 2
+
+pub type Call = Int where first_call <= it < minutes_per_day
+
+pub data Slot { scene: SceneNumber, start: Minute, end: Minute }
+
+// The unit meets at the base at `call`, and is back there at `wrap`.
+pub data Timetable { call: Call, slots: List<Slot>, wrap: Minute, km: Int }
+
+// Overtime is paid for each quarter of an hour that's begun.
+pub fn Timetable.overtime_quarters(self) -> Int {
+  max(@wrap - @call - regular_minutes, 0).ceil_div(15)
+}
+
+data Spot { east: Kilometers, north: Kilometers }
+
+const base = Spot { east: 0, north: 0 }
+
+// The roads run only east to west and north to south.
+fn Spot.km_to(self, other: Spot) -> Int {
+  (@east - other.east).abs() + (@north - other.north).abs()
+}
+
+// The unit, partway through a day.
+pub type Unit { day: DayNumber, call: Call, pub readonly now: Minute, at: Spot, km: Int }
+
+pub fn Unit.new(day: DayNumber, call: Call) -> Unit {
+  Unit { day, call, now: call, at: base, km: 0 }
+}
+
+// Drives to the scene, waits for its light and shoots it. If that's refused, the unit stays put.
+pub fn Unit.shoot(edit self, script: Script, scene: Scene) -> Slot {
+  place = script.place(scene.place)
+  spot = Spot { east: place.east_km, north: place.north_km }
+  light = daylight.window(script.season, @day, scene.light)
+  start = max(@now + @at.km_to(spot) * minutes_per_km, light.opens)
+  end = start + scene.minutes
+  if end > light.closes { fail Refusal.misses_light(scene.number, scene.light) }
+  if end + spot.km_to(base) * minutes_per_km > @call + longest_minutes {
+    fail Refusal.day_too_long(scene.number)
+  }
+
+  @km += @at.km_to(spot)
+  @at = spot
+  @now = end
+  Slot { scene: scene.number, start, end }
+}
+
+// When the unit would be back at the base, if it left now.
+pub fn Unit.wrap(self) -> Int { @now + @at.km_to(base) * minutes_per_km }
+
+pub fn lay_out(script: Script, day: DayNumber, call: Call, scenes: [SceneNumber]) -> Timetable {
+  var unit = Unit(day, call), slots = List<Slot>()
+  for number in scenes { slots.push(unit.shoot(script, script.scene(number))) }
+  Timetable { call, slots, wrap: unit.wrap(), km: unit.km + unit.at.km_to(base) }
+}
