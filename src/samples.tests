@@ -1,6 +1,8 @@
 // A small script with round numbers, for tests to share.
 import json
-import ./script { Script }
+import ./clock_time { ClockTime }
+import ./diary { CallSheet, Diary }
+import ./script { SceneNumber, Script }
 
 // On day 1 the sun is up from 07:00 to 18:00. The barn burns in scene 4, and Bo shaves in scene 5.
 pub const short_json = `
@@ -35,4 +37,17 @@ pub const short_json = `
   }
   `
 
-pub fn short() -> Script { json.decode<Script>(short_json) }
+pub fn short() -> Script { json.try_decode<Script>(short_json) else panic("that is a script") }
+
+pub fn at(time: Str) -> Int { (ClockTime.read(time) else panic("that's a time")).minute }
+
+pub fn sheet(call: Str, scenes: [SceneNumber]) -> CallSheet {
+  CallSheet { call: at(call), scenes: copy scenes }
+}
+
+// The diary of Short after these dry days.
+pub fn diary_after(sheets: [CallSheet]) -> Diary {
+  var diary = Diary()
+  for each_sheet in sheets { diary.shoot(short(), each_sheet, :dry) }
+  diary
+}

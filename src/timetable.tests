@@ -1,7 +1,4 @@
-import ./clock_time { ClockTime }
-import ./samples
-
-fn at(time: Str) -> Int { (ClockTime.read(time) else panic("that's a time")).minute }
+import ./samples { at }
 
 fn short_day(day: DayNumber, call: Str, scenes: [SceneNumber]) -> Timetable {
   lay_out(samples.short(), day, at(call), scenes)
