@@ -1,8 +1,10 @@
 // The days that a production has shot, and the rules that the next one has to follow.
 import server/store
 import ./clock_time { ClockTime, minutes_per_day }
+import ./costs { Costs }
+import ./payroll { Wage }
 import ./refusal { Refusal }
-import ./script { DayNumber, Scene, SceneNumber, Script, max_scenes, shooting_days }
+import ./script { DayNumber, Label, Scene, SceneNumber, Script, max_scenes, shooting_days }
 import ./timetable { Call, Timetable, first_call }
 
 const rest_minutes = 12 * 60
@@ -15,7 +17,13 @@ pub data CallSheet { call: Call, scenes: SceneList }
 
 pub const day_off = CallSheet { call: first_call, scenes: [] }
 
-pub data Day { weather: Weather, scenes: SceneList, work: Timetable? }
+pub data Day {
+  weather: Weather,
+  scenes: SceneList,
+  work: Timetable?,
+  wages: Map<Label, Wage>,  // for each actor who appears
+  costs: Costs,
+}
 
 pub type Diary { pub readonly days: List<Day> = [] } where days.size <= shooting_days
 pub Diary is store.Row
@@ -23,6 +31,12 @@ pub Diary is store.Row
 pub fn Diary.new() -> Diary { Diary {} }
 
 pub fn Diary.shot_scenes(self) -> List<SceneNumber> { @days.flat_map(day => day.scenes) }
+
+pub fn Diary.spent(self) -> Costs {
+  var spent = Costs {}
+  for day in @days { spent = spent.plus(day.costs) }
+  spent
+}
 
 // Returns none once the script is shot or the days have run out.
 pub fn Diary.tomorrow(self, script: Script) -> DayNumber? {
@@ -52,26 +66,56 @@ pub fn obstacle(script: Script, scene: Scene, day: DayNumber, weather: Weather) 
   none
 }
 
+// Fails unless each of the scenes can be shot tomorrow, leaving aside the hours.
+fn Diary.check_scenes(self, script: Script, scenes: [SceneNumber], weather: Weather) {
+  require @days.size < shooting_days
+
+  var shot = @shot_scenes()
+  for number in scenes {
+    if number > script.scenes.size { fail Refusal.no_such_scene(number) }
+    if shot.has(number) { fail Refusal.already_shot(number) }
+    if obstacle(script, script.scene(number), @days.size + 1, weather) is some(refusal) {
+      fail refusal
+    }
+
+    shot.push(number)
+  }
+}
+
+fn Diary.rested_timetable(self, script: Script, sheet: CallSheet) -> Timetable? {
+  require @days.size < shooting_days
+
+  if sheet.scenes.is_empty() { return none }
+  earliest = @earliest_call()
+  if sheet.call < earliest { fail Refusal.too_little_rest(ClockTime { minute: earliest }) }
+  timetable.lay_out(script, @days.size + 1, sheet.call, sheet.scenes)
+}
+
 // Works out what tomorrow would be with this call sheet and weather, or fails with a Refusal.
 pub fn Diary.rehearse(self, script: Script, sheet: CallSheet, weather: Weather) -> Day {
   require @days.size < shooting_days
 
-  today = @days.size + 1
-  if sheet.scenes.is_empty() { return Day { weather, scenes: [], work: none } }
+  @check_scenes(script, sheet.scenes, weather)
+  work = @rested_timetable(script, sheet)
+  wages = payroll.wages_for(script, @days, sheet.scenes)
+  Day { weather, scenes: sheet.scenes, work, wages, costs: bill(script, work, wages) }
+}
 
-  earliest = @earliest_call()
-  if sheet.call < earliest { fail Refusal.too_little_rest(ClockTime { minute: earliest }) }
-
-  var shot = @shot_scenes()
-  for number in sheet.scenes {
-    if number > script.scenes.size { fail Refusal.no_such_scene(number) }
-    if shot.has(number) { fail Refusal.already_shot(number) }
-    if obstacle(script, script.scene(number), today, weather) is some(refusal) { fail refusal }
-    shot.push(number)
+// The crew is on hire until the production ends, so it's paid for a day off too.
+fn bill(script: Script, work: Timetable?, wages: Map<Label, Wage>) -> Costs {
+  var costs = Costs { crew: script.rates.crew_day }
+  if work is some(hours) {
+    costs.travel = hours.km * script.rates.km
+    costs.overtime = hours.overtime_quarters() * script.rates.overtime_quarter_hour
   }
 
-  work = timetable.lay_out(script, today, sheet.call, sheet.scenes)
-  Day { weather, scenes: sheet.scenes, work }
+  for id, wage in wages {
+    day_rate = script.actor(id).day_rate
+    costs.cast_working += day_rate
+    costs.cast_idle += wage.pay - day_rate
+  }
+
+  costs
 }
 
 pub fn Diary.shoot(edit self, script: Script, sheet: CallSheet, weather: Weather) {

@@ -44,3 +44,10 @@ test "a production ends after twenty days, or with its last scene" {
   expect diary_after(first_days).tomorrow(short()) == 4
   expect diary_after(first_days + [sheet("05:00", [6, 7])]).tomorrow(short()) is none
 }
+
+test "a day's bill has the crew, the cast, the driving and the overtime" {
+  diary = diary_after([sheet("07:00", [1, 2, 3, 8]), day_off, sheet("08:00", [5])])
+  expect diary.days[0].costs == Costs { crew: 1000, cast_working: 110, travel: 60, overtime: 250 }
+  expect diary.days[1].costs == Costs { crew: 1000 }
+  expect diary.spent().total() == 1420 + 1000 + 1020
+}

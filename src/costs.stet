@@ -1,0 +1,25 @@
+// Where the money goes.
+import json { Json }
+
+pub data Costs is Json {
+  crew: Int = 0,
+  cast_working: Int = 0,
+  cast_idle: Int = 0,
+  travel: Int = 0,
+  overtime: Int = 0,
+}
+
+pub fn Costs.total(self) -> Int {
+  Costs { crew, cast_working, cast_idle, travel, overtime } = self
+  crew + cast_working + cast_idle + travel + overtime
+}
+
+pub fn Costs.plus(self, other: Costs) -> Costs {
+  Costs {
+    crew: @crew + other.crew,
+    cast_working: @cast_working + other.cast_working,
+    cast_idle: @cast_idle + other.cast_idle,
+    travel: @travel + other.travel,
+    overtime: @overtime + other.overtime,
+  }
+}
