@@ -7,11 +7,12 @@ pub data Costs is Json {
   cast_idle: Int = 0,
   travel: Int = 0,
   overtime: Int = 0,
+  restoration: Int = 0,
 }
 
 pub fn Costs.total(self) -> Int {
-  Costs { crew, cast_working, cast_idle, travel, overtime } = self
-  crew + cast_working + cast_idle + travel + overtime
+  Costs { crew, cast_working, cast_idle, travel, overtime, restoration } = self
+  crew + cast_working + cast_idle + travel + overtime + restoration
 }
 
 pub fn Costs.plus(self, other: Costs) -> Costs {
@@ -21,5 +22,6 @@ pub fn Costs.plus(self, other: Costs) -> Costs {
     cast_idle: @cast_idle + other.cast_idle,
     travel: @travel + other.travel,
     overtime: @overtime + other.overtime,
+    restoration: @restoration + other.restoration,
   }
 }

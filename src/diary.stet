@@ -1,25 +1,31 @@
 // The days that a production has shot, and the rules that the next one has to follow.
 import server/store
 import ./clock_time { ClockTime, minutes_per_day }
+import ./continuity
 import ./costs { Costs }
 import ./payroll { Wage }
 import ./refusal { Refusal }
-import ./script { DayNumber, Label, Scene, SceneNumber, Script, max_scenes, shooting_days }
+import ./script {
+  DayNumber, Label, Scene, SceneNumber, Script, max_changes, max_scenes, shooting_days,
+}
 import ./timetable { Call, Timetable, first_call }
 
 const rest_minutes = 12 * 60
 
 pub type Weather = dry | rain
 pub type SceneList = List<SceneNumber> where it.size <= max_scenes
+pub type ChangeList = List<Label> where it.size <= max_changes
 
-// The scenes are shot in this order. If there are none, nobody is called.
-pub data CallSheet { call: Call, scenes: SceneList }
+// The scenes are shot in this order. If there are none, nobody is called. `restore` has the changes
+// that the trainee agrees to pay to undo for the day.
+pub data CallSheet { call: Call, scenes: SceneList, restore: ChangeList = [] }
 
 pub const day_off = CallSheet { call: first_call, scenes: [] }
 
 pub data Day {
   weather: Weather,
   scenes: SceneList,
+  restored: ChangeList,
   work: Timetable?,
   wages: Map<Label, Wage>,  // for each actor who appears
   costs: Costs,
@@ -67,18 +73,22 @@ pub fn obstacle(script: Script, scene: Scene, day: DayNumber, weather: Weather) 
 }
 
 // Fails unless each of the scenes can be shot tomorrow, leaving aside the hours.
-fn Diary.check_scenes(self, script: Script, scenes: [SceneNumber], weather: Weather) {
+fn Diary.check_scenes(self, script: Script, sheet: CallSheet, weather: Weather) {
   require @days.size < shooting_days
 
   var shot = @shot_scenes()
-  for number in scenes {
+  for number in sheet.scenes {
     if number > script.scenes.size { fail Refusal.no_such_scene(number) }
     if shot.has(number) { fail Refusal.already_shot(number) }
-    if obstacle(script, script.scene(number), @days.size + 1, weather) is some(refusal) {
-      fail refusal
-    }
-
+    scene = script.scene(number)
+    if obstacle(script, scene, @days.size + 1, weather) is some(refusal) { fail refusal }
+    continuity.check(script, shot, scene, sheet.restore)
     shot.push(number)
+  }
+
+  needed = continuity.restorations(script, @shot_scenes(), sheet.scenes)
+  for id in sheet.restore {
+    if not needed.has(id) { fail Refusal.nothing_to_restore(id) }
   }
 }
 
@@ -95,15 +105,20 @@ fn Diary.rested_timetable(self, script: Script, sheet: CallSheet) -> Timetable? 
 pub fn Diary.rehearse(self, script: Script, sheet: CallSheet, weather: Weather) -> Day {
   require @days.size < shooting_days
 
-  @check_scenes(script, sheet.scenes, weather)
+  @check_scenes(script, sheet, weather)
   work = @rested_timetable(script, sheet)
   wages = payroll.wages_for(script, @days, sheet.scenes)
-  Day { weather, scenes: sheet.scenes, work, wages, costs: bill(script, work, wages) }
+  costs = bill(script, work, wages, sheet.restore)
+  Day { weather, scenes: sheet.scenes, restored: sheet.restore, work, wages, costs }
 }
 
 // The crew is on hire until the production ends, so it's paid for a day off too.
-fn bill(script: Script, work: Timetable?, wages: Map<Label, Wage>) -> Costs {
-  var costs = Costs { crew: script.rates.crew_day }
+fn bill(script: Script, work: Timetable?, wages: Map<Label, Wage>, restore: [Label]) -> Costs {
+  var costs = Costs {
+    crew: script.rates.crew_day,
+    restoration: continuity.cost_of(script, restore),
+  }
+
   if work is some(hours) {
     costs.travel = hours.km * script.rates.km
     costs.overtime = hours.overtime_quarters() * script.rates.overtime_quarter_hour

@@ -2,7 +2,7 @@
 import json
 import ./clock_time { ClockTime }
 import ./diary { CallSheet, Diary }
-import ./script { SceneNumber, Script }
+import ./script { Label, SceneNumber, Script }
 
 // On day 1 the sun is up from 07:00 to 18:00. The barn burns in scene 4, and Bo shaves in scene 5.
 pub const short_json = `
@@ -41,8 +41,8 @@ pub fn short() -> Script { json.try_decode<Script>(short_json) else panic("that 
 
 pub fn at(time: Str) -> Int { (ClockTime.read(time) else panic("that's a time")).minute }
 
-pub fn sheet(call: Str, scenes: [SceneNumber]) -> CallSheet {
-  CallSheet { call: at(call), scenes: copy scenes }
+pub fn sheet(call: Str, scenes: [SceneNumber], restore: List<Label> = []) -> CallSheet {
+  CallSheet { call: at(call), scenes: copy scenes, restore }
 }
 
 // The diary of Short after these dry days.

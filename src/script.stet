@@ -4,6 +4,7 @@ import ./clock_time { ClockTime }
 
 pub const shooting_days = 20
 pub const max_scenes = 120
+pub const max_changes = 20
 
 pub type DayNumber = Int where 1 <= it <= shooting_days
 pub type SceneNumber = Int where 1 <= it <= max_scenes
@@ -68,7 +69,7 @@ pub data Season { sunrise: Sunrise, sunset: Sunset, drift_minutes: Drift, rain_p
 pub type Actors = List<Actor> where it.size <= 30
 pub type Places = List<Place> where it.size <= 40
 pub type Scenes = List<Scene> where 1 <= it.size <= max_scenes
-pub type Changes = List<Change> where it.size <= 20
+pub type Changes = List<Change> where it.size <= max_changes
 
 pub data Script {
   title: Words,

@@ -1,0 +1,51 @@
+// Sets and looks that the story changes for good. A change happens when its scene is shot.
+import ./refusal { Refusal }
+import ./script { Change, Label, Scene, SceneNumber, Script }
+
+pub fn needs_old_look(scene: Scene, change: Change) -> Bool {
+  scene.shows(change.subject) and scene.number < change.scene
+}
+
+pub fn needs_new_look(scene: Scene, change: Change) -> Bool {
+  scene.shows(change.subject) and scene.number > change.scene
+}
+
+// The changes that have to happen before the scene can be shot.
+pub fn awaited(script: Script, shot: [SceneNumber], scene: Scene) -> List<Change> {
+  script.changes.filter(change => needs_new_look(scene, change) and not shot.has(change.scene))
+}
+
+// The changes that have to be undone to shoot the scene.
+pub fn to_restore(script: Script, shot: [SceneNumber], scene: Scene) -> List<Change> {
+  script.changes.filter(change => needs_old_look(scene, change) and shot.has(change.scene))
+}
+
+// Fails unless the scene would look right, once the changes in `restore` are undone for it.
+pub fn check(script: Script, shot: [SceneNumber], scene: Scene, restore: [Label]) {
+  for change in script.changes {
+    has_happened = shot.has(change.scene)
+    if needs_new_look(scene, change) and not has_happened {
+      fail Refusal.not_changed_yet(scene.number, change.id, change.scene)
+    }
+
+    if needs_old_look(scene, change) and has_happened and not restore.has(change.id) {
+      fail Refusal.needs_restoring(scene.number, change.id, change.restore_cost)
+    }
+  }
+}
+
+// The ids of the changes that have to be undone to shoot `scenes` in order, after those in `shot`.
+pub fn restorations(script: Script, shot: [SceneNumber], scenes: [SceneNumber]) -> List<Label> {
+  var so_far = copy shot, ids = List<Label>()
+  for number in scenes {
+    for change in to_restore(script, so_far, script.scene(number)) { ids.push_unique(change.id) }
+    so_far.push(number)
+  }
+
+  ids
+}
+
+// A restoration is paid for once a day, however many scenes use it.
+pub fn cost_of(script: Script, restore: [Label]) -> Int {
+  script.changes.sum(change => if restore.has(change.id) { Int(change.restore_cost) } else { 0 })
+}
