@@ -9,6 +9,8 @@ pub const minutes_per_day = 24 * 60
 // A Minute that's read and written as "07:30".
 pub data ClockTime { minute: Minute }
 
+pub fn ClockTime.new(minute: Minute) -> ClockTime { ClockTime { minute } }
+
 pub ClockTime is Shown {
   fn text(self) -> Text { "{(@minute / 60).zero_pad(2)}:{(@minute % 60).zero_pad(2)}" }
 }

@@ -38,6 +38,11 @@ pub fn Diary.new() -> Diary { Diary {} }
 
 pub fn Diary.shot_scenes(self) -> List<SceneNumber> { @days.flat_map(day => day.scenes) }
 
+pub fn Diary.scenes_left(self, script: Script) -> List<SceneNumber> {
+  shot = @shot_scenes()
+  script.scenes.map(scene => scene.number).filter(number => not shot.has(number))
+}
+
 pub fn Diary.spent(self) -> Costs {
   var spent = Costs {}
   for day in @days { spent = spent.plus(day.costs) }
@@ -46,7 +51,7 @@ pub fn Diary.spent(self) -> Costs {
 
 // Returns none once the script is shot or the days have run out.
 pub fn Diary.tomorrow(self, script: Script) -> DayNumber? {
-  if @shot_scenes().size == script.scenes.size { none } else { DayNumber.of(@days.size + 1) }
+  if @scenes_left(script).is_empty() { none } else { DayNumber.of(@days.size + 1) }
 }
 
 // After a very late wrap this is past midnight, and tomorrow has to be a day off.
@@ -97,7 +102,7 @@ fn Diary.rested_timetable(self, script: Script, sheet: CallSheet) -> Timetable? 
 
   if sheet.scenes.is_empty() { return none }
   earliest = @earliest_call()
-  if sheet.call < earliest { fail Refusal.too_little_rest(ClockTime { minute: earliest }) }
+  if sheet.call < earliest { fail Refusal.too_little_rest(ClockTime(earliest)) }
   timetable.lay_out(script, @days.size + 1, sheet.call, sheet.scenes)
 }
 

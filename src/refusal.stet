@@ -45,6 +45,7 @@ pub fn Refusal.message(self) -> Text {
       "Scene {scene} comes before the {change}. List that in `restore` to undo it for £{cost}."
     :nothing_to_restore(change) => "None of these scenes needs the {change} undone."
     :misses_light(scene, light) => "Scene {scene} wouldn't be finished before {light} ends."
-    :day_too_long(scene) => "After scene {scene}, the unit can't be back within 14 hours of its call."
+    :day_too_long(scene) =>
+      "After scene {scene}, the unit can't be back within 14 hours of its call."
   }
 }

@@ -37,7 +37,9 @@ pub const short_json = `
   }
   `
 
-pub fn short() -> Script { json.try_decode<Script>(short_json) else panic("that is a script") }
+pub fn short() -> Script {
+  json.try_decode<Script>(short_json) else panic("that is a script")
+}
 
 pub fn at(time: Str) -> Int { (ClockTime.read(time) else panic("that's a time")).minute }
 

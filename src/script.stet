@@ -96,6 +96,10 @@ pub fn Script.place(self, id: Str) -> read Place {
 
 pub fn Script.scene(self, number: SceneNumber) -> read Scene { @scenes[number - 1] }
 
+pub fn Script.eighths_in(self, scenes: [SceneNumber]) -> Int {
+  scenes.sum(number => Int(@scene(number).eighths))
+}
+
 pub fn Scene.shows(self, subject: Subject) -> Bool {
   match subject {
     :actor(id) => @cast.has(id)

@@ -2,14 +2,23 @@
 // would notice if a rule were weakened or removed.
 import ./samples
 
-// Returns whether the rules let `user_id` make this edit.
+// Returns whether the rules let `user_id` make this edit, starting from a State in which Ann has
+// one production.
 fn is_allowed(user_id: Str, make_edit: fn(edit State)) -> Bool {
   var before = State {}
   before.scripts.insert("short", samples.short())
+  add_production(edit before, "ann", 0)
   var after = copy before, tx = saved_state.fake_tx(user_id, Moment.epoch())
   make_edit(edit after)
   saved_state.run_rules(before, after, edit tx)
   tx.broken_rule is none
+}
+
+fn add_production(edit state: State, trainee: Str, number: Int) {
+  state.productions.put(
+    (trainee, "{number}"),
+    Private(trainee, Production("short", samples.short())),
+  )
 }
 
 test "a published script never changes" {
@@ -22,4 +31,25 @@ test "a published script never changes" {
 test "a script's parts fit together" {
   uncast = Script { ..samples.short(), actors: [] }
   expect not is_allowed("staff", state => state.scripts.insert("other", uncast))
+}
+
+test "a production is changed only for its trainee" {
+  expect is_allowed("ann", state => state.productions.remove(("ann", "0")))
+  expect not is_allowed("bo", state => state.productions.remove(("ann", "0")))
+  expect not is_allowed("bo", state => add_production(edit state, "ann", 1))
+
+  anns = Private("ann", Production("short", samples.short()))
+  expect not is_allowed("bo", state => state.productions.insert(("bo", "1"), anns))
+}
+
+test "a trainee has at most 100 productions" {
+  expect is_allowed("ann", state => for i in 1..100 { add_production(edit state, "ann", i) })
+  expect not is_allowed("ann", state => for i in 1..101 { add_production(edit state, "ann", i) })
+}
+
+test "a removed member's productions are deleted, and nobody else's are" {
+  var state = State {}, tx = saved_state.fake_tx("ann", Moment.epoch())
+  for trainee in ["ann", "bo"] { add_production(edit state, trainee, 0) }
+  state.remove_member(edit tx, "ann")
+  expect state.productions.size() == 1 and state.productions.has(("bo", "0"))
 }

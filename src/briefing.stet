@@ -1,0 +1,102 @@
+// What a trainee reads in the morning.
+import format
+import json { Json }
+import ./clock_time { ClockTime }
+import ./daylight
+import ./diary { Diary }
+import ./production { Production }
+import ./script { DayNumber, Light, Percent, SceneNumber, Script, shooting_days }
+
+pub type Status = shooting | wrapped | out_of_days
+
+pub data Summary is Json {
+  id: Text,
+  script: Text,
+  title: Text,
+  status: Status,
+  days_shot: Int,
+  budget: Int,
+  spent: Int,
+}
+
+pub fn Summary.of(id: Str, script: Script, game: Production) -> Summary {
+  Summary {
+    id,
+    script: game.script_id,
+    title: script.title,
+    status: status(script, game.diary),
+    days_shot: game.diary.days.size,
+    budget: script.budget,
+    spent: game.diary.spent().total(),
+  }
+}
+
+fn status(script: Script, diary: Diary) -> Status {
+  if diary.tomorrow(script) is not none { return :shooting }
+  if diary.scenes_left(script).is_empty() { :wrapped } else { :out_of_days }
+}
+
+// Writes eighths as the trade does, as in "3 5/8".
+pub fn pages(eighths: Int) -> Text {
+  match (eighths / 8, eighths % 8) {
+    (whole, 0) => "{whole}"
+    (0, part) => "{part}/8"
+    (whole, part) => "{whole} {part}/8"
+  }
+}
+
+expect [0, 3, 16, 29].map(eighths => pages(eighths)) == ["0", "3/8", "2", "3 5/8"]
+
+data Progress { pages_finished: Text, pages_left: Text, scenes_left: List<SceneNumber> }
+
+fn Progress.of(script: Script, diary: Diary) -> Progress {
+  left = diary.scenes_left(script)
+  Progress {
+    pages_finished: pages(script.eighths_in(diary.shot_scenes())),
+    pages_left: pages(script.eighths_in(left)),
+    scenes_left: left,
+  }
+}
+
+data Hours { from: ClockTime, to: ClockTime }
+
+fn Hours.of(script: Script, day: DayNumber, light: Light) -> Hours {
+  window = daylight.window(script.season, day, light)
+  Hours { from: ClockTime(window.opens), to: ClockTime(window.closes) }
+}
+
+data LightHours { dawn: Hours, day: Hours, dusk: Hours, night: Hours }
+data Outlook { day: DayNumber, rain_percent: Percent, light: LightHours }
+
+fn outlook(script: Script, game: Production, tomorrow: DayNumber) -> List<Outlook> {
+  var days = List<Outlook>()
+  for day in tomorrow..=shooting_days {
+    rain_percent = game.rain_chance(day) else break
+    light = LightHours {
+      dawn: Hours.of(script, day, :dawn),
+      day: Hours.of(script, day, :day),
+      dusk: Hours.of(script, day, :dusk),
+      night: Hours.of(script, day, :night),
+    }
+
+    days.push(Outlook { day, rain_percent, light })
+  }
+
+  days
+}
+
+data Tomorrow { day: DayNumber, earliest_call: ClockTime, outlook: List<Outlook> }
+
+pub data Briefing is Json { summary: format.Flat<Summary>, progress: Progress, tomorrow: Tomorrow? }
+
+pub fn Briefing.of(id: Str, script: Script, game: Production) -> Briefing {
+  Briefing {
+    summary: format.Flat(Summary.of(id, script, game)),
+    progress: Progress.of(script, game.diary),
+    tomorrow: game.diary.tomorrow(script).map(day => Tomorrow {
+      day,
+      earliest_call: ClockTime(game.diary.earliest_call()),
+      outlook: outlook(script, game, day),
+    }),
+  }
+}

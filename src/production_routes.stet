@@ -1,0 +1,59 @@
+// Starting, reading and abandoning productions.
+import error
+import json { Json }
+import server/http { Created, Reply, Request, Response, SignedIn }
+import server/verbs { Verbs }
+import ./access
+import ./briefing { Briefing, Summary }
+import ./production { Production }
+import ./state { database }
+
+pub fn add_routes(edit router: http.Router<Text>) {
+  router.write("POST /productions", start)
+  router.read("GET /productions", list)
+  router.read("GET /productions/:id", show)
+  router.write("DELETE /productions/:id", abandon)
+}
+
+type ScriptId = Text where it.size <= 64
+data NewProduction is Json { script: ScriptId }
+
+fn start(caller: SignedIn<Text>, request: Request, new: NewProduction) -> Response {
+  database.write(request, caller, (state, tx) => {
+    script = state.scripts.get(new.script) else fail error.not_found("there's no such script")
+    (id, game) = (tx.new_id(), Production(new.script, script))
+    access.save(edit state, access.writer_for(tx), id, game)
+    Created(Summary.of(id, script, game)).respond()
+  })
+}
+
+data Productions is Json { productions: List<Summary> }
+
+// A trainee's quota is small enough that this needs no pages.
+fn list(caller: SignedIn<Text>, request: Request) -> Productions {
+  database.read(request, state => {
+    viewer = access.viewer_for(caller)
+    productions = state.productions.all().under(viewer.trainee()).keys().map(((_, id)) => {
+      game = access.production(state, viewer, id)
+      Summary.of(id, state.script_of(game), game)
+    })
+
+    Productions { productions }
+  })
+}
+
+fn show(caller: SignedIn<Text>, request: Request, id: Str) -> Briefing {
+  database.read(request, state => {
+    game = access.production(state, access.viewer_for(caller), id)
+    Briefing.of(id, state.script_of(game), game)
+  })
+}
+
+fn abandon(caller: SignedIn<Text>, request: Request, id: Str) -> Response {
+  database.write(request, caller, (state, tx) => {
+    viewer = access.writer_for(tx)
+    _ = access.production(state, viewer, id)  // This fails unless it's the viewer's.
+    state.productions.remove(viewer.key(id))
+    http.empty(204)
+  })
+}

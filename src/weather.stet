@@ -1,0 +1,24 @@
+// The weather is made up as the production goes, so there's no secret to keep or to learn by
+// playing ahead.
+import ./script { Percent }
+
+// How many days ahead a trainee can see the chance of rain.
+pub const days_ahead = 3
+
+// Draws the chance of rain for a new day. It averages the season's, and tends to come in spells.
+pub fn draw_chance(usual: Percent, day_before: Percent?) -> Percent {
+  if day_before is some(chance) and Random.below(3) == 0 { return chance }
+  spread = min(usual, 100 - usual)
+  usual - spread + Random.below(2 * spread + 1)
+}
+
+test "the chance of rain averages the season's" {
+  var chance = draw_chance(30, none), total = 0
+  for _ in 0..5_000 {
+    chance = draw_chance(30, chance)
+    total += chance
+  }
+
+  expect 28 <= total / 5_000 <= 31
+  expect draw_chance(0, none) == 0 and draw_chance(100, none) == 100
+}
