@@ -2,9 +2,10 @@
 import format
 import json { Json }
 import ./clock_time { ClockTime }
+import ./day_report { DayReport, pages }
 import ./daylight
 import ./diary { Diary }
-import ./production { Production }
+import ./production { Production, Schedule }
 import ./script { DayNumber, Light, Percent, SceneNumber, Script, shooting_days }
 
 pub type Status = shooting | wrapped | out_of_days
@@ -35,17 +36,6 @@ fn status(script: Script, diary: Diary) -> Status {
   if diary.tomorrow(script) is not none { return :shooting }
   if diary.scenes_left(script).is_empty() { :wrapped } else { :out_of_days }
 }
-
-// Writes eighths as the trade does, as in "3 5/8".
-pub fn pages(eighths: Int) -> Text {
-  match (eighths / 8, eighths % 8) {
-    (whole, 0) => "{whole}"
-    (0, part) => "{part}/8"
-    (whole, part) => "{whole} {part}/8"
-  }
-}
-
-expect [0, 3, 16, 29].map(eighths => pages(eighths)) == ["0", "3/8", "2", "3 5/8"]
 
 data Progress { pages_finished: Text, pages_left: Text, scenes_left: List<SceneNumber> }
 
@@ -85,7 +75,18 @@ fn outlook(script: Script, game: Production, tomorrow: DayNumber) -> List<Outloo
   days
 }
 
-data Tomorrow { day: DayNumber, earliest_call: ClockTime, outlook: List<Outlook> }
+// Exactly what a posted schedule will bring, in either weather.
+pub data Quote is Json { shoots_at: Moment, if_dry: DayReport, if_rain: DayReport }
+
+pub fn Quote.of(script: Script, diary: Diary, schedule: Schedule) -> Quote {
+  Quote {
+    shoots_at: schedule.shoots_at,
+    if_dry: DayReport.of(script, diary.days, schedule.outcome(script, diary, :dry)),
+    if_rain: DayReport.of(script, diary.days, schedule.outcome(script, diary, :rain)),
+  }
+}
+
+data Tomorrow { day: DayNumber, earliest_call: ClockTime, outlook: List<Outlook>, posted: Quote? }
 
 pub data Briefing is Json { summary: format.Flat<Summary>, progress: Progress, tomorrow: Tomorrow? }
 
@@ -97,6 +98,7 @@ pub fn Briefing.of(id: Str, script: Script, game: Production) -> Briefing {
       day,
       earliest_call: ClockTime(game.diary.earliest_call()),
       outlook: outlook(script, game, day),
+      posted: game.posted.map(schedule => Quote.of(script, game.diary, schedule)),
     }),
   }
 }

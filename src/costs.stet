@@ -1,4 +1,5 @@
 // Where the money goes.
+import format
 import json { Json }
 
 pub data Costs is Json {
@@ -25,3 +26,8 @@ pub fn Costs.plus(self, other: Costs) -> Costs {
     restoration: @restoration + other.restoration,
   }
 }
+
+// Costs as a trainee reads them.
+pub data Bill is Json { items: format.Flat<Costs>, total: Int }
+
+pub fn Bill.of(costs: Costs) -> Bill { Bill { items: format.Flat(costs), total: costs.total() } }

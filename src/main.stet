@@ -12,7 +12,9 @@ import server/private_rows
 import server/saved_state
 import ./access
 import ./accounts
+import ./nights
 import ./production_routes
+import ./schedule_routes
 import ./script_routes
 import ./state { database }
 
@@ -24,6 +26,7 @@ fn add_routes(edit router: http.Router<Text>) {
   accounts.add_routes(edit router)
   script_routes.add_routes(edit router)
   production_routes.add_routes(edit router)
+  schedule_routes.add_routes(edit router)
   router.health("/healthz", () => true)
 }
 
@@ -35,6 +38,7 @@ fn main() {
   system.private_file_modes()  // so that this machine's other users can't read what it saves
   host = settings.host("HOST") else "127.0.0.1"
   port = settings.port("PORT") else 8080
+  shooting_nights = nights.from_settings()
 
   http_config = http.Config {
     max_body: 65_536,
@@ -44,7 +48,7 @@ fn main() {
 
   // Check the settings first, since opening the data may upgrade it, and that can't be undone.
   http_config.validate(host)
-  with saved_state.Store = database.open() {
+  with settings.Given = settings.give(shooting_nights), saved_state.Store = database.open() {
     members.add_admin_from_env("COMMISSION_NAME", "COMMISSION_PASSWORD", database)
     script_routes.stock_shelf()
     cores.each(config.core_count(port), _ => {

@@ -71,9 +71,60 @@ test "a trainee starts a production, reads its first briefing and abandons it" w
   })
 }
 
+// Ann's production of Short, in a season with this chance of rain on average.
+fn start_short(ann: TestClient, rain_percent: Int) -> Text {
+  script = samples.short_json.replace(`"rain_percent": 40`, `"rain_percent": ` + "{rain_percent}")
+  start_production(ann, log_in("commission").post("/scripts", script).text_at("id"))
+}
+
+const field_day = `{"plan":{"call":"09:00","scenes":[3]},"fallback":{"scenes":[1,5]}}`
+
+test "a posted schedule is quoted for either weather, and can be replaced or withdrawn"
+    with scenarios {
+  with_server(() => {
+    ann = sign_up("ann")
+    path = start_short(ann, 40)
+    quote = ann.put("{path}/days/1/schedule", field_day)
+    expect quote.text_at("shoots_at").starts_with("2027-03-02T02:00:00")
+    expect quote.text_at("if_dry.wrap") == "14:00" and quote.int_at("if_dry.costs.total") == 1070
+    expect quote.text_at("if_rain.wrap") == "11:00" and quote.int_at("if_rain.costs.total") == 1110
+    expect quote.json_at("if_rain.changes.0.strands") == "[2,3]"
+    expect ann.get(path).json_at("tomorrow.posted") == quote.body
+
+    expect ann.put("{path}/days/1/schedule", `{"plan":{"scenes":[2]}}`).status() == 200
+    expect ann.get(path).int_at("tomorrow.posted.if_rain.scenes.0.scene") == 2
+
+    expect ann.delete("{path}/days/1/schedule").status() == 204
+    expect not ann.get(path).contains("posted")
+  })
+}
+
+test "a schedule that can't be shot is refused with the reason, and the last one stands"
+    with scenarios {
+  with_server(() => {
+    ann = sign_up("ann")
+    path = start_short(ann, 40)
+    quote = ann.put("{path}/days/1/schedule", field_day)
+    (schedule, status, code, field) = each(
+      (`{"plan":{"scenes":[3]}}`, 422, "outdoors_in_rain", "fallback"),
+      (`{"plan":{"scenes":[1]},"fallback":{"scenes":[3]}}`, 422, "outdoors_in_rain", "fallback"),
+      (`{"plan":{"scenes":[5,2]}}`, 422, "needs_restoring", "plan"),
+      (`{"plan":{"scenes":[1]},"fallback":{"scenes":[7]}}`, 422, "actor_away", "fallback"),
+      (`{"plan":{"call":"03:59","scenes":[1]}}`, 400, "bad_request", "plan.call"),
+    )
+
+    refused = ann.put("{path}/days/1/schedule", schedule)
+    expect (refused.status(), refused.text_at("error"), refused.text_at("field"))
+      == (status, code, field)
+    expect ann.put("{path}/days/2/schedule", field_day).text_at("error") == "not_tomorrow"
+    expect ann.get(path).json_at("tomorrow.posted") == quote.body
+  })
+}
+
 fn set_up_customer(name: Str) -> Customer {
   (owner, spare, commission) = (sign_up(name), log_in(name), log_in("commission"))
-  _ = start_production(owner, commission.post("/scripts", samples.short_json).text_at("id"))
+  path = start_production(owner, commission.post("/scripts", samples.short_json).text_at("id"))
+  expect owner.put("{path}/days/1/schedule", field_day).status() == 200
   Customer {
     people: [owner],
     staff: [commission],

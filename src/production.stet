@@ -1,13 +1,29 @@
 // One trainee's game.
 import server/store
-import ./diary { Diary }
+import ./diary { CallSheet, Day, Diary, Weather }
+import ./refusal { Refusal }
 import ./script { DayNumber, Percent, Script, shooting_days }
 import ./weather
+
+// If it rains, the unit shoots the fallback. A plan that's all indoors can do without one.
+pub data Schedule { plan: CallSheet, fallback: CallSheet?, shoots_at: Moment }
+
+pub fn Schedule.sheet_for(self, sky: Weather) -> CallSheet {
+  if sky is :rain and @fallback is some(fallback) { fallback } else { @plan }
+}
+
+// For a schedule that has been accepted for the day after `diary`.
+pub fn Schedule.outcome(self, script: Script, diary: Diary, sky: Weather) -> Day {
+  diary.rehearse(script, @sheet_for(sky), sky) catch _ { panic("a posted schedule can be shot") }
+}
+
+pub data Rejected { weather: Weather, refusal: Refusal }
 
 pub type Production {
   pub readonly script_id: Text,
   pub readonly diary: Diary,
-  rain_chances: List<Percent>,  // from day 1, as far as the trainee can see
+  pub readonly posted: Schedule? = none,  // for tomorrow
+  rain_chances: List<Percent>,            // from day 1, as far as the trainee can see
 }
 
 pub Production is store.Row
@@ -20,6 +36,21 @@ pub fn Production.new(script_id: Str, script: Script) -> Production {
 
 // Returns none for a day that's too far off to say.
 pub fn Production.rain_chance(self, day: DayNumber) -> Percent? { @rain_chances.get(day - 1) }
+
+// Accepts a schedule only if it can be shot in either weather, so the night has nothing to refuse.
+pub fn Production.post(edit self, script: Script, schedule: Schedule) {
+  require @diary.days.size < shooting_days
+
+  for sky in Weather.all {
+    _ = @diary.rehearse(script, schedule.sheet_for(sky), sky) catch refusal {
+      fail Rejected { weather: sky, refusal }
+    }
+  }
+
+  @posted = schedule
+}
+
+pub fn Production.withdraw(edit self) { @posted = none }
 
 fn Production.extend_outlook(edit self, script: Script) {
   while @rain_chances.size < min(@diary.days.size + weather.days_ahead, shooting_days) {

@@ -36,7 +36,7 @@ pub fn Refusal.message(self) -> Text {
     :too_little_rest(earliest) => "The unit needs 12 hours' rest, which lasts until {earliest}."
     :no_such_scene(scene) => "The script has no scene {scene}."
     :already_shot(scene) => "Scene {scene} would be shot twice."
-    :outdoors_in_rain(scene) => "Scene {scene} is outdoors, so it can't be shot in the rain."
+    :outdoors_in_rain(scene) => "Scene {scene} is outdoors, so rain calls for an indoor fallback."
     :place_closed(scene, place) => "Scene {scene} is set in {place}, which is closed that day."
     :actor_away(scene, actor) => "Scene {scene} needs {actor}, who is away that day."
     :not_changed_yet(scene, change, happens_in) =>

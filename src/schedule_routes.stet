@@ -1,0 +1,82 @@
+// Posting tomorrow's schedule. The path names the day, so that a schedule which arrives just after
+// a night is refused, and isn't taken for the next day's.
+import error
+import json { Json }
+import settings
+import server/http { Request, Response, SignedIn }
+import server/verbs { Verbs }
+import ./access
+import ./briefing { Quote }
+import ./clock_time { ClockTime, minutes_per_day }
+import ./diary { CallSheet, ChangeList, SceneList }
+import ./nights { Nights }
+import ./problem
+import ./production { Production, Rejected, Schedule }
+import ./script { DayNumber, Script }
+import ./state { database }
+import ./timetable { first_call }
+
+pub fn add_routes(edit router: http.Router<Text>) {
+  router.write("PUT /productions/:id/days/:day/schedule", post)
+  router.write("DELETE /productions/:id/days/:day/schedule", withdraw)
+}
+
+type CallTime = ClockTime
+  where first_call <= it.minute < minutes_per_day, "must be from 04:00 to 23:59"
+
+data NewSheet { call: CallTime = ClockTime(8 * 60), scenes: SceneList, restore: ChangeList = [] }
+data NewSchedule is Json { plan: NewSheet, fallback: NewSheet? }
+
+fn NewSheet.call_sheet(self) -> CallSheet {
+  CallSheet { call: @call.minute, scenes: @scenes, restore: @restore }
+}
+
+fn check_is_tomorrow(script: Script, game: Production, day: DayNumber) {
+  tomorrow =
+    game.diary.tomorrow(script) else fail error.conflict("this production has ended", code: "ended")
+  if day != tomorrow {
+    fail error.conflict("tomorrow is day {tomorrow}", code: "not_tomorrow")
+  }
+}
+
+fn post(
+  caller: SignedIn<Text>,
+  request: Request,
+  id: Str,
+  day: DayNumber,
+  new: NewSchedule,
+) -> Response {
+  nights = settings.Given<Nights>.get()
+  database.write(request, caller, (state, tx) => {
+    viewer = access.writer_for(tx)
+    var game = access.production(state, viewer, id)
+    script = state.script_of(game)
+    check_is_tomorrow(script, game, day)
+
+    schedule = Schedule {
+      plan: new.plan.call_sheet(),
+      fallback: new.fallback.map(sheet => sheet.call_sheet()),
+      shoots_at: nights.first_after(tx.now),
+    }
+
+    game.post(script, schedule) catch Rejected { weather, refusal } {
+      field: Text = if weather is :dry { "plan" } else { "fallback" }
+      return problem.respond(refusal.code(), refusal.message(), field)
+    }
+
+    quote = Quote.of(script, game.diary, schedule)
+    access.save(edit state, viewer, id, game)
+    http.json_of(200, quote)
+  })
+}
+
+fn withdraw(caller: SignedIn<Text>, request: Request, id: Str, day: DayNumber) -> Response {
+  database.write(request, caller, (state, tx) => {
+    viewer = access.writer_for(tx)
+    var game = access.production(state, viewer, id)
+    check_is_tomorrow(state.script_of(game), game, day)
+    game.withdraw()
+    access.save(edit state, viewer, id, game)
+    http.empty(204)
+  })
+}
