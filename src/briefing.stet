@@ -88,12 +88,19 @@ pub fn Quote.of(script: Script, diary: Diary, schedule: Schedule) -> Quote {
 
 data Tomorrow { day: DayNumber, earliest_call: ClockTime, outlook: List<Outlook>, posted: Quote? }
 
-pub data Briefing is Json { summary: format.Flat<Summary>, progress: Progress, tomorrow: Tomorrow? }
+pub data Briefing is Json {
+  summary: format.Flat<Summary>,
+  progress: Progress,
+  last_day: DayReport?,
+  tomorrow: Tomorrow?,
+}
 
 pub fn Briefing.of(id: Str, script: Script, game: Production) -> Briefing {
+  days = game.diary.days
   Briefing {
     summary: format.Flat(Summary.of(id, script, game)),
     progress: Progress.of(script, game.diary),
+    last_day: if days.is_empty() { none } else { DayReport.at(script, days, days.size - 1) },
     tomorrow: game.diary.tomorrow(script).map(day => Tomorrow {
       day,
       earliest_call: ClockTime(game.diary.earliest_call()),

@@ -36,6 +36,11 @@ pub data DayReport is Json {
   costs: Bill,
 }
 
+// Reports the day at this position in a diary's days.
+pub fn DayReport.at(script: Script, days: [Day], at: Int) -> DayReport {
+  DayReport.of(script, days[..at], days[at])
+}
+
 pub fn DayReport.of(script: Script, days_before: [Day], day: Day) -> DayReport {
   DayReport {
     day: days_before.size + 1,

@@ -13,6 +13,7 @@ import server/saved_state
 import ./access
 import ./accounts
 import ./nights
+import ./overnight
 import ./production_routes
 import ./schedule_routes
 import ./script_routes
@@ -27,6 +28,7 @@ fn add_routes(edit router: http.Router<Text>) {
   script_routes.add_routes(edit router)
   production_routes.add_routes(edit router)
   schedule_routes.add_routes(edit router)
+  overnight.add_job(edit router)
   router.health("/healthz", () => true)
 }
 

@@ -1,8 +1,12 @@
 // These tests run the real server on a simulated network, disk and clock.
 import json
+import tasks
+import time
 import server/access_test { Customer }
 import server/request_search
-import server/scenarios { TestClient, anonymous, as_user, day, kill, start, wait }
+import server/scenarios {
+  Reply, TestClient, anonymous, as_user, day, kill, power_loss, start, wait,
+}
 import server/two_worlds
 import ./samples
 
@@ -118,6 +122,120 @@ test "a schedule that can't be shot is refused with the reason, and the last one
       == (status, code, field)
     expect ann.put("{path}/days/2/schedule", field_day).text_at("error") == "not_tomorrow"
     expect ann.get(path).json_at("tomorrow.posted") == quote.body
+  })
+}
+
+test "the night shoots the plan or the fallback, just as it was quoted" with scenarios {
+  with_server(() => {
+    (rain_percent, outcome) = each((0, "if_dry"), (100, "if_rain"))
+    ann = sign_up("ann")
+    path = start_short(ann, rain_percent)
+    quote = ann.put("{path}/days/1/schedule", field_day)
+    wait(16h)
+    expect ann.get(path).int_at("days_shot") == 0
+
+    wait(1h + 1m)
+    briefing = ann.get(path)
+    expect briefing.json_at("last_day") == quote.json_at(outcome)
+    expect briefing.int_at("spent") == quote.int_at("{outcome}.costs.total")
+    expect briefing.int_at("tomorrow.outlook.2.day") == 4
+    expect ann.get("{path}/days").json_at("days.0") == quote.json_at(outcome)
+    expect ann.put("{path}/days/1/schedule", field_day).text_at("error") == "not_tomorrow"
+  })
+}
+
+test "a production waits for a trainee who has nothing posted" with scenarios {
+  with_server(() => {
+    ann = sign_up("ann")
+    path = start_short(ann, 0)
+    _ = ann.put("{path}/days/1/schedule", field_day)
+    wait(day * 3)
+    _ = ann.put("{path}/days/2/schedule", `{"plan":{"scenes":[1]}}`)
+    _ = ann.delete("{path}/days/2/schedule")
+    wait(day * 3)
+    expect ann.get(path).int_at("days_shot") == 1
+  })
+}
+
+// Posts each plan in turn, with a day off as its fallback, and waits for it to be shot.
+fn play(trainee: TestClient, path: Str, plans: [Str]) {
+  for plan in plans {
+    tomorrow = trainee.get(path).int_at("tomorrow.day")
+    schedule = `{"fallback":{"scenes":[]},"plan":` + plan + "}"
+    expect trainee.put("{path}/days/{tomorrow}/schedule", schedule).status() == 200
+    wait(day)
+  }
+}
+
+const whole_short = [
+  `{"call":"08:00","scenes":[1,2,3,8]}`,
+  `{"call":"17:00","scenes":[5,4]}`,
+  `{"scenes":[]}`,
+  `{"call":"05:30","scenes":[6,7]}`,
+]
+
+test "a production wraps with its last scene, and takes no more schedules" with scenarios {
+  with_server(() => {
+    ann = sign_up("ann")
+    path = start_short(ann, 0)
+    play(ann, path, whole_short)
+
+    // That's four days of the crew, Al and Bo, one of Cy, 70 km and two quarters of overtime.
+    briefing = ann.get(path)
+    expect briefing.text_at("status") == "wrapped"
+      and briefing.text_at("progress.pages_left") == "0"
+    expect briefing.int_at("spent") == 4 * 1110 + 1 + 70 * 2 + 2 * 50
+    expect ann.put("{path}/days/5/schedule", field_day).text_at("error") == "ended"
+  })
+}
+
+test "whatever fails in the night, a posted day is shot exactly once" with scenarios {
+  with_server(() => {
+    ann = sign_up("ann")
+    path = start_short(ann, 0)
+    quote = ann.put("{path}/days/1/schedule", field_day)
+    wait(time_until(quote) - 1s)
+    simulate(() => wait(2s))
+    wait(5m)
+    expect ann.get("{path}/days").json_at("days") == "[{quote.json_at("if_dry")}]"
+  })
+}
+
+fn time_until(quote: Reply) -> Duration {
+  (time.parse(quote.text_at("shoots_at")) else panic("that's a time")) - Clock.now()
+}
+
+test "schedules that race each other and the night leave one day, as it was quoted" with scenarios {
+  with_server(() => {
+    ann = sign_up("ann")
+    path = start_short(ann, 0)
+    first = ann.put("{path}/days/1/schedule", field_day)
+    wait(time_until(first) - each(1s, 0s))
+    rivals = [`{"plan":{"scenes":[1]}}`, `{"plan":{"scenes":[2]}}`]
+    replies = simulate(
+      only: [],
+      () => tasks.map_index(2, i => ann.put("{path}/days/1/schedule", rivals[i])),
+    )
+    wait(day * 2)
+
+    expect replies.all(reply => reply.status() == 200 or reply.text_at("error") == "not_tomorrow")
+    accepted = replies.filter(reply => reply.status() == 200)
+    quotes = if accepted.is_empty() { [first] } else { accepted }
+    days = ann.get("{path}/days").json_at("days")
+    expect quotes.any(quote => days == "[{quote.json_at("if_dry")}]")
+  })
+}
+
+test "a night that's missed while the server is down is shot when it's back" with scenarios {
+  with_server(() => {
+    ann = sign_up("ann")
+    path = start_short(ann, 0)
+    _ = ann.put("{path}/days/1/schedule", field_day)
+    power_loss()
+    wait(day * 3)
+    start([])
+    wait(1m)
+    expect ann.get(path).int_at("days_shot") == 1
   })
 }
 

@@ -52,6 +52,17 @@ pub fn Production.post(edit self, script: Script, schedule: Schedule) {
 
 pub fn Production.withdraw(edit self) { @posted = none }
 
+pub fn Production.shoot_posted_day(edit self, script: Script) {
+  schedule = @posted else panic("only a posted schedule comes due")
+  sky = weather.draw(@rain_chances[@diary.days.size])
+  @diary.shoot(script, schedule.sheet_for(sky), sky) catch _ {
+    panic("a posted schedule can be shot")
+  }
+
+  @posted = none
+  @extend_outlook(script)
+}
+
 fn Production.extend_outlook(edit self, script: Script) {
   while @rain_chances.size < min(@diary.days.size + weather.days_ahead, shooting_days) {
     @rain_chances.push(weather.draw_chance(script.season.rain_percent, @rain_chances.last()))

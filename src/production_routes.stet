@@ -5,6 +5,7 @@ import server/http { Created, Reply, Request, Response, SignedIn }
 import server/verbs { Verbs }
 import ./access
 import ./briefing { Briefing, Summary }
+import ./day_report { DayReport }
 import ./production { Production }
 import ./state { database }
 
@@ -12,6 +13,7 @@ pub fn add_routes(edit router: http.Router<Text>) {
   router.write("POST /productions", start)
   router.read("GET /productions", list)
   router.read("GET /productions/:id", show)
+  router.read("GET /productions/:id/days", list_days)
   router.write("DELETE /productions/:id", abandon)
 }
 
@@ -46,6 +48,16 @@ fn show(caller: SignedIn<Text>, request: Request, id: Str) -> Briefing {
   database.read(request, state => {
     game = access.production(state, access.viewer_for(caller), id)
     Briefing.of(id, state.script_of(game), game)
+  })
+}
+
+data Days is Json { days: List<DayReport> }
+
+fn list_days(caller: SignedIn<Text>, request: Request, id: Str) -> Days {
+  database.read(request, state => {
+    game = access.production(state, access.viewer_for(caller), id)
+    (script, days) = (state.script_of(game), game.diary.days)
+    Days { days: List.filled_by(days.size, at => DayReport.at(script, days, at)) }
   })
 }
 

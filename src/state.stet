@@ -2,15 +2,27 @@
 import server/private_rows { Private }
 import server/saved_state { Tx }
 import server/store
+import ./access
 import ./production { Production }
 import ./script { Script }
 
 const max_productions = 100
 
+pub data ProductionIndexes { shoots_at: store.Due }
+
+pub ProductionIndexes is store.Indexes<(Text, Text), Private<Production>> {
+  fn add_keys(edit self, _key: (Text, Text), stored: Private<Production>) {
+    @shoots_at.add(stored.read_for_index(@shoots_at).posted?.shoots_at)
+  }
+}
+
+// By trainee and id.
+pub type Productions =
+  store.Table<(Text, Text), Private<Production>, store.InMemory, ProductionIndexes>
+
 pub type State {
   pub scripts: store.Table<Text, Script> = store.Table(),
-  // by trainee and id
-  pub productions: store.Table<(Text, Text), Private<Production>> = store.Table(),
+  pub productions: Productions = store.Table(),
 }
 
 pub State is store.Tables
@@ -25,6 +37,19 @@ pub fn State.script_of(self, game: Production) -> Script {
 pub fn State.remove_member(edit self, edit tx: Tx, _member_id: Str) {
   State { scripts: _, productions: _ } = self  // A new table won't compile until it's listed here.
   _ = @productions.remove_range(:under(tx.user_id))
+}
+
+// Whether the diary is as it was, or has gained just the day that was posted and has come due.
+fn follows(was: Production, game: Production, now: Moment) -> Bool {
+  if game.script_id != was.script_id { return false }
+  if game.diary.days == was.diary.days { return true }
+
+  schedule = was.posted else return false
+  day = game.diary.days.last() else return false
+  schedule.shoots_at <= now
+    and game.posted is none
+    and game.diary.days == was.diary.days + [day]
+    and day.scenes == schedule.sheet_for(day.weather).scenes
 }
 
 pub State is saved_state.Stored {
@@ -45,6 +70,15 @@ pub State is saved_state.Stored {
     })
 
     tx.guard_rule("a production is changed only for its trainee", only_own)
+
+    viewer = access.writer_for(tx)
+    diaries_follow_schedules = productions.all_changes(before.productions, (_, was, now) => {
+      old_game = access.read_production(viewer, was else return true) else return false
+      new_game = access.read_production(viewer, now else return true) else return false
+      follows(old_game, new_game, tx.now)
+    })
+
+    tx.guard_rule("a day is shot once, as posted, and never rewritten", diaries_follow_schedules)
 
     tx.guard_rule(
       "a trainee has at most 100 productions",

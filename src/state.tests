@@ -1,12 +1,13 @@
 // These tests break each rule in `State.rules` on purpose. The routes never do, so nothing else
 // would notice if a rule were weakened or removed.
-import ./samples
+import ./production { Schedule }
+import ./samples { sheet, short }
 
 // Returns whether the rules let `user_id` make this edit, starting from a State in which Ann has
 // one production.
 fn is_allowed(user_id: Str, make_edit: fn(edit State)) -> Bool {
   var before = State {}
-  before.scripts.insert("short", samples.short())
+  before.scripts.insert("short", short())
   add_production(edit before, "ann", 0)
   var after = copy before, tx = saved_state.fake_tx(user_id, Moment.epoch())
   make_edit(edit after)
@@ -15,21 +16,18 @@ fn is_allowed(user_id: Str, make_edit: fn(edit State)) -> Bool {
 }
 
 fn add_production(edit state: State, trainee: Str, number: Int) {
-  state.productions.put(
-    (trainee, "{number}"),
-    Private(trainee, Production("short", samples.short())),
-  )
+  state.productions.put((trainee, "{number}"), Private(trainee, Production("short", short())))
 }
 
 test "a published script never changes" {
-  cheaper = Script { ..samples.short(), budget: 1 }
+  cheaper = Script { ..short(), budget: 1 }
   expect is_allowed("staff", state => state.scripts.insert("other", cheaper))
   expect not is_allowed("staff", state => state.scripts.put("short", cheaper))
   expect not is_allowed("staff", state => state.scripts.remove("short"))
 }
 
 test "a script's parts fit together" {
-  uncast = Script { ..samples.short(), actors: [] }
+  uncast = Script { ..short(), actors: [] }
   expect not is_allowed("staff", state => state.scripts.insert("other", uncast))
 }
 
@@ -38,7 +36,7 @@ test "a production is changed only for its trainee" {
   expect not is_allowed("bo", state => state.productions.remove(("ann", "0")))
   expect not is_allowed("bo", state => add_production(edit state, "ann", 1))
 
-  anns = Private("ann", Production("short", samples.short()))
+  anns = Private("ann", Production("short", short()))
   expect not is_allowed("bo", state => state.productions.insert(("bo", "1"), anns))
 }
 
@@ -52,4 +50,43 @@ test "a removed member's productions are deleted, and nobody else's are" {
   for trainee in ["ann", "bo"] { add_production(edit state, trainee, 0) }
   state.remove_member(edit tx, "ann")
   expect state.productions.size() == 1 and state.productions.has(("bo", "0"))
+}
+
+// Ann's production, once a schedule for this scene has been posted for that time.
+fn with_posted(
+  take game: Production,
+  scene: Int,
+  shoots_at: Moment = Moment.epoch(),
+) -> Production {
+  game.post(short(), Schedule { plan: sheet("08:00", [scene]), fallback: none, shoots_at })
+  game
+}
+
+fn after_night(take game: Production) -> Production {
+  game.shoot_posted_day(short())
+  game
+}
+
+fn may_become(was: Production, game: Production) -> Bool {
+  var before = State {}, tx = saved_state.fake_tx("ann", Moment.epoch())
+  before.productions.insert(("ann", "0"), Private("ann", was))
+  var after = copy before
+  after.productions.put(("ann", "0"), Private("ann", game))
+  saved_state.run_rules(before, after, edit tx)
+  tx.broken_rule is none
+}
+
+test "a day is shot once, as posted, and never rewritten" {
+  fresh = Production("short", short())
+  posted = with_posted(fresh, 1)
+  shot = after_night(posted)
+  expect may_become(fresh, posted) and may_become(posted, shot)
+
+  other_day = after_night(with_posted(fresh, 2))
+  expect not may_become(fresh, shot) and not may_become(posted, other_day)
+  expect not may_become(shot, fresh) and not may_become(shot, other_day)
+  expect not may_become(posted, with_posted(shot, 2))
+  expect not may_become(posted, after_night(with_posted(shot, 2)))
+  expect not may_become(with_posted(fresh, 1, Moment.epoch() + 1ms), shot)
+  expect not may_become(fresh, Production("other", short()))
 }

@@ -1,5 +1,6 @@
 // The weather is made up as the production goes, so there's no secret to keep or to learn by
 // playing ahead.
+import ./diary { Weather }
 import ./script { Percent }
 
 // How many days ahead a trainee can see the chance of rain.
@@ -10,6 +11,16 @@ pub fn draw_chance(usual: Percent, day_before: Percent?) -> Percent {
   if day_before is some(chance) and Random.below(3) == 0 { return chance }
   spread = min(usual, 100 - usual)
   usual - spread + Random.below(2 * spread + 1)
+}
+
+pub fn draw(chance: Percent) -> Weather {
+  if Random.below(100) < chance { :rain } else { :dry }
+}
+
+test "it rains as often as the outlook says" {
+  wet_days = List.filled_by(5_000, _ => draw(30)).count(sky => sky is :rain)
+  expect 1_400 <= wet_days <= 1_600
+  expect draw(0) is :dry and draw(100) is :rain
 }
 
 test "the chance of rain averages the season's" {
