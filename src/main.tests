@@ -185,6 +185,7 @@ test "a production wraps with its last scene, and takes no more schedules" with 
     expect briefing.text_at("status") == "wrapped"
       and briefing.text_at("progress.pages_left") == "0"
     expect briefing.int_at("spent") == 4 * 1110 + 1 + 70 * 2 + 2 * 50
+    expect ann.get("{path}/cast").text_at("cast.0.chart") == "WWHW"
     expect ann.put("{path}/days/5/schedule", field_day).text_at("error") == "ended"
   })
 }
@@ -239,10 +240,25 @@ test "a night that's missed while the server is down is shot when it's back" wit
   })
 }
 
+test "neither another trainee nor the commission can reach a production" with scenarios {
+  with_server(() => {
+    path = start_short(sign_up("ann"), 0)
+    for other in [sign_up("bo"), log_in("commission")] {
+      for part in ["", "/days", "/cast"] { expect other.get("{path}{part}").status() == 404 }
+      expect other.put("{path}/days/1/schedule", field_day).status() == 404
+      expect other.delete("{path}/days/1/schedule").status() == 404
+      expect other.delete(path).status() == 404
+      expect other.get("/productions").int_at("productions.size") == 0
+    }
+  })
+}
+
 fn set_up_customer(name: Str) -> Customer {
   (owner, spare, commission) = (sign_up(name), log_in(name), log_in("commission"))
   path = start_production(owner, commission.post("/scripts", samples.short_json).text_at("id"))
-  expect owner.put("{path}/days/1/schedule", field_day).status() == 200
+  restoring = `{"scenes":[5,2],"restore":["shave"]}`
+  schedule = `{"plan":` + restoring + `,"fallback":` + restoring + "}"
+  expect owner.put("{path}/days/1/schedule", schedule).status() == 200
   Customer {
     people: [owner],
     staff: [commission],

@@ -5,8 +5,10 @@ import server/http { Created, Reply, Request, Response, SignedIn }
 import server/verbs { Verbs }
 import ./access
 import ./briefing { Briefing, Summary }
+import ./cast_report { CastReport }
 import ./day_report { DayReport }
 import ./production { Production }
+import ./script { Script }
 import ./state { database }
 
 pub fn add_routes(edit router: http.Router<Text>) {
@@ -14,6 +16,7 @@ pub fn add_routes(edit router: http.Router<Text>) {
   router.read("GET /productions", list)
   router.read("GET /productions/:id", show)
   router.read("GET /productions/:id/days", list_days)
+  router.read("GET /productions/:id/cast", show_cast)
   router.write("DELETE /productions/:id", abandon)
 }
 
@@ -44,21 +47,34 @@ fn list(caller: SignedIn<Text>, request: Request) -> Productions {
   })
 }
 
-fn show(caller: SignedIn<Text>, request: Request, id: Str) -> Briefing {
+// Replies with a report on one of the caller's productions.
+fn report<R: Owned + Copy>(
+  caller: SignedIn<Text>,
+  request: Request,
+  id: Str,
+  write_up: pure fn(Script, Production) -> R,
+) -> R {
   database.read(request, state => {
     game = access.production(state, access.viewer_for(caller), id)
-    Briefing.of(id, state.script_of(game), game)
+    write_up(state.script_of(game), game)
   })
+}
+
+fn show(caller: SignedIn<Text>, request: Request, id: Str) -> Briefing {
+  report(caller, request, id, (script, game) => Briefing.of(id, script, game))
 }
 
 data Days is Json { days: List<DayReport> }
 
 fn list_days(caller: SignedIn<Text>, request: Request, id: Str) -> Days {
-  database.read(request, state => {
-    game = access.production(state, access.viewer_for(caller), id)
-    (script, days) = (state.script_of(game), game.diary.days)
+  report(caller, request, id, (script, game) => {
+    days = game.diary.days
     Days { days: List.filled_by(days.size, at => DayReport.at(script, days, at)) }
   })
+}
+
+fn show_cast(caller: SignedIn<Text>, request: Request, id: Str) -> CastReport {
+  report(caller, request, id, (script, game) => CastReport.of(script, game.diary))
 }
 
 fn abandon(caller: SignedIn<Text>, request: Request, id: Str) -> Response {
