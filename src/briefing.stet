@@ -7,6 +7,7 @@ import ./daylight
 import ./diary { Diary }
 import ./production { Production, Schedule }
 import ./script { DayNumber, Light, Percent, SceneNumber, Script, shooting_days }
+import ./stripboard { Strip }
 
 pub type Status = shooting | wrapped | out_of_days
 
@@ -92,6 +93,7 @@ pub data Briefing is Json {
   summary: format.Flat<Summary>,
   progress: Progress,
   last_day: DayReport?,
+  warnings: List<Strip>,
   tomorrow: Tomorrow?,
 }
 
@@ -101,9 +103,10 @@ pub fn Briefing.of(id: Str, script: Script, game: Production) -> Briefing {
     summary: format.Flat(Summary.of(id, script, game)),
     progress: Progress.of(script, game.diary),
     last_day: if days.is_empty() { none } else { DayReport.at(script, days, days.size - 1) },
+    warnings: stripboard.warnings(script, game.diary),
     tomorrow: game.diary.tomorrow(script).map(day => Tomorrow {
       day,
-      earliest_call: ClockTime(game.diary.earliest_call()),
+      earliest_call: ClockTime(game.diary.earliest_call_on(day)),
       outlook: outlook(script, game, day),
       posted: game.posted.map(schedule => Quote.of(script, game.diary, schedule)),
     }),

@@ -54,12 +54,12 @@ pub fn Diary.tomorrow(self, script: Script) -> DayNumber? {
   if @scenes_left(script).is_empty() { none } else { DayNumber.of(@days.size + 1) }
 }
 
-// After a very late wrap this is past midnight, and tomorrow has to be a day off.
-pub fn Diary.earliest_call(self) -> Int {
+// After a very late wrap this is past midnight, and that day has to be a day off.
+pub fn Diary.earliest_call_on(self, day: DayNumber) -> Int {
   var earliest = first_call
-  for at, day in @days {
-    work = day.work else continue
-    earliest = max(earliest, work.wrap + rest_minutes - (@days.size - at) * minutes_per_day)
+  for at, earlier in @days {
+    work = earlier.work else continue
+    earliest = max(earliest, work.wrap + rest_minutes - (day - 1 - at) * minutes_per_day)
   }
 
   earliest
@@ -101,7 +101,7 @@ fn Diary.rested_timetable(self, script: Script, sheet: CallSheet) -> Timetable? 
   require @days.size < shooting_days
 
   if sheet.scenes.is_empty() { return none }
-  earliest = @earliest_call()
+  earliest = @earliest_call_on(@days.size + 1)
   if sheet.call < earliest { fail Refusal.too_little_rest(ClockTime(earliest)) }
   timetable.lay_out(script, @days.size + 1, sheet.call, sheet.scenes)
 }

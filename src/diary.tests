@@ -11,9 +11,9 @@ test "the next call is at least twelve hours after the wrap" {
 
 test "a day off is always allowed, and counts as rest" {
   var diary = diary_after([sheet("23:59", [1, 2])])
-  expect diary.earliest_call() == at("17:19")
+  expect diary.earliest_call_on(2) == at("17:19")
   diary.shoot(short(), day_off, :dry)
-  expect diary.days[1].work is none and diary.earliest_call() == at("04:00")
+  expect diary.days[1].work is none and diary.earliest_call_on(3) == at("04:00")
 }
 
 test "a scene is in the script, and is shot once" {

@@ -174,6 +174,18 @@ const whole_short = [
   `{"call":"05:30","scenes":[6,7]}`,
 ]
 
+test "a trainee is warned of scenes that are running out of dates" with scenarios {
+  with_server(() => {
+    ann = sign_up("ann")
+    path = start_short(ann, 0)
+    play(ann, path, List.filled(3, `{"scenes":[]}`))
+    expect ann.get(path).json_at("warnings.0")
+      == `{"scene":7,"warning":"last_date","dates":[5],"is_outdoors":false,"waits_for":[4,5],"restore":[]}`
+    expect ann.get(path).int_at("warnings.size") == 2
+    expect ann.get("{path}/scenes").int_at("scenes.size") == 8
+  })
+}
+
 test "a production wraps with its last scene, and takes no more schedules" with scenarios {
   with_server(() => {
     ann = sign_up("ann")
@@ -244,7 +256,10 @@ test "neither another trainee nor the commission can reach a production" with sc
   with_server(() => {
     path = start_short(sign_up("ann"), 0)
     for other in [sign_up("bo"), log_in("commission")] {
-      for part in ["", "/days", "/cast"] { expect other.get("{path}{part}").status() == 404 }
+      for part in ["", "/days", "/cast", "/scenes"] {
+        expect other.get("{path}{part}").status() == 404
+      }
+
       expect other.put("{path}/days/1/schedule", field_day).status() == 404
       expect other.delete("{path}/days/1/schedule").status() == 404
       expect other.delete(path).status() == 404

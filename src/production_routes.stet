@@ -10,6 +10,7 @@ import ./day_report { DayReport }
 import ./production { Production }
 import ./script { Script }
 import ./state { database }
+import ./stripboard { Strip }
 
 pub fn add_routes(edit router: http.Router<Text>) {
   router.write("POST /productions", start)
@@ -17,6 +18,7 @@ pub fn add_routes(edit router: http.Router<Text>) {
   router.read("GET /productions/:id", show)
   router.read("GET /productions/:id/days", list_days)
   router.read("GET /productions/:id/cast", show_cast)
+  router.read("GET /productions/:id/scenes", list_scenes)
   router.write("DELETE /productions/:id", abandon)
 }
 
@@ -75,6 +77,14 @@ fn list_days(caller: SignedIn<Text>, request: Request, id: Str) -> Days {
 
 fn show_cast(caller: SignedIn<Text>, request: Request, id: Str) -> CastReport {
   report(caller, request, id, (script, game) => CastReport.of(script, game.diary))
+}
+
+data Board is Json { scenes: List<Strip> }
+
+fn list_scenes(caller: SignedIn<Text>, request: Request, id: Str) -> Board {
+  report(caller, request, id, (script, game) => Board {
+    scenes: stripboard.strips(script, game.diary),
+  })
 }
 
 fn abandon(caller: SignedIn<Text>, request: Request, id: Str) -> Response {

@@ -25,6 +25,11 @@ data Spot { east: Kilometers, north: Kilometers }
 
 const base = Spot { east: 0, north: 0 }
 
+fn Spot.of(script: Script, scene: Scene) -> Spot {
+  place = script.place(scene.place)
+  Spot { east: place.east_km, north: place.north_km }
+}
+
 // The roads run only east to west and north to south.
 fn Spot.km_to(self, other: Spot) -> Int {
   (@east - other.east).abs() + (@north - other.north).abs()
@@ -39,8 +44,7 @@ pub fn Unit.new(day: DayNumber, call: Call) -> Unit {
 
 // Drives to the scene, waits for its light and shoots it. If that's refused, the unit stays put.
 pub fn Unit.shoot(edit self, script: Script, scene: Scene) -> Slot {
-  place = script.place(scene.place)
-  spot = Spot { east: place.east_km, north: place.north_km }
+  spot = Spot.of(script, scene)
   light = daylight.window(script.season, @day, scene.light)
   start = max(@now + @at.km_to(spot) * minutes_per_km, light.opens)
   end = start + scene.minutes
@@ -57,6 +61,13 @@ pub fn Unit.shoot(edit self, script: Script, scene: Scene) -> Slot {
 
 // When the unit would be back at the base, if it left now.
 pub fn Unit.wrap(self) -> Int { @now + @at.km_to(base) * minutes_per_km }
+
+// The call that starts the day with this scene as soon as possible, without waiting for its light.
+// Returns none if the unit is resting until after midnight.
+pub fn call_for(script: Script, day: DayNumber, scene: Scene, earliest_call: Int) -> Call? {
+  drive = base.km_to(Spot.of(script, scene)) * minutes_per_km
+  Call.of(max(earliest_call, daylight.window(script.season, day, scene.light).opens - drive))
+}
 
 pub fn lay_out(script: Script, day: DayNumber, call: Call, scenes: [SceneNumber]) -> Timetable {
   var unit = Unit(day, call), slots = List<Slot>()

@@ -1,0 +1,89 @@
+// The scenes that are left, with the dates on which each could still be shot.
+import json { Json }
+import ./continuity
+import ./daylight
+import ./diary as diaries { Diary }
+import ./script { DayNumber, Label, Scene, SceneNumber, Script, shooting_days }
+import ./timetable { Unit }
+
+pub type Warning = no_dates_left | last_date | few_dates
+
+// `dates` supposes dry weather, and that nothing else competes for the day.
+pub data Strip is Json {
+  scene: SceneNumber,
+  warning: Warning?,
+  dates: List<DayNumber>,
+  is_outdoors: Bool,
+  waits_for: List<SceneNumber>,  // scenes with a change that has to come first
+  restore: List<Label>,          // changes that now have to be undone for it
+}
+
+// Rain may take some of an outdoor scene's dates, so it gets its warning sooner.
+table warning_for(dates: Int, is_outdoors: Bool) -> Warning? {
+  0     | _    => :no_dates_left
+  1     | _    => :last_date
+  2..=3 | _    => :few_dates
+  4..=5 | true => :few_dates
+  _     | _    => none
+}
+
+// A day on which a scene could be shot, and the soonest that it could end then.
+data Chance { day: DayNumber, end: Int }
+
+pub fn strips(script: Script, diary: Diary) -> List<Strip> {
+  shot = diary.shot_scenes()
+  var board = List<Strip>(), first_chances = Map<SceneNumber, Chance>()
+
+  // A scene only waits for earlier ones, so their chances are known by the time that it's reached.
+  for number in diary.scenes_left(script) {
+    scene = script.scene(number)
+    waits_for = continuity.awaited(script, shot, scene).map(change => change.scene)
+    var dates = List<DayNumber>()
+    for day in diary.days.size + 1..=shooting_days {
+      end = soonest_end(script, diary, scene, day, waits_for, first_chances) else continue
+      if dates.is_empty() { first_chances[number] = Chance { day, end } }
+      dates.push(day)
+    }
+
+    is_outdoors = not script.place(scene.place).is_indoors
+    board.push(Strip {
+      scene: number,
+      warning: warning_for(dates.size, is_outdoors),
+      dates,
+      is_outdoors,
+      waits_for: Set.of(waits_for).keys(),
+      restore: continuity.to_restore(script, shot, scene).map(change => change.id),
+    })
+  }
+
+  board
+}
+
+// The strips that have a warning, with the most pressing first.
+pub fn warnings(script: Script, diary: Diary) -> List<Strip> {
+  strips(script, diary)
+    .filter(strip => strip.warning is not none)
+    .sorted_by(strip => (strip.dates.size, strip.dates.last() else 0))
+}
+
+// Returns none if the scene can't be shot that day.
+fn soonest_end(
+  script: Script,
+  diary: Diary,
+  scene: Scene,
+  day: DayNumber,
+  waits_for: [SceneNumber],
+  first_chances: Map<SceneNumber, Chance>,
+) -> Int? {
+  if diaries.obstacle(script, scene, day, :dry) is not none { return none }
+  call = try timetable.call_for(script, day, scene, diary.earliest_call_on(day))
+  var unit = Unit(day, call)
+  var end: Int = (unit.shoot(script, scene) catch _ { return none }).end
+  for number in waits_for {
+    first = try first_chances.get(number)
+    if day < first.day { return none }
+    if day == first.day { end = max(end, first.end + scene.minutes) }
+  }
+
+  if end <= daylight.window(script.season, day, scene.light).closes { end } else { none }
+}
