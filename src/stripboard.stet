@@ -76,7 +76,7 @@ fn soonest_end(
   first_chances: Map<SceneNumber, Chance>,
 ) -> Int? {
   if diaries.obstacle(script, scene, day, :dry) is not none { return none }
-  call = try timetable.call_for(script, day, scene, diary.earliest_call_on(day))
+  call = try timetable.call_for(script, day, [scene.number], diary.earliest_call_on(day))
   var unit = Unit(day, call)
   var end: Int = (unit.shoot(script, scene) catch _ { return none }).end
   for number in waits_for {

@@ -62,11 +62,26 @@ pub fn Unit.shoot(edit self, script: Script, scene: Scene) -> Slot {
 // When the unit would be back at the base, if it left now.
 pub fn Unit.wrap(self) -> Int { @now + @at.km_to(base) * minutes_per_km }
 
-// The call that starts the day with this scene as soon as possible, without waiting for its light.
-// Returns none if the unit is resting until after midnight.
-pub fn call_for(script: Script, day: DayNumber, scene: Scene, earliest_call: Int) -> Call? {
-  drive = base.km_to(Spot.of(script, scene)) * minutes_per_km
-  Call.of(max(earliest_call, daylight.window(script.season, day, scene.light).opens - drive))
+// The earliest call that keeps the unit waiting for its light as little as these scenes allow.
+// Returns none if that's after midnight.
+pub fn call_for(
+  script: Script,
+  day: DayNumber,
+  scenes: [SceneNumber],
+  earliest_call: Int,
+) -> Call? {
+  var without_waiting = 0, latest = minutes_per_day, busy_minutes = 0, at = base
+  for number in scenes {
+    scene = script.scene(number)
+    (spot, light) = (Spot.of(script, scene), daylight.window(script.season, day, scene.light))
+    busy_minutes += at.km_to(spot) * minutes_per_km
+    without_waiting = max(without_waiting, light.opens - busy_minutes)
+    busy_minutes += scene.minutes
+    latest = min(latest, light.closes - busy_minutes)
+    at = spot
+  }
+
+  Call.of(max(earliest_call, min(without_waiting, latest)))
 }
 
 pub fn lay_out(script: Script, day: DayNumber, call: Call, scenes: [SceneNumber]) -> Timetable {

@@ -50,3 +50,10 @@ test "overtime starts after ten hours, and a begun quarter counts" {
   )
   expect overtime == [0, 0, 1, 1, 2, 16]
 }
+
+test "the best call avoids waiting, unless that would miss an earlier scene's light" {
+  expect call_for(samples.short(), 1, [1, 3], at("04:00")) == at("04:30")
+  expect call_for(samples.short(), 1, [1, 3], at("09:00")) == at("09:00")
+  expect call_for(samples.short(), 1, [6, 8], at("04:00")) == at("06:15")
+  expect call_for(samples.short(), 1, [1], at("24:00")) is none
+}

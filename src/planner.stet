@@ -1,0 +1,129 @@
+// An ordinary assistant director, whose plan for the rest of the shoot is what the forecast prices.
+// They take the most pressing scenes first and give no thought to idle actors, so a trainee can do
+// better. They only propose: every day goes through the diary's rules, like a trainee's.
+import ./continuity
+import ./diary as diaries { CallSheet, Diary, Weather, day_off }
+import ./script { DayNumber, Light, Scene, SceneNumber, Script }
+import ./stripboard
+import ./timetable { longest_minutes }
+
+// Returns the diary as it would end. `wet_days` are taken to be rained on and the others to be dry,
+// and a day runs past `usual_minutes` only for a scene that can't wait.
+pub fn finish(
+  script: Script,
+  take diary: Diary,
+  wet_days: [DayNumber],
+  usual_minutes: Int,
+) -> Diary {
+  dates = useful_dates(script, diary, wet_days)
+  while diary.tomorrow(script) is some(day) {
+    weather: Weather = if wet_days.has(day) { :rain } else { :dry }
+    sheet = plan_day(script, diary, day, weather, dates, usual_minutes)
+    diary.shoot(script, sheet, weather) catch _ { panic("the planner rehearses each sheet") }
+  }
+
+  diary
+}
+
+// Each scene's possible dates, less those that are too wet, or too late for a scene that waits for
+// it.
+fn useful_dates(
+  script: Script,
+  diary: Diary,
+  wet_days: [DayNumber],
+) -> Map<SceneNumber, List<DayNumber>> {
+  strips = stripboard.strips(script, diary)
+  var dates = Map.of(strips, strip => {
+    (strip.scene, strip.dates.filter(day => not (strip.is_outdoors and wet_days.has(day))))
+  })
+
+  for _, strip in reverse strips {
+    last = dates[strip.scene].last() else continue
+
+    // A day's margin, since the two scenes may not fit in one day.
+    for earlier in strip.waits_for { dates[earlier].retain(day => day < last) }
+  }
+
+  dates
+}
+
+fn plan_day(
+  script: Script,
+  diary: Diary,
+  day: DayNumber,
+  weather: Weather,
+  dates: Map<SceneNumber, List<DayNumber>>,
+  usual_minutes: Int,
+) -> CallSheet {
+  candidates = diary.scenes_left(script)
+    .filter(number => diaries.obstacle(script, script.scene(number), day, weather) is none)
+    .map(number => (dates[number].count(date => date > day), number))
+    .sorted()
+
+  var sheet = day_off, to_shoot = diary.scenes_left(script)
+  for (later_dates, number) in candidates {
+    can_wait = later_dates > 0
+    if can_wait and would_strand(script, number, to_shoot, dates, day) { continue }
+    limit = if can_wait and not sheet.scenes.is_empty() { usual_minutes } else { longest_minutes }
+    picked = copy sheet.scenes + [number]
+    sheet = fit(script, diary, day, weather, picked, limit) else continue
+    to_shoot.retain(other => other != number)
+  }
+
+  sheet
+}
+
+// Whether the scene makes a change while another, which still has dates, needs the old look.
+fn would_strand(
+  script: Script,
+  number: SceneNumber,
+  to_shoot: [SceneNumber],
+  dates: Map<SceneNumber, List<DayNumber>>,
+  day: DayNumber,
+) -> Bool {
+  script.changes.any(
+    change => change.scene == number and to_shoot.any(other => {
+      continuity.needs_old_look(script.scene(other), change)
+        and dates[other].any(date => date >= day)
+    })
+  )
+}
+
+table turn(light: Light) -> Int {
+  :dawn  => 0
+  :day   => 1
+  :any   => 2
+  :dusk  => 3
+  :night => 4
+}
+
+// Scenes follow the sun. In the same light, changes come last and the others keep to one place.
+fn running_order(script: Script, scene: Scene) -> (Int, Bool, Text, Int) {
+  (
+    turn(scene.light),
+    script.changes.any(change => change.scene == scene.number),
+    scene.place,
+    scene.number,
+  )
+}
+
+// Returns a call sheet for these scenes, or none if they don't fit in a day of `limit` minutes.
+fn fit(
+  script: Script,
+  diary: Diary,
+  day: DayNumber,
+  weather: Weather,
+  picked: [SceneNumber],
+  limit: Int,
+) -> CallSheet? {
+  if picked.sum(number => Int(script.scene(number).minutes)) > limit { return none }
+  scenes = picked.sorted_by(number => running_order(script, script.scene(number)))
+  call = try timetable.call_for(script, day, scenes, diary.earliest_call_on(day))
+  hours = timetable.lay_out(script, day, call, scenes) catch _ { return none }
+  if hours.wrap - call > limit { return none }
+
+  restore = continuity.restorations(script, diary.shot_scenes(), scenes)
+  sheet = CallSheet { call, scenes, restore }
+  _ = diary.rehearse(script, sheet, weather) catch _ { return none }
+  sheet
+}
