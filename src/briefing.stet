@@ -5,6 +5,7 @@ import ./clock_time { ClockTime }
 import ./day_report { DayReport, pages }
 import ./daylight
 import ./diary { Diary }
+import ./forecast { Forecast }
 import ./production { Production, Schedule }
 import ./script { DayNumber, Light, Percent, SceneNumber, Script, shooting_days }
 import ./stripboard { Strip }
@@ -93,16 +94,21 @@ pub data Briefing is Json {
   summary: format.Flat<Summary>,
   progress: Progress,
   last_day: DayReport?,
+  forecast: Forecast,
+  previous_forecast_total: Int?,
   warnings: List<Strip>,
   tomorrow: Tomorrow?,
 }
 
 pub fn Briefing.of(id: Str, script: Script, game: Production) -> Briefing {
   days = game.diary.days
+  yesterday = Size.of(days.size - 1)
   Briefing {
     summary: format.Flat(Summary.of(id, script, game)),
     progress: Progress.of(script, game.diary),
-    last_day: if days.is_empty() { none } else { DayReport.at(script, days, days.size - 1) },
+    last_day: yesterday.map(at => DayReport.at(script, days, at)),
+    forecast: game.forecast_after(script, days.size),
+    previous_forecast_total: yesterday.map(count => game.forecast_after(script, count).total),
     warnings: stripboard.warnings(script, game.diary),
     tomorrow: game.diary.tomorrow(script).map(day => Tomorrow {
       day,

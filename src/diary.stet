@@ -36,6 +36,13 @@ pub Diary is store.Row
 
 pub fn Diary.new() -> Diary { Diary {} }
 
+// The diary as it was after this many days.
+pub fn Diary.as_of(self, days_shot: Size) -> Diary {
+  require days_shot <= @days.size
+
+  Diary { days: copy @days[..days_shot] }
+}
+
 pub fn Diary.shot_scenes(self) -> List<SceneNumber> { @days.flat_map(day => day.scenes) }
 
 pub fn Diary.scenes_left(self, script: Script) -> List<SceneNumber> {

@@ -186,6 +186,22 @@ test "a trainee is warned of scenes that are running out of dates" with scenario
   })
 }
 
+test "each morning's forecast is set beside the one before" with scenarios {
+  with_server(() => {
+    ann = sign_up("ann")
+    path = start_short(ann, 40)
+    var previous = ann.get(path).int_at("forecast.total")
+    for _ in 0..4 {
+      play(ann, path, [`{"scenes":[]}`])
+      briefing = ann.get(path)
+      expect briefing.int_at("previous_forecast_total") == previous
+      previous = briefing.int_at("forecast.total")
+    }
+
+    expect ann.get(path).int_at("forecast.unshot_penalty") > 0
+  })
+}
+
 test "a production wraps with its last scene, and takes no more schedules" with scenarios {
   with_server(() => {
     ann = sign_up("ann")
@@ -197,6 +213,7 @@ test "a production wraps with its last scene, and takes no more schedules" with 
     expect briefing.text_at("status") == "wrapped"
       and briefing.text_at("progress.pages_left") == "0"
     expect briefing.int_at("spent") == 4 * 1110 + 1 + 70 * 2 + 2 * 50
+    expect briefing.int_at("forecast.total") == briefing.int_at("spent")
     expect ann.get("{path}/cast").text_at("cast.0.chart") == "WWHW"
     expect ann.put("{path}/days/5/schedule", field_day).text_at("error") == "ended"
   })

@@ -25,8 +25,8 @@ pub fn finish(
   diary
 }
 
-// Each scene's possible dates, less those that are too wet, or too late for a scene that waits for
-// it.
+// Each scene's possible dates, less those that are too wet, too late for a scene that waits for it,
+// or after its look has to go.
 fn useful_dates(
   script: Script,
   diary: Diary,
@@ -42,6 +42,12 @@ fn useful_dates(
 
     // A day's margin, since the two scenes may not fit in one day.
     for earlier in strip.waits_for { dates[earlier].retain(day => day < last) }
+    for other in strips {
+      if is_stranded_by(script, other.scene, strip.scene)
+          and dates[other.scene].any(day => day <= last) {
+        dates[other.scene].retain(day => day <= last)
+      }
+    }
   }
 
   dates
@@ -60,10 +66,17 @@ fn plan_day(
     .map(number => (dates[number].count(date => date > day), number))
     .sorted()
 
+  // The second pass takes changes that the first held back for scenes that it then picked.
   var sheet = day_off, to_shoot = diary.scenes_left(script)
-  for (later_dates, number) in candidates {
+  for (later_dates, number) in candidates
+      + candidates.filter(((_, number)) => makes_change(script, number)) {
+    if not to_shoot.has(number) { continue }
     can_wait = later_dates > 0
-    if can_wait and would_strand(script, number, to_shoot, dates, day) { continue }
+    strands = to_shoot.any(other => {
+      is_stranded_by(script, other, number) and dates[other].any(date => date >= day)
+    })
+
+    if can_wait and strands { continue }
     limit = if can_wait and not sheet.scenes.is_empty() { usual_minutes } else { longest_minutes }
     picked = copy sheet.scenes + [number]
     sheet = fit(script, diary, day, weather, picked, limit) else continue
@@ -73,20 +86,15 @@ fn plan_day(
   sheet
 }
 
-// Whether the scene makes a change while another, which still has dates, needs the old look.
-fn would_strand(
-  script: Script,
-  number: SceneNumber,
-  to_shoot: [SceneNumber],
-  dates: Map<SceneNumber, List<DayNumber>>,
-  day: DayNumber,
-) -> Bool {
-  script.changes.any(
-    change => change.scene == number and to_shoot.any(other => {
-      continuity.needs_old_look(script.scene(other), change)
-        and dates[other].any(date => date >= day)
-    })
-  )
+fn makes_change(script: Script, number: SceneNumber) -> Bool {
+  script.changes.any(change => change.scene == number)
+}
+
+// Whether the scene needs a look that's changed in the scene `event`.
+fn is_stranded_by(script: Script, number: SceneNumber, event: SceneNumber) -> Bool {
+  script.changes.any(change => {
+    change.scene == event and continuity.needs_old_look(script.scene(number), change)
+  })
 }
 
 table turn(light: Light) -> Int {
@@ -99,12 +107,7 @@ table turn(light: Light) -> Int {
 
 // Scenes follow the sun. In the same light, changes come last and the others keep to one place.
 fn running_order(script: Script, scene: Scene) -> (Int, Bool, Text, Int) {
-  (
-    turn(scene.light),
-    script.changes.any(change => change.scene == scene.number),
-    scene.place,
-    scene.number,
-  )
+  (turn(scene.light), makes_change(script, scene.number), scene.place, scene.number)
 }
 
 // Returns a call sheet for these scenes, or none if they don't fit in a day of `limit` minutes.

@@ -1,6 +1,7 @@
 // One trainee's game.
 import server/store
 import ./diary { CallSheet, Day, Diary, Weather }
+import ./forecast { Forecast }
 import ./refusal { Refusal }
 import ./script { DayNumber, Percent, Script, shooting_days }
 import ./weather
@@ -36,6 +37,12 @@ pub fn Production.new(script_id: Str, script: Script) -> Production {
 
 // Returns none for a day that's too far off to say.
 pub fn Production.rain_chance(self, day: DayNumber) -> Percent? { @rain_chances.get(day - 1) }
+
+// The forecast as it stood after this many days, from what the trainee could see then.
+pub fn Production.forecast_after(self, script: Script, days_shot: Size) -> Forecast {
+  outlook = @rain_chances.first_items(days_shot + weather.days_ahead)
+  Forecast.of(script, @diary.as_of(days_shot), outlook)
+}
 
 // Accepts a schedule only if it can be shot in either weather, so the night has nothing to refuse.
 pub fn Production.post(edit self, script: Script, schedule: Schedule) {

@@ -43,7 +43,9 @@ pub fn short() -> Script {
 
 const low_water_json: Str = embed "low_water.json"
 
-pub fn low_water() -> Script { json.try_decode<Script>(low_water_json) else panic("that is a script") }
+pub fn low_water() -> Script {
+  json.try_decode<Script>(low_water_json) else panic("that is a script")
+}
 
 pub fn at(time: Str) -> Int { (ClockTime.read(time) else panic("that's a time")).minute }
 

@@ -1,0 +1,23 @@
+import ./diary { day_off }
+import ./samples { diary_after, sheet, short }
+
+test "the forecast for a production that has ended is its final account" {
+  forecast = Forecast.of(short(), diary_after([sheet("08:00", [1])] + List.filled(19, day_off)), [])
+  expect forecast.shooting.total == 20 * 1000 + 100
+  expect forecast.unshot_scenes == [2, 3, 4, 5, 6, 7, 8] and forecast.unshot_penalty == 37 * 500
+  expect forecast.total == 38_600 and forecast.under_budget == -18_600 and forecast.last_day == 20
+}
+
+test "burning the barn too soon puts its restoration in the forecast" {
+  careful = Forecast.of(short(), diary_after([sheet("15:00", [2, 4])]), [])
+  hasty = Forecast.of(short(), diary_after([sheet("18:00", [4])]), [])
+  expect careful.shooting.items.value.restoration == 0
+    and hasty.shooting.items.value.restoration == 3000
+  expect hasty.total > careful.total
+}
+
+test "likely rain on an outdoor scene's last dates shows as unshot pages" {
+  diary = diary_after([day_off, day_off])
+  expect not Forecast.of(short(), diary, [0, 0, 50, 50, 49]).unshot_scenes.has(6)
+  expect Forecast.of(short(), diary, [0, 0, 50, 50, 50]).unshot_scenes.has(6)
+}
