@@ -1,3 +1,6 @@
+import random
+import ./invented { invent_script, invent_sheet }
+import ./model { Model }
 import ./samples { at, diary_after, sheet, short }
 
 test "the next call is at least twelve hours after the wrap" {
@@ -50,4 +53,25 @@ test "a day's bill has the crew, the cast, the driving and the overtime" {
   expect diary.days[0].costs == Costs { crew: 1000, cast_working: 110, travel: 60, overtime: 250 }
   expect diary.days[1].costs == Costs { crew: 1000 }
   expect diary.spent().total() == 1420 + 1000 + 1020
+}
+
+test "the diary allows and charges just what a plain model does" (seed: u32) {
+  var rng = random.new(seed), diary = Diary(), model = Model {}
+  script = invent_script(edit rng)
+  expect script.flaw() is none
+  while diary.tomorrow(script) is not none {
+    sheet_today = if rng.chance(0.04) { day_off } else { invent_sheet(edit rng, script) }
+    weather: Weather = if rng.chance(0.3) { :rain } else { :dry }
+    expected = model.after(script, sheet_today, weather is :rain)
+    diary.shoot(script, sheet_today, weather) catch _ {
+      expect expected is none
+      continue
+    }
+
+    model = expected else panic("the model refuses this day")
+    expect diary.spent().total() == model.spent(script)
+    for actor in script.actors {
+      expect payroll.paid_days(diary.days, actor.id) == model.paid_days(actor.id)
+    }
+  }
 }

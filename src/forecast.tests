@@ -1,5 +1,8 @@
+import random
 import ./diary { day_off }
+import ./invented { invent_script, invent_sheet }
 import ./samples { diary_after, sheet, short }
+import ./stripboard
 
 test "the forecast for a production that has ended is its final account" {
   forecast = Forecast.of(short(), diary_after([sheet("08:00", [1])] + List.filled(19, day_off)), [])
@@ -20,4 +23,19 @@ test "likely rain on an outdoor scene's last dates shows as unshot pages" {
   diary = diary_after([day_off, day_off])
   expect not Forecast.of(short(), diary, [0, 0, 50, 50, 49]).unshot_scenes.has(6)
   expect Forecast.of(short(), diary, [0, 0, 50, 50, 50]).unshot_scenes.has(6)
+}
+
+test "a forecast is never below what's been spent and what has to be" (seed: u32) {
+  var rng = random.new(seed), diary = Diary()
+  script = invent_script(edit rng)
+  for _ in 0..rng.below(20) {
+    diary.shoot(script, invent_sheet(edit rng, script), :dry) catch _ {}
+  }
+
+  forecast = Forecast.of(script, diary, List.filled_by(20, _ => rng.below(70)))
+  expect forecast.total
+    >= diary.spent().total() + (forecast.last_day - diary.days.size) * script.rates.crew_day
+  for strip in stripboard.strips(script, diary) {
+    if strip.dates.is_empty() { expect forecast.unshot_scenes.has(strip.scene) }
+  }
 }

@@ -1,4 +1,7 @@
-import ./diary { day_off }
+import random
+import ./diary { CallSheet, day_off }
+import ./invented { invent_script, invent_sheet }
+import ./planner
 import ./samples { diary_after, sheet, short }
 
 fn strip_of(diary: Diary, scene: SceneNumber) -> Strip {
@@ -41,4 +44,47 @@ test "a stranded scene keeps its dates, and says what to restore" {
 
 test "the most pressing warning comes first" {
   expect warnings(short(), after_days_off(3)).map(strip => strip.scene) == [7, 6]
+}
+
+// Each scene has to have been shot on a date that every earlier morning's board offered for it.
+fn expect_boards_foresaw(script: Script, ended: Diary) {
+  for days_shot in 0..ended.days.size {
+    for strip in strips(script, ended.as_of(days_shot)) {
+      at = ended.days.find_where(day => day.scenes.has(strip.scene)) else continue
+      expect strip.dates.has(at + 1)
+    }
+  }
+}
+
+test "no date is called impossible when the scene can be shot on it" (seed: u32) {
+  var rng = random.new(seed), diary = Diary()
+  script = invent_script(edit rng)
+  while diary.tomorrow(script) is not none {
+    sheet_today = if rng.chance(0.02) { day_off } else { invent_sheet(edit rng, script) }
+    diary.shoot(script, sheet_today, :dry) catch _ {}
+  }
+
+  expect_boards_foresaw(script, diary)
+  expect_boards_foresaw(script, planner.finish(script, Diary(), [], 14 * 60))
+}
+
+test "a scene that waits for nothing is offered tomorrow just if some call would do" (seed: u32) {
+  var rng = random.new(seed), diary = Diary()
+  script = invent_script(edit rng)
+  for _ in 0..15 {
+    diary.shoot(script, invent_sheet(edit rng, script), :dry) catch _ {}
+  }
+
+  tomorrow = diary.tomorrow(script) else return
+  strip = rng.choice(strips(script, diary).filter(each_strip => each_strip.waits_for.is_empty()))
+    else return
+  var can_be_shot = false
+  for call in 4 * 60..24 * 60 {
+    alone = CallSheet { call, scenes: [strip.scene], restore: strip.restore }
+    _ = diary.rehearse(script, alone, :dry) catch _ { continue }
+    can_be_shot = true
+    break
+  }
+
+  expect strip.dates.has(tomorrow) == can_be_shot
 }
