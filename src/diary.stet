@@ -32,6 +32,22 @@ pub data Day {
 }
 
 pub type Diary { pub readonly days: List<Day> = [] } where days.size <= shooting_days
+  // There are twelve hours between any day's wrap and every later day's call.
+  claim every later in 0..@days.size {
+    every earlier in 0..later {
+      if @days[earlier].work is some(first) and @days[later].work is some(second) {
+        (later - earlier) * 24 * 60 + second.call - first.wrap >= 12 * 60
+      }
+    }
+  }
+  // No scene is shot twice.
+  claim every later in 0..@days.size {
+    every at, number in @days[later].scenes {
+      not @days[later].scenes[..at].has(number)
+        and every earlier in 0..later { not @days[earlier].scenes.has(number) }
+    }
+  }
+
 pub Diary is store.Row
 
 pub fn Diary.new() -> Diary { Diary {} }
@@ -63,6 +79,10 @@ pub fn Diary.tomorrow(self, script: Script) -> DayNumber? {
 
 // After a very late wrap this is past midnight, and that day has to be a day off.
 pub fn Diary.earliest_call_on(self, day: DayNumber) -> Int {
+  claim every at, earlier in @days {
+    if earlier.work is some(work) { (day - 1 - at) * 24 * 60 + result - work.wrap >= 12 * 60 }
+  }
+
   var earliest = first_call
   for at, earlier in @days {
     work = earlier.work else continue
@@ -84,9 +104,22 @@ pub fn obstacle(script: Script, scene: Scene, day: DayNumber, weather: Weather) 
   none
 }
 
+spec fn Diary.is_rested_by(self, call: Int) -> Bool {
+  every at, day in @days {
+    if day.work is some(work) { (@days.size - at) * 24 * 60 + call - work.wrap >= 12 * 60 }
+  }
+}
+
+spec fn Diary.are_new(self, scenes: [SceneNumber]) -> Bool {
+  every at, number in scenes {
+    not scenes[..at].has(number) and every day in @days { not day.scenes.has(number) }
+  }
+}
+
 // Fails unless each of the scenes can be shot tomorrow, leaving aside the hours.
 fn Diary.check_scenes(self, script: Script, sheet: CallSheet, weather: Weather) {
   require @days.size < shooting_days
+  claim if succeeds { @are_new(sheet.scenes) }
 
   var shot = @shot_scenes()
   for number in sheet.scenes {
@@ -106,6 +139,7 @@ fn Diary.check_scenes(self, script: Script, sheet: CallSheet, weather: Weather) 
 
 fn Diary.rested_timetable(self, script: Script, sheet: CallSheet) -> Timetable? {
   require @days.size < shooting_days
+  claim if succeeds and result is some(work) { @is_rested_by(work.call) }
 
   if sheet.scenes.is_empty() { return none }
   earliest = @earliest_call_on(@days.size + 1)
@@ -116,6 +150,8 @@ fn Diary.rested_timetable(self, script: Script, sheet: CallSheet) -> Timetable? 
 // Works out what tomorrow would be with this call sheet and weather, or fails with a Refusal.
 pub fn Diary.rehearse(self, script: Script, sheet: CallSheet, weather: Weather) -> Day {
   require @days.size < shooting_days
+  claim if succeeds { @are_new(result.scenes) }
+  claim if succeeds and result.work is some(work) { @is_rested_by(work.call) }
 
   @check_scenes(script, sheet, weather)
   work = @rested_timetable(script, sheet)

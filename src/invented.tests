@@ -2,7 +2,9 @@
 import random { Rng }
 import ./clock_time { ClockTime }
 import ./diary { CallSheet }
-import ./script { Actor, Change, Days, Label, Light, Place, Rates, Scene, SceneNumber, Script, Season, Subject }
+import ./script {
+  Actor, Change, Days, Label, Light, Place, Rates, Scene, SceneNumber, Script, Season, Subject,
+}
 
 const actor_ids: List<Label> = ["a", "b", "c"]
 const place_ids: List<Text> = ["p", "q", "r"]
@@ -47,7 +49,12 @@ pub fn invent_script(edit rng: Rng) -> Script {
       drift_minutes: rng.between(-3, 3),
       rain_percent: 40,
     },
-    actors: actor_ids.map(id => Actor { id, name: id, day_rate: rng.below(900), away: some_days(edit rng) }),
+    actors: actor_ids.map(id => Actor {
+      id,
+      name: id,
+      day_rate: rng.below(900),
+      away: some_days(edit rng),
+    }),
     places: place_ids.map(id => Place {
       id,
       name: id,

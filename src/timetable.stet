@@ -85,6 +85,8 @@ pub fn call_for(
 }
 
 pub fn lay_out(script: Script, day: DayNumber, call: Call, scenes: [SceneNumber]) -> Timetable {
+  claim if succeeds { result.call == call }
+
   var unit = Unit(day, call), slots = List<Slot>()
   for number in scenes { slots.push(unit.shoot(script, script.scene(number))) }
   Timetable { call, slots, wrap: unit.wrap(), km: unit.km + unit.at.km_to(base) }
