@@ -48,6 +48,9 @@ pub type Diary { pub readonly days: List<Day> = [] } where days.size <= shooting
     }
   }
 
+  // Each wage covers the days since its actor last appeared.
+  claim payroll.covers_each_wait(@days)
+
 pub Diary is store.Row
 
 pub fn Diary.new() -> Diary { Diary {} }
@@ -152,6 +155,11 @@ pub fn Diary.rehearse(self, script: Script, sheet: CallSheet, weather: Weather) 
   require @days.size < shooting_days
   claim if succeeds { @are_new(result.scenes) }
   claim if succeeds and result.work is some(work) { @is_rested_by(work.call) }
+  claim if succeeds { payroll.are_due(script, @days, result.scenes, result.wages) }
+  claim if succeeds {
+    result.costs.cast_working + result.costs.cast_idle
+      == result.wages.values().sum(wage => wage.pay)
+  }
 
   @check_scenes(script, sheet, weather)
   work = @rested_timetable(script, sheet)
@@ -162,6 +170,8 @@ pub fn Diary.rehearse(self, script: Script, sheet: CallSheet, weather: Weather) 
 
 // The crew is on hire until the production ends, so it's paid for a day off too.
 fn bill(script: Script, work: Timetable?, wages: Map<Label, Wage>, restore: [Label]) -> Costs {
+  claim result.cast_working + result.cast_idle == wages.values().sum(wage => wage.pay)
+
   var costs = Costs {
     crew: script.rates.crew_day,
     restoration: continuity.cost_of(script, restore),

@@ -1,6 +1,6 @@
 // Actors are paid for the days that they work, and for the idle days in between. Idle days are
 // billed when the actor comes back, since until then they aren't known to be between appearances.
-import ./diary { Day }
+import ./diary { Day, Diary }
 import ./script { Label, SceneNumber, Script, shooting_days }
 
 pub type IdleDays = Int where 0 <= it < shooting_days
@@ -16,15 +16,41 @@ pub fn days_waiting(days: [Day], actor: Label) -> Int {
   days.size - 1 - last
 }
 
+pub fn covers_each_wait(days: [Day]) -> Bool {
+  every at, day in days {
+    every actor, wage in day.wages { wage.idle_days == days_waiting(days[..at], actor) }
+  }
+}
+
+// Just the actors in the scenes have a wage, which is their rate for today and each day's wait.
+pub spec fn are_due(
+  script: Script,
+  days: [Day],
+  scenes: [SceneNumber],
+  wages: Map<Label, Wage>,
+) -> Bool {
+  (every number in scenes {
+    every actor in script.scene(number).cast { wages.has(actor) }
+  })
+    and every actor, wage in wages {
+      scenes.any(number => script.scene(number).cast.has(actor))
+        and wage.idle_days == days_waiting(days, actor)
+        and wage.pay == (wage.idle_days + 1) * script.actor(actor).day_rate
+    }
+}
+
 // The wages for shooting `scenes` on the day after `days`.
 pub fn wages_for(script: Script, days: [Day], scenes: [SceneNumber]) -> Map<Label, Wage> {
   require days.size < shooting_days
+  claim are_due(script, days, scenes, result)
 
   var wages = Map<Label, Wage>()
-  for actor in script.actors {
-    if not scenes.any(number => script.scene(number).cast.has(actor.id)) { continue }
-    idle_days = days_waiting(days, actor.id)
-    wages[actor.id] = Wage { idle_days, pay: (idle_days + 1) * actor.day_rate }
+  for number in scenes {
+    for actor in script.scene(number).cast {
+      if wages.has(actor) { continue }
+      idle_days = days_waiting(days, actor)
+      wages[actor] = Wage { idle_days, pay: (idle_days + 1) * script.actor(actor).day_rate }
+    }
   }
 
   wages
@@ -32,4 +58,25 @@ pub fn wages_for(script: Script, days: [Day], scenes: [SceneNumber]) -> Map<Labe
 
 pub fn paid_days(days: [Day], actor: Label) -> Int {
   days.sum(day => day.wages.get(actor)?.paid_days() else 0)
+}
+
+// In any diary, an actor has been paid for just the days from their first appearance to their last.
+pub proof fn paid_days_are_exact(diary: Diary, actor: Label) {
+  claim paid_days(diary.days, actor) == days_engaged(diary.days, actor)
+
+  exact_so_far(diary.days, actor, diary.days.size)
+}
+
+spec fn days_engaged(days: [Day], actor: Label) -> Int {
+  first = days.find_where(day => day.wages.has(actor)) else return 0
+  last = days.find_last_where(day => day.wages.has(actor)) else return 0
+  last - first + 1
+}
+
+proof fn exact_so_far(days: [Day], actor: Label, count: Size) {
+  require count <= days.size <= shooting_days, covers_each_wait(days)
+  claim days[..count].sum(day => day.wages.get(actor)?.paid_days() else 0)
+    == days_engaged(days[..count], actor)
+
+  if count > 0 { exact_so_far(days, actor, count - 1) }
 }
