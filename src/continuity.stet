@@ -20,8 +20,41 @@ pub fn to_restore(script: Script, shot: [SceneNumber], scene: Scene) -> List<Cha
   script.changes.filter(change => needs_old_look(scene, change) and shot.has(change.scene))
 }
 
+// Whether each of `scenes` has the look that the story gives it, if they follow those in `shot`.
+pub spec fn is_kept(
+  script: Script,
+  shot: [SceneNumber],
+  scenes: [SceneNumber],
+  restored: [Label],
+) -> Bool {
+  every at, number in scenes {
+    looks_right(script, shot + scenes[..at], script.scene(number), restored)
+  }
+}
+
+pub spec fn looks_right(
+  script: Script,
+  shot: [SceneNumber],
+  scene: Scene,
+  restored: [Label],
+) -> Bool {
+  every change in script.changes {
+    is_on_camera = change.subject == :place(scene.place)
+      or any id in scene.cast { change.subject == :actor(id) }
+    if is_on_camera and scene.number != change.scene {
+      if shot.has(change.scene) {
+        change.scene < scene.number or restored.has(change.id)
+      } else {
+        scene.number < change.scene
+      }
+    }
+  }
+}
+
 // Fails unless the scene would look right, once the changes in `restore` are undone for it.
 pub fn check(script: Script, shot: [SceneNumber], scene: Scene, restore: [Label]) {
+  claim succeeds == looks_right(script, shot, scene, restore)
+
   for change in script.changes {
     has_happened = shot.has(change.scene)
     if needs_new_look(scene, change) and not has_happened {
@@ -47,5 +80,9 @@ pub fn restorations(script: Script, shot: [SceneNumber], scenes: [SceneNumber]) 
 
 // A restoration is paid for once a day, however many scenes use it.
 pub fn cost_of(script: Script, restore: [Label]) -> Int {
+  claim every change in script.changes {
+    if restore.has(change.id) { result >= change.restore_cost }
+  }
+
   script.changes.sum(change => if restore.has(change.id) { Int(change.restore_cost) } else { 0 })
 }

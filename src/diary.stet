@@ -119,13 +119,42 @@ spec fn Diary.are_new(self, scenes: [SceneNumber]) -> Bool {
   }
 }
 
+spec fn has_its_needs(script: Script, number: SceneNumber, day: Int, weather: Weather) -> Bool {
+  scene = script.scenes.get(number - 1) else return false
+  place = script.place(scene.place)
+  (weather is :dry or place.is_indoors)
+    and place.closed.all(closed => closed != day)
+    and every id in scene.cast { script.actor(id).away.all(away => away != day) }
+}
+
 // Fails unless each of the scenes can be shot tomorrow, leaving aside the hours.
 fn Diary.check_scenes(self, script: Script, sheet: CallSheet, weather: Weather) {
   require @days.size < shooting_days
   claim if succeeds { @are_new(sheet.scenes) }
+  claim if succeeds {
+    every number in sheet.scenes { has_its_needs(script, number, @days.size + 1, weather) }
+  }
+
+  claim if succeeds {
+    continuity.is_kept(script, @shot_scenes(), sheet.scenes, sheet.restore)
+  }
 
   var shot = @shot_scenes()
-  for number in sheet.scenes {
+  for at, number in sheet.scenes {
+    invariant shot == @shot_scenes() + sheet.scenes[..at]
+    invariant every i in 0..at {
+      has_its_needs(script, sheet.scenes[i], @days.size + 1, weather)
+    }
+
+    invariant every i in 0..at {
+      continuity.looks_right(
+        script,
+        @shot_scenes() + sheet.scenes[..i],
+        script.scene(sheet.scenes[i]),
+        sheet.restore,
+      )
+    }
+
     if number > script.scenes.size { fail Refusal.no_such_scene(number) }
     if shot.has(number) { fail Refusal.already_shot(number) }
     scene = script.scene(number)
@@ -143,6 +172,9 @@ fn Diary.check_scenes(self, script: Script, sheet: CallSheet, weather: Weather) 
 fn Diary.rested_timetable(self, script: Script, sheet: CallSheet) -> Timetable? {
   require @days.size < shooting_days
   claim if succeeds and result is some(work) { @is_rested_by(work.call) }
+  claim if succeeds {
+    timetable.holds(script, @days.size + 1, sheet.scenes, result)
+  }
 
   if sheet.scenes.is_empty() { return none }
   earliest = @earliest_call_on(@days.size + 1)
@@ -153,6 +185,28 @@ fn Diary.rested_timetable(self, script: Script, sheet: CallSheet) -> Timetable? 
 // Works out what tomorrow would be with this call sheet and weather, or fails with a Refusal.
 pub fn Diary.rehearse(self, script: Script, sheet: CallSheet, weather: Weather) -> Day {
   require @days.size < shooting_days
+  claim if succeeds {
+    result.scenes == sheet.scenes and result.restored == sheet.restore and result.weather == weather
+  }
+
+  claim if succeeds {
+    every number in result.scenes { has_its_needs(script, number, @days.size + 1, weather) }
+  }
+
+  claim if succeeds {
+    timetable.holds(script, @days.size + 1, result.scenes, result.work)
+  }
+
+  claim if succeeds {
+    continuity.is_kept(script, @shot_scenes(), result.scenes, result.restored)
+  }
+
+  claim if succeeds {
+    every change in script.changes {
+      if result.restored.has(change.id) { result.costs.restoration >= change.restore_cost }
+    }
+  }
+
   claim if succeeds { @are_new(result.scenes) }
   claim if succeeds and result.work is some(work) { @is_rested_by(work.call) }
   claim if succeeds { payroll.are_due(script, @days, result.scenes, result.wages) }
@@ -170,6 +224,7 @@ pub fn Diary.rehearse(self, script: Script, sheet: CallSheet, weather: Weather) 
 
 // The crew is on hire until the production ends, so it's paid for a day off too.
 fn bill(script: Script, work: Timetable?, wages: Map<Label, Wage>, restore: [Label]) -> Costs {
+  claim result.restoration == continuity.cost_of(script, restore)
   claim result.cast_working + result.cast_idle == wages.values().sum(wage => wage.pay)
 
   var costs = Costs {
@@ -193,6 +248,11 @@ fn bill(script: Script, work: Timetable?, wages: Map<Label, Wage>, restore: [Lab
 
 pub fn Diary.shoot(edit self, script: Script, sheet: CallSheet, weather: Weather) {
   require @days.size < shooting_days
+  claim if succeeds {
+    identical(@days, old @days + [(old self).rehearse(script, sheet, weather)])
+  }
+
+  claim if fails { identical(self, old self) }
 
   @days.push(@rehearse(script, sheet, weather))
 }

@@ -47,6 +47,9 @@ pub fn Production.forecast_after(self, script: Script, days_shot: Size) -> Forec
 // Accepts a schedule only if it can be shot in either weather, so the night has nothing to refuse.
 pub fn Production.post(edit self, script: Script, schedule: Schedule) {
   require @diary.days.size < shooting_days
+  claim succeeds == every sky: Weather {
+    (old @diary).rehearse(script, schedule.sheet_for(sky), sky) succeeds
+  }
 
   for sky in Weather.all {
     _ = @diary.rehearse(script, schedule.sheet_for(sky), sky) catch refusal {

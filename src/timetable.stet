@@ -84,10 +84,44 @@ pub fn call_for(
   Call.of(max(earliest_call, min(without_waiting, latest)))
 }
 
+// Whether the scenes are shot one after another, each in full and in its light, between a call and
+// a wrap that are at most 14 hours apart.
+pub spec fn holds(script: Script, day: DayNumber, scenes: [SceneNumber], work: Timetable?) -> Bool {
+  hours = work else return scenes.is_empty()
+  hours.wrap - hours.call <= 14 * 60
+    and hours.slots.size == scenes.size
+    and every at, slot in hours.slots {
+      is_lit(script, day, script.scene(scenes[at]), slot)
+        and hours.call <= slot.start
+        and slot.end <= hours.wrap
+        and (at == 0 or hours.slots[at - 1].end <= slot.start)
+    }
+}
+
+spec fn is_lit(script: Script, day: DayNumber, scene: Scene, slot: Slot) -> Bool {
+  light = daylight.window(script.season, day, scene.light)
+  slot.scene == scene.number
+    and slot.end - slot.start == scene.minutes
+    and light.opens <= slot.start
+    and slot.end <= light.closes
+}
+
 pub fn lay_out(script: Script, day: DayNumber, call: Call, scenes: [SceneNumber]) -> Timetable {
-  claim if succeeds { result.call == call }
+  claim if succeeds { result.call == call and holds(script, day, scenes, result) }
 
   var unit = Unit(day, call), slots = List<Slot>()
-  for number in scenes { slots.push(unit.shoot(script, script.scene(number))) }
+  for at, number in scenes {
+    invariant unit.day == day and unit.call == call and call <= unit.now and slots.size == at
+    invariant unit.wrap() <= call + longest_minutes
+    invariant every i, slot in slots {
+      is_lit(script, day, script.scene(scenes[i]), slot)
+        and call <= slot.start
+        and slot.end <= unit.now
+        and (i == 0 or slots[i - 1].end <= slot.start)
+    }
+
+    slots.push(unit.shoot(script, script.scene(number)))
+  }
+
   Timetable { call, slots, wrap: unit.wrap(), km: unit.km + unit.at.km_to(base) }
 }
