@@ -105,9 +105,10 @@ table turn(light: Light) -> Int {
   :night => 4
 }
 
-// Scenes follow the sun. In the same light, changes come last and the others keep to one place.
-fn running_order(script: Script, scene: Scene) -> (Int, Bool, Text, Int) {
-  (turn(scene.light), makes_change(script, scene.number), scene.place, scene.number)
+// Scenes follow the sun, and then the story's changes. Between two changes they keep to one place.
+fn running_order(script: Script, scene: Scene) -> (Int, Int, Bool, Text) {
+  changes_before = script.changes.count(change => change.scene < scene.number)
+  (turn(scene.light), changes_before, makes_change(script, scene.number), scene.place)
 }
 
 // Returns a call sheet for these scenes, or none if they don't fit in a day of `limit` minutes.

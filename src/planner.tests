@@ -1,3 +1,4 @@
+import ./script { Change, Scene }
 import ./samples { diary_after, low_water, sheet, short }
 
 test "the planner finishes a script, and strands nothing that it needn't" {
@@ -23,4 +24,20 @@ test "it leaves only the scenes that have no dates" {
 
 test "Low Water can be finished in the twenty days" {
   expect finish(low_water(), Diary(), [], 600).scenes_left(low_water()).is_empty()
+}
+
+test "it shoots a run of changes in one day, in the story's order" {
+  scenes = List.filled_by(6, at => Scene {
+    ..short().scenes[0],
+    number: at + 1,
+    place: if at % 2 == 0 { "house" } else { "barn" },
+    minutes: 30,
+  })
+
+  changes = List.filled_by(5, at => {
+    Change { id: "cut {at}", scene: at + 1, subject: :actor("al"), what: "A cut.", restore_cost: 1 }
+  })
+
+  done = finish(Script { ..short(), scenes, changes }, Diary(), [], 600)
+  expect done.days.size == 1 and done.shot_scenes() == [1, 2, 3, 4, 5, 6]
 }
