@@ -144,6 +144,17 @@ test "the night shoots the plan or the fallback, just as it was quoted" with sce
   })
 }
 
+test "the operator sets when night falls" with scenarios {
+  (setting, expected) =
+    each(("NIGHT_HOUR=22", "2027-03-01T22:00"), ("DAY_SECONDS=600", "2027-03-01T09:10"))
+  scenarios.run(main, settings: [setting], () => {
+    ann = sign_up("ann")
+    quote =
+      ann.put("{start_production(ann, "low-water")}/days/1/schedule", `{"plan":{"scenes":[]}}`)
+    expect quote.text_at("shoots_at").starts_with(expected)
+  })
+}
+
 test "a production waits for a trainee who has nothing posted" with scenarios {
   with_server(() => {
     ann = sign_up("ann")
