@@ -19,3 +19,19 @@
 5. A posted day is shot once, at the price that was quoted, and is never rewritten.
 6. The warnings never call a date impossible when the scene could be shot on it.
 7. Only its trainee can see or change a production.
+
+## Other rules that a user would notice
+- Idle days are billed on the day that the actor comes back. Until then they show as `owed_on_return`.
+- A rained-off plan costs nothing of its own: only the fallback's actors count as appearing.
+- If it rains and there's a fallback, the fallback is shot, even if the plan was all indoors.
+- Asking to restore something that none of the day's scenes needs is refused.
+- A schedule for any day but tomorrow gets 409, as does one for a production that has ended.
+- A night that's missed while the server is down is shot when it's back.
+- Each production draws its own weather, so two trainees with one script don't get the same luck.
+- A scene's possible dates suppose dry weather and a day to itself. If it waits for a change, a date
+  may be listed that the two together turn out not to fit.
+- The forecast doesn't count a schedule until it has been shot.
+- Anyone may sign up and read every script. The commission can't read a trainee's production.
+- A trainee may keep 100 productions, and they're deleted with the account.
+- A script may have 120 scenes, 30 actors, 40 places and 20 changes. It can't be edited or withdrawn.
+  It's checked for names that don't match, but not that it can be finished.
