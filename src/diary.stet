@@ -141,18 +141,8 @@ fn Diary.check_scenes(self, script: Script, sheet: CallSheet, weather: Weather) 
 
   var shot = @shot_scenes()
   for at, number in sheet.scenes {
-    invariant shot == @shot_scenes() + sheet.scenes[..at]
     invariant every i in 0..at {
       has_its_needs(script, sheet.scenes[i], @days.size + 1, weather)
-    }
-
-    invariant every i in 0..at {
-      continuity.looks_right(
-        script,
-        @shot_scenes() + sheet.scenes[..i],
-        script.scene(sheet.scenes[i]),
-        sheet.restore,
-      )
     }
 
     if number > script.scenes.size { fail Refusal.no_such_scene(number) }

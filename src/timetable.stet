@@ -112,6 +112,8 @@ pub fn lay_out(script: Script, day: DayNumber, call: Call, scenes: [SceneNumber]
   var unit = Unit(day, call), slots = List<Slot>()
   for at, number in scenes {
     invariant unit.day == day and unit.call == call and call <= unit.now and slots.size == at
+
+    // The drive back is allowed for after each scene, so the day can end at any of them.
     invariant unit.wrap() <= call + longest_minutes
     invariant every i, slot in slots {
       is_lit(script, day, script.scene(scenes[i]), slot)
