@@ -10,8 +10,16 @@ import server/scenarios {
 import server/two_worlds
 import ./samples
 
-fn with_server(scenario: fn()) {
-  settings = ["COMMISSION_NAME=commission", "COMMISSION_PASSWORD=commission password"]
+fn with_server(scenario: fn()) { with_day_seconds(86_400, scenario) }
+
+// Short days keep a simulation's runs short, so that it can try more of them.
+fn with_day_seconds(seconds: Int, scenario: fn()) {
+  settings: List<Text> = [
+    "COMMISSION_NAME=commission",
+    "COMMISSION_PASSWORD=commission password",
+    "DAY_SECONDS={seconds}",
+  ]
+
   scenarios.run(main, settings: settings, scenario)
 }
 
@@ -247,7 +255,7 @@ fn time_until(quote: Reply) -> Duration {
 }
 
 test "schedules that race each other and the night leave one day, as it was quoted" with scenarios {
-  with_server(() => {
+  with_day_seconds(10, () => {
     ann = sign_up("ann")
     path = start_short(ann, 0)
     first = ann.put("{path}/days/1/schedule", field_day)
@@ -257,7 +265,7 @@ test "schedules that race each other and the night leave one day, as it was quot
       only: [],
       () => tasks.map_index(2, i => ann.put("{path}/days/1/schedule", rivals[i])),
     )
-    wait(day * 2)
+    wait(25s)
 
     expect replies.all(reply => reply.status() == 200 or reply.text_at("error") == "not_tomorrow")
     accepted = replies.filter(reply => reply.status() == 200)
@@ -321,6 +329,7 @@ test "each route keeps trainees apart" with scenarios {
 // This sends thousands of generated requests, and fails if one breaks a rule in state.stet, causes
 // a panic or gets a 500.
 test "no sequence of requests breaks a rule" (seed: request_search.Seed) with scenarios {
+  set_time_limit(5m)
   request_search.run(with_server, seed, set_up_customer)
 }
 
