@@ -39,14 +39,33 @@ pub spec fn looks_right(
   restored: [Label],
 ) -> Bool {
   every change in script.changes {
-    is_on_camera = change.subject == :place(scene.place)
-      or any id in scene.cast { change.subject == :actor(id) }
-    if is_on_camera and scene.number != change.scene {
+    if is_on_camera(scene, change) and scene.number != change.scene {
       if shot.has(change.scene) {
         change.scene < scene.number or restored.has(change.id)
       } else {
         scene.number < change.scene
       }
+    }
+  }
+}
+
+spec fn is_on_camera(scene: Scene, change: Change) -> Bool {
+  change.subject == :place(scene.place) or any id in scene.cast { change.subject == :actor(id) }
+}
+
+// Whether one of `scenes` comes before the change `id` in the story, and is shot after it.
+pub spec fn is_in_the_way(
+  script: Script,
+  shot: [SceneNumber],
+  scenes: [SceneNumber],
+  id: Label,
+) -> Bool {
+  any at, number in scenes {
+    any change in script.changes {
+      change.id == id
+        and is_on_camera(script.scene(number), change)
+        and script.scene(number).number < change.scene
+        and (shot + scenes[..at]).has(change.scene)
     }
   }
 }
@@ -69,6 +88,8 @@ pub fn check(script: Script, shot: [SceneNumber], scene: Scene, restore: [Label]
 
 // The ids of the changes that have to be undone to shoot `scenes` in order, after those in `shot`.
 pub fn restorations(script: Script, shot: [SceneNumber], scenes: [SceneNumber]) -> List<Label> {
+  claim every id in result { is_in_the_way(script, shot, scenes, id) }
+
   var so_far = copy shot, ids = List<Label>()
   for number in scenes {
     for change in to_restore(script, so_far, script.scene(number)) { ids.push_unique(change.id) }
@@ -78,8 +99,14 @@ pub fn restorations(script: Script, shot: [SceneNumber], scenes: [SceneNumber]) 
   ids
 }
 
+// The price of each change that's listed, taken once, and of no other.
+pub spec fn price_of(script: Script, restore: [Label]) -> Int {
+  script.changes.filter(change => restore.has(change.id)).sum(change => change.restore_cost)
+}
+
 // A restoration is paid for once a day, however many scenes use it.
 pub fn cost_of(script: Script, restore: [Label]) -> Int {
+  claim result == price_of(script, restore)
   claim every change in script.changes {
     if restore.has(change.id) { result >= change.restore_cost }
   }

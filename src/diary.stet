@@ -139,6 +139,12 @@ fn Diary.check_scenes(self, script: Script, sheet: CallSheet, weather: Weather) 
     continuity.is_kept(script, @shot_scenes(), sheet.scenes, sheet.restore)
   }
 
+  claim if succeeds {
+    every id in sheet.restore {
+      continuity.is_in_the_way(script, @shot_scenes(), sheet.scenes, id)
+    }
+  }
+
   var shot = @shot_scenes()
   for at, number in sheet.scenes {
     invariant every i in 0..at {
@@ -194,6 +200,17 @@ pub fn Diary.rehearse(self, script: Script, sheet: CallSheet, weather: Weather) 
   claim if succeeds {
     every change in script.changes {
       if result.restored.has(change.id) { result.costs.restoration >= change.restore_cost }
+    }
+  }
+
+  // Nobody pays for a restoration that they didn't ask for, or that no scene needs.
+  claim if succeeds {
+    result.costs.restoration == continuity.price_of(script, sheet.restore)
+  }
+
+  claim if succeeds {
+    every id in result.restored {
+      continuity.is_in_the_way(script, @shot_scenes(), result.scenes, id)
     }
   }
 
