@@ -62,7 +62,13 @@ pub fn Diary.as_of(self, days_shot: Size) -> Diary {
   Diary { days: copy @days[..days_shot] }
 }
 
-pub fn Diary.shot_scenes(self) -> List<SceneNumber> { @days.flat_map(day => day.scenes) }
+pub fn Diary.shot_scenes(self) -> List<SceneNumber> {
+  claim every number: SceneNumber {
+    result.has(number) == @days.any(day => day.scenes.has(number))
+  }
+
+  @days.flat_map(day => day.scenes)
+}
 
 pub fn Diary.scenes_left(self, script: Script) -> List<SceneNumber> {
   shot = @shot_scenes()

@@ -87,14 +87,26 @@ pub Script is Json
 
 // These three are for names and numbers that are known to be the script's own.
 pub fn Script.actor(self, id: Str) -> read Actor {
+  claim result.id == id and @actors.has(result)
+
   @actors.first_where(actor => actor.id == id) else panic("a sound script lists its actors")
 }
 
 pub fn Script.place(self, id: Str) -> read Place {
+  claim result.id == id and @places.has(result)
+
   @places.first_where(place => place.id == id) else panic("a sound script lists its places")
 }
 
-pub fn Script.scene(self, number: SceneNumber) -> read Scene { @scenes[number - 1] }
+pub fn Script.scene(self, number: SceneNumber) -> read Scene {
+  claim if @is_numbered_in_order() { result.number == number }
+
+  @scenes[number - 1]
+}
+
+pub spec fn Script.is_numbered_in_order(self) -> Bool {
+  every at, scene in @scenes { scene.number == at + 1 }
+}
 
 pub fn Script.eighths_in(self, scenes: [SceneNumber]) -> Int {
   scenes.sum(number => Int(@scene(number).eighths))
@@ -109,6 +121,8 @@ pub fn Scene.shows(self, subject: Subject) -> Bool {
 
 // Says why the script's parts don't fit together, or returns none if they do.
 pub fn Script.flaw(self) -> Text? {
+  claim if result is none { @is_numbered_in_order() }
+
   if repeated(@actors.map(actor => actor.id)) is some(id) { return "Two actors are called {id}." }
   if repeated(@places.map(place => place.id)) is some(id) { return "Two places are called {id}." }
   if repeated(@changes.map(change => change.id)) is some(id) {

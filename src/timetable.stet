@@ -84,8 +84,8 @@ pub fn call_for(
   Call.of(max(earliest_call, min(without_waiting, latest)))
 }
 
-// Whether the scenes are shot one after another, each in full and in its light, between a call and
-// a wrap that are at most 14 hours apart.
+// Whether the scenes are shot one after another, each in full and in its light, with time to drive
+// to it, between a call and a wrap that are at most 14 hours apart.
 pub spec fn holds(script: Script, day: DayNumber, scenes: [SceneNumber], work: Timetable?) -> Bool {
   hours = work else return scenes.is_empty()
   hours.wrap - hours.call <= 14 * 60
@@ -95,7 +95,28 @@ pub spec fn holds(script: Script, day: DayNumber, scenes: [SceneNumber], work: T
         and hours.call <= slot.start
         and slot.end <= hours.wrap
         and (at == 0 or hours.slots[at - 1].end <= slot.start)
+        and free_at(hours.call, hours.slots, at) + 2 * leg_km(script, scenes, at) <= slot.start
     }
+    and hours.wrap
+      == free_at(hours.call, hours.slots, scenes.size) + 2 * leg_km(script, scenes, scenes.size)
+    and hours.km == range_list(0, scenes.size + 1).sum(at => leg_km(script, scenes, at))
+}
+
+// When the unit can leave for the scene at this position, or after the last one, for the base.
+spec fn free_at(call: Int, slots: [Slot], at: Int) -> Int { slots.get(at - 1)?.end else call }
+
+// The length of that drive.
+spec fn leg_km(script: Script, scenes: [SceneNumber], at: Int) -> Int {
+  (from, to) = (stop(script, scenes, at - 1), stop(script, scenes, at))
+  (from.0 - to.0).abs() + (from.1 - to.1).abs()
+}
+
+// Where the scene at this position is. Before the first and after the last, that's the base.
+spec fn stop(script: Script, scenes: [SceneNumber], at: Int) -> (Int, Int) {
+  number = scenes.get(at) else return (0, 0)
+  scene = script.scenes.get(number - 1) else return (0, 0)
+  place = script.places.first_where(place => place.id == scene.place) else return (0, 0)
+  (place.east_km, place.north_km)
 }
 
 spec fn is_lit(script: Script, day: DayNumber, scene: Scene, slot: Slot) -> Bool {
@@ -120,9 +141,18 @@ pub fn lay_out(script: Script, day: DayNumber, call: Call, scenes: [SceneNumber]
         and call <= slot.start
         and slot.end <= unit.now
         and (i == 0 or slots[i - 1].end <= slot.start)
+        and free_at(call, slots, i) + 2 * leg_km(script, scenes, i) <= slot.start
     }
 
+    invariant unit.now == free_at(call, slots, at)
+    invariant unit.at.east == stop(script, scenes, at - 1).0
+      and unit.at.north == stop(script, scenes, at - 1).1
+    invariant unit.km == range_list(0, at).sum(i => leg_km(script, scenes, i))
+
+    spec km_before = unit.km
     slots.push(unit.shoot(script, script.scene(number)))
+    prove unit.at.east == stop(script, scenes, at).0 and unit.at.north == stop(script, scenes, at).1
+    prove unit.km == km_before + leg_km(script, scenes, at)
   }
 
   Timetable { call, slots, wrap: unit.wrap(), km: unit.km + unit.at.km_to(base) }
