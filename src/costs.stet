@@ -11,7 +11,13 @@ pub data Costs is Json {
   restoration: Int = 0,
 }
 
+pub spec fn Costs.exact_total(self) -> Int {
+  @crew + @cast_working + @cast_idle + @travel + @overtime + @restoration
+}
+
 pub fn Costs.total(self) -> Int {
+  claim result == @exact_total()
+
   Costs { crew, cast_working, cast_idle, travel, overtime, restoration } = self
   crew + cast_working + cast_idle + travel + overtime + restoration
 }
@@ -30,4 +36,8 @@ pub fn Costs.plus(self, other: Costs) -> Costs {
 // Costs as a trainee reads them.
 pub data Bill is Json { items: format.Flat<Costs>, total: Int }
 
-pub fn Bill.of(costs: Costs) -> Bill { Bill { items: format.Flat(costs), total: costs.total() } }
+pub fn Bill.of(costs: Costs) -> Bill {
+  claim result.items.value == costs and result.total == costs.exact_total()
+
+  Bill { items: format.Flat(costs), total: costs.total() }
+}

@@ -76,6 +76,8 @@ pub fn Diary.scenes_left(self, script: Script) -> List<SceneNumber> {
 }
 
 pub fn Diary.spent(self) -> Costs {
+  claim result.exact_total() == @days.sum(day => day.costs.exact_total())
+
   var spent = Costs {}
   for day in @days { spent = spent.plus(day.costs) }
   spent
@@ -131,6 +133,22 @@ spec fn has_its_needs(script: Script, number: SceneNumber, day: Int, weather: We
   (weather is :dry or place.is_indoors)
     and place.closed.all(closed => closed != day)
     and every id in scene.cast { script.actor(id).away.all(away => away != day) }
+}
+
+// Whether the day's total is its crew, wages, restorations, driving and overtime, and nothing else.
+spec fn is_billed_in_full(script: Script, day: Day) -> Bool {
+  rates = script.rates
+  on_the_road = if day.work is some(hours) {
+    hours.km * rates.km + hours.overtime_quarters() * rates.overtime_quarter_hour
+  } else {
+    0
+  }
+
+  day.costs.exact_total()
+    == rates.crew_day
+      + day.wages.values().sum(wage => wage.pay)
+      + continuity.price_of(script, day.restored)
+      + on_the_road
 }
 
 // Fails unless each of the scenes can be shot tomorrow, leaving aside the hours.
@@ -227,6 +245,8 @@ pub fn Diary.rehearse(self, script: Script, sheet: CallSheet, weather: Weather) 
     result.costs.cast_working + result.costs.cast_idle
       == result.wages.values().sum(wage => wage.pay)
   }
+
+  claim if succeeds { is_billed_in_full(script, result) }
 
   @check_scenes(script, sheet, weather)
   work = @rested_timetable(script, sheet)

@@ -18,6 +18,9 @@ pub data Timetable { call: Call, slots: List<Slot>, wrap: Minute, km: Int }
 
 // Overtime is paid for each quarter of an hour that's begun.
 pub fn Timetable.overtime_quarters(self) -> Int {
+  claim result >= 0 and @wrap - @call <= 10 * 60 + 15 * result
+  claim result == 0 or @wrap - @call > 10 * 60 + 15 * (result - 1)
+
   max(@wrap - @call - regular_minutes, 0).ceil_div(15)
 }
 
