@@ -10,6 +10,8 @@ import ./weather
 pub data Schedule { plan: CallSheet, fallback: CallSheet?, shoots_at: Moment }
 
 pub fn Schedule.sheet_for(self, sky: Weather) -> CallSheet {
+  claim result == if sky is :dry { @plan } else { @fallback else @plan }
+
   if sky is :rain and @fallback is some(fallback) { fallback } else { @plan }
 }
 
@@ -26,13 +28,17 @@ pub type Production {
   pub readonly posted: Schedule? = none,  // for tomorrow
   rain_chances: List<Percent>,            // from day 1, as far as the trainee can see
 }
+  // The trainee sees three days ahead.
+  claim @rain_chances.size == min(@diary.days.size + 3, shooting_days)
+  // A chance of rain that they've seen is never redrawn.
+  claim every method { @rain_chances.starts_with(old @rain_chances) }
 
 pub Production is store.Row
 
 pub fn Production.new(script_id: Str, script: Script) -> Production {
-  var production = Production { script_id, diary: Diary(), rain_chances: [] }
-  production.extend_outlook(script)
-  production
+  claim result.script_id == script_id and result.diary.days.is_empty() and result.posted is none
+
+  Production { script_id, diary: Diary(), rain_chances: outlook_after(script, 0, []) }
 }
 
 // Returns none for a day that's too far off to say.
@@ -51,6 +57,9 @@ pub fn Production.post(edit self, script: Script, schedule: Schedule) {
     (old @diary).rehearse(script, schedule.sheet_for(sky), sky) succeeds
   }
 
+  claim if succeeds { identical(self, Production { ..old self, posted: schedule }) }
+  claim if fails { identical(self, old self) }
+
   for sky in Weather.all {
     _ = @diary.rehearse(script, schedule.sheet_for(sky), sky) catch refusal {
       fail Rejected { weather: sky, refusal }
@@ -60,9 +69,23 @@ pub fn Production.post(edit self, script: Script, schedule: Schedule) {
   @posted = schedule
 }
 
-pub fn Production.withdraw(edit self) { @posted = none }
+pub fn Production.withdraw(edit self) {
+  claim identical(self, Production { ..old self, posted: none })
+
+  @posted = none
+}
 
 pub fn Production.shoot_posted_day(edit self, script: Script) {
+  // The weather is drawn once, from the chance that the trainee saw for the day.
+  claim weather.draw.calls.size == 1
+  claim before weather.draw(chance) { (old self).rain_chance(old @diary.days.size + 1) == chance }
+
+  // The diary gains just the day that was quoted for that weather.
+  claim old @posted is some(posted)
+    and last weather.draw returned drawn
+    and identical(@diary.days, old @diary.days + [posted.outcome(script, old @diary, drawn)])
+  claim @posted is none and @script_id == old @script_id
+
   schedule = @posted else panic("only a posted schedule comes due")
   sky = weather.draw(@rain_chances[@diary.days.size])
   @diary.shoot(script, schedule.sheet_for(sky), sky) catch _ {
@@ -70,11 +93,15 @@ pub fn Production.shoot_posted_day(edit self, script: Script) {
   }
 
   @posted = none
-  @extend_outlook(script)
+  @rain_chances = outlook_after(script, @diary.days.size, @rain_chances)
 }
 
-fn Production.extend_outlook(edit self, script: Script) {
-  while @rain_chances.size < min(@diary.days.size + weather.days_ahead, shooting_days) {
-    @rain_chances.push(weather.draw_chance(script.season.rain_percent, @rain_chances.last()))
+// The chances of rain that have been seen, and then those that come into view after this many days.
+fn outlook_after(script: Script, days_shot: Size, seen: [Percent]) -> List<Percent> {
+  var chances = copy seen
+  while chances.size < min(days_shot + weather.days_ahead, shooting_days) {
+    chances.push(weather.draw_chance(script.season.rain_percent, chances.last()))
   }
+
+  chances
 }

@@ -14,6 +14,11 @@ pub fn draw_chance(usual: Percent, day_before: Percent?) -> Percent {
 }
 
 pub fn draw(chance: Percent) -> Weather {
+  claim Random.below.calls.size == 1
+  claim last Random.below(sides) returned roll
+    and sides == 100
+    and (result is :rain) == (roll < chance)
+
   if Random.below(100) < chance { :rain } else { :dry }
 }
 

@@ -1,0 +1,30 @@
+import ./diary { day_off }
+import ./samples { diary_after, sheet, short }
+
+// A production of Short that has taken this many days off, and has seen these chances of rain.
+fn after_days_off(count: Size, rain_chances: List<Percent>) -> Production {
+  Production { script_id: "short", diary: diary_after(List.filled(count, day_off)), rain_chances }
+}
+
+fn Production.spend_day(edit self, plan: CallSheet, fallback: CallSheet? = none) {
+  @post(short(), Schedule { plan, fallback, shoots_at: Moment.epoch() })
+  @shoot_posted_day(short())
+}
+
+test "each night's weather follows that day's chance of rain" {
+  chances = List.filled_by(3, _ => Percent(each(0, 100)))
+  var game = after_days_off(0, chances)
+  for day in 1..=3 {
+    expect game.rain_chance(day) == chances[day - 1]
+    game.spend_day(day_off)
+  }
+
+  expect game.diary.days.map(day => day.weather is :rain) == chances.map(chance => chance == 100)
+}
+
+test "a later day's weather decides between its plan and its fallback" {
+  (chances, shot): (List<Percent>, Int) = each(([100, 100, 0, 100, 100], 3), ([0, 0, 100, 0, 0], 1))
+  var game = after_days_off(2, chances)
+  game.spend_day(sheet("09:00", [3]), sheet("08:00", [1]))
+  expect game.diary.shot_scenes() == [shot] and game.posted is none
+}
