@@ -221,6 +221,16 @@ test "each morning's forecast is set beside the one before" with scenarios {
   })
 }
 
+test "the briefing's forecast allows for the rain in its outlook" with scenarios {
+  with_server(() => {
+    ann = sign_up("ann")
+    (dry, wet) = (start_short(ann, 0), start_short(ann, 100))
+    for path in [dry, wet] { play(ann, path, List.filled(2, `{"scenes":[]}`)) }
+    expect ann.get(dry).json_at("forecast.unshot_scenes") == "[]"
+    expect ann.get(wet).json_at("forecast.unshot_scenes") == "[6]"
+  })
+}
+
 test "a production wraps with its last scene, and takes no more schedules" with scenarios {
   with_server(() => {
     ann = sign_up("ann")

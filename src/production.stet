@@ -46,6 +46,10 @@ pub fn Production.rain_chance(self, day: DayNumber) -> Percent? { @rain_chances.
 
 // The forecast as it stood after this many days, from what the trainee could see then.
 pub fn Production.forecast_after(self, script: Script, days_shot: Size) -> Forecast {
+  require days_shot <= @diary.days.size
+  claim result
+    == Forecast.of(script, @diary.as_of(days_shot), @rain_chances[..min(days_shot + 3, 20)])
+
   outlook = @rain_chances.first_items(days_shot + weather.days_ahead)
   Forecast.of(script, @diary.as_of(days_shot), outlook)
 }

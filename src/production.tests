@@ -28,3 +28,22 @@ test "a later day's weather decides between its plan and its fallback" {
   game.spend_day(sheet("09:00", [3]), sheet("08:00", [1]))
   expect game.diary.shot_scenes() == [shot] and game.posted is none
 }
+
+// Scene 6 is outdoors, and can only be shot on days 3 to 5.
+test "the forecast goes by the whole of the outlook" {
+  chances = [0, 0] + List.filled_by(3, _ => Percent(each(49, 50)))
+  game = after_days_off(2, chances)
+  forecast = game.forecast_after(short(), 2)
+  expect forecast == Forecast.of(short(), game.diary, chances)
+
+  // If only day 4 is dry, the planner may lose its dawn by working late on day 3.
+  if chances != [0, 0, 50, 49, 50] {
+    expect forecast.unshot_scenes.has(6) == (chances == [0, 0, 50, 50, 50])
+  }
+}
+
+test "an earlier morning's forecast goes by only what could be seen then" {
+  game = after_days_off(2, [0, 0, 100, 100, 100])
+  expect game.forecast_after(short(), 2).unshot_scenes.has(6)
+  expect not game.forecast_after(short(), 1).unshot_scenes.has(6)
+}
