@@ -2,9 +2,9 @@
 import server/private_rows { Private }
 import server/saved_state { Tx }
 import server/store
-import ./access
+import ./access { Viewer }
 import ./production { Production }
-import ./script { Script }
+import ./script { Script, shooting_days }
 
 const max_productions = 100
 
@@ -39,17 +39,44 @@ pub fn State.remove_member(edit self, edit tx: Tx, _member_id: Str) {
   _ = @productions.remove_range(:under(tx.user_id))
 }
 
-// Whether the diary is as it was, or has gained just the day that was posted and has come due.
-fn follows(was: Production, game: Production, now: Moment) -> Bool {
+// Whether the diary is as it was, or has gained just the day that was posted and has come due. That
+// day has to be as it was quoted: its call, its scenes, its restorations, its wages and its bill.
+fn follows_schedule(state: State, was: Production, game: Production, now: Moment) -> Bool {
   if game.script_id != was.script_id { return false }
   if game.diary.days == was.diary.days { return true }
 
   schedule = was.posted else return false
   day = game.diary.days.last() else return false
-  schedule.shoots_at <= now
-    and game.posted is none
-    and game.diary.days == was.diary.days + [day]
-    and day.scenes == schedule.sheet_for(day.weather).scenes
+  quoted = was.diary.rehearse(
+    state.script_of(was),
+    schedule.sheet_for(day.weather),
+    day.weather,
+  ) catch _ {
+    return false
+  }
+
+  schedule.shoots_at <= now and game.posted is none and game.diary.days == was.diary.days + [quoted]
+}
+
+// Whether each chance of rain that the trainee has seen still stands.
+fn keeps_outlook(was: Production, game: Production) -> Bool {
+  every day in 1..=shooting_days {
+    was.rain_chance(day) is none or game.rain_chance(day) == was.rain_chance(day)
+  }
+}
+
+// Whether `rule` holds of each production that's been edited, as it was and as it is now.
+inline fn all_edits(
+  before: State,
+  after: State,
+  viewer: Viewer,
+  rule: fn(Production, Production) -> Bool,
+) -> Bool {
+  after.productions.all_changes(before.productions, (_, was, now) => {
+    old_game = access.read_production(viewer, was else return true) else return false
+    new_game = access.read_production(viewer, now else return true) else return false
+    rule(old_game, new_game)
+  })
 }
 
 pub State is saved_state.Stored {
@@ -72,13 +99,20 @@ pub State is saved_state.Stored {
     tx.guard_rule("a production is changed only for its trainee", only_own)
 
     viewer = access.writer_for(tx)
-    diaries_follow_schedules = productions.all_changes(before.productions, (_, was, now) => {
-      old_game = access.read_production(viewer, was else return true) else return false
-      new_game = access.read_production(viewer, now else return true) else return false
-      follows(old_game, new_game, tx.now)
+    diaries_follow_schedules =
+      all_edits(before, after, viewer, (was, game) => follows_schedule(before, was, game, tx.now))
+    tx.guard_rule("a day is shot once, as quoted, and never rewritten", diaries_follow_schedules)
+
+    outlooks_stand = all_edits(before, after, viewer, keeps_outlook)
+    tx.guard_rule("a chance of rain that's been seen is never redrawn", outlooks_stand)
+
+    start_afresh = productions.all_changes(before.productions, (_, was, now) => {
+      if was is not none { return true }
+      game = access.read_production(viewer, now else return true) else return false
+      scripts.has(game.script_id) and game.diary.days.is_empty()
     })
 
-    tx.guard_rule("a day is shot once, as posted, and never rewritten", diaries_follow_schedules)
+    tx.guard_rule("a production starts on day 1 of a published script", start_afresh)
 
     tx.guard_rule(
       "a trainee has at most 100 productions",

@@ -2,6 +2,8 @@
 // would notice if a rule were weakened or removed.
 import ./production { Schedule }
 import ./samples { sheet, short }
+import ./script { Change, Percent, Rates, Season }
+import ./diary { CallSheet }
 
 // Returns whether the rules let `user_id` make this edit, starting from a State in which Ann has
 // one production.
@@ -69,6 +71,7 @@ fn after_night(take game: Production) -> Production {
 
 fn may_become(was: Production, game: Production) -> Bool {
   var before = State {}, tx = saved_state.fake_tx("ann", Moment.epoch())
+  before.scripts.insert("short", short())
   before.productions.insert(("ann", "0"), Private("ann", was))
   var after = copy before
   after.productions.put(("ann", "0"), Private("ann", game))
@@ -89,4 +92,71 @@ test "a day is shot once, as posted, and never rewritten" {
   expect not may_become(posted, after_night(with_posted(shot, 2)))
   expect not may_become(with_posted(fresh, 1, Moment.epoch() + 1ms), shot)
   expect not may_become(fresh, Production("other", short()))
+  expect not may_become(with_rain("short", 0), with_rain("other", 0))
+}
+
+fn with_plan(take game: Production, plan: CallSheet, fallback: CallSheet? = none) -> Production {
+  game.post(short(), Schedule { plan, fallback, shoots_at: Moment.epoch() })
+  game
+}
+
+test "a day is shot at the call that was posted" {
+  fresh = Production("short", short())
+  (early, late) = (with_plan(fresh, sheet("08:00", [1])), with_plan(fresh, sheet("08:01", [1])))
+  expect may_become(late, after_night(late)) and not may_become(early, after_night(late))
+}
+
+test "a day has the restorations that were posted" {
+  changed = after_night(with_plan(Production("short", short()), sheet("17:00", [5, 4])))
+  posted = with_plan(changed, sheet("12:00", [2], ["fire", "shave"]))
+  relisted = with_plan(changed, sheet("12:00", [2], ["fire", "shave", "fire"]))
+  expect may_become(posted, after_night(posted)) and not may_become(posted, after_night(relisted))
+}
+
+test "a day is shot at the price that was quoted" {
+  posted = with_plan(Production("short", short()), sheet("08:00", [5, 2], ["shave"]))
+  var repriced = short()
+  match each(0..4) {
+    0 => repriced.rates.crew_day += 1
+    1 => repriced.rates.km += 1
+    2 => repriced.actors[0].day_rate -= 1
+    else => repriced.changes[1].restore_cost -= 1
+  }
+
+  var shot = copy posted
+  shot.shoot_posted_day(repriced)
+  expect may_become(posted, after_night(posted)) and not may_become(posted, shot)
+}
+
+// A production of Short whose first three days have this chance of rain, which is 0 or 100.
+fn with_rain(script_id: Str, percent: Percent) -> Production {
+  Production(script_id, Script {
+    ..short(),
+    season: Season { ..short().season, rain_percent: percent },
+  })
+}
+
+test "a wet day shoots the fallback, and a dry one the plan" {
+  (fresh, one, two) = (with_rain("short", each(0, 100)), sheet("08:00", [1]), sheet("08:00", [2]))
+  posted = with_plan(fresh, one, two)
+  expect may_become(posted, after_night(posted))
+  expect not may_become(posted, after_night(with_plan(fresh, two, one)))
+}
+
+test "a chance of rain that's been seen is never redrawn" {
+  (dry, wet) = (with_posted(with_rain("short", 0), 1), with_posted(with_rain("short", 100), 1))
+  expect may_become(wet, after_night(wet))
+  expect not may_become(wet, dry) and not may_become(wet, after_night(dry))
+}
+
+test "a production starts on day 1 of a published script" {
+  fresh = Production("short", short())
+  (game, is_fair) = each(
+    (fresh, true),
+    (after_night(with_posted(fresh, 1)), false),
+    (Production("other", short()), false),
+  )
+
+  expect is_allowed("ann", state => state.productions.insert(("ann", "1"), Private("ann", game)))
+    == is_fair
 }
