@@ -34,12 +34,27 @@ pub fn read_production(viewer: Viewer, stored: Private<Production>) -> Productio
   stored.read(viewer.reader)
 }
 
+spec fn holds(state: State, viewer: Viewer, id: Str, game: Production) -> Bool {
+  state.productions.row((viewer.reader.owner, id)) is some(stored)
+    and stored.owner == viewer.reader.owner
+    and identical(read_production(viewer, stored), some(game))
+}
+
 // Someone else's production gets 404, as if it didn't exist.
 pub fn production(state: State, viewer: Viewer, id: Str) -> Production {
+  claim if succeeds { holds(state, viewer, id, result) }
+
   stored = error.found(state.productions.get(viewer.key(id)))
   error.found(read_production(viewer, stored))
 }
 
+pub fn add(edit state: State, viewer: Viewer, id: Str, take game: Production) {
+  state.productions.insert(viewer.key(id), Private(viewer.trainee(), game))
+}
+
 pub fn save(edit state: State, viewer: Viewer, id: Str, take game: Production) {
+  claim holds(state, viewer, id, old game)
+  claim state.productions.differs_only_at(old state.productions, (viewer.reader.owner, id))
+
   state.productions.put(viewer.key(id), Private(viewer.trainee(), game))
 }

@@ -81,6 +81,9 @@ fn outlook(script: Script, game: Production, tomorrow: DayNumber) -> List<Outloo
 pub data Quote is Json { shoots_at: Moment, if_dry: DayReport, if_rain: DayReport }
 
 pub fn Quote.of(script: Script, diary: Diary, schedule: Schedule) -> Quote {
+  claim result.if_dry == DayReport.of(script, diary.days, schedule.outcome(script, diary, :dry))
+  claim result.if_rain == DayReport.of(script, diary.days, schedule.outcome(script, diary, :rain))
+
   Quote {
     shoots_at: schedule.shoots_at,
     if_dry: DayReport.of(script, diary.days, schedule.outcome(script, diary, :dry)),

@@ -23,6 +23,9 @@ import ./state { database }
 // made for them. That takes this claim and the three in access.stet.
 claim never uses private_rows.read_as except [access.viewer_for, access.writer_for]
 
+// No change is left out of the proofs of the rules in state.stet.
+claim never uses saved_state.Tx.skip_proof
+
 fn add_routes(edit router: http.Router<Text>) {
   accounts.add_routes(edit router)
   script_routes.add_routes(edit router)

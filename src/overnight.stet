@@ -19,6 +19,10 @@ fn shoot(edit state: State, edit tx: Tx, operator: Operator, trainee: Str, id: S
   tx.act_for(operator, trainee)
   viewer = access.writer_for(tx)
   var game = access.production(state, viewer, id)
+  if not (game.posted is some(schedule) and schedule.shoots_at <= tx.now) {
+    panic("the job is only given a production whose night has come")
+  }
+
   game.shoot_posted_day(state.script_of(game))
   access.save(edit state, viewer, id, game)
 }

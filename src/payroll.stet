@@ -29,14 +29,26 @@ pub spec fn are_due(
   scenes: [SceneNumber],
   wages: Map<Label, Wage>,
 ) -> Bool {
-  (every number in scenes {
-    every actor in script.scene(number).cast { wages.has(actor) }
-  })
-    and every actor, wage in wages {
-      scenes.any(number => script.scene(number).cast.has(actor))
-        and wage.idle_days == days_waiting(days, actor)
-        and wage.pay == (wage.idle_days + 1) * script.actor(actor).day_rate
-    }
+  cover(script, scenes, wages) and are_owed(script, days, scenes, wages)
+}
+
+spec fn cover(script: Script, scenes: [SceneNumber], wages: Map<Label, Wage>) -> Bool {
+  every number in scenes {
+    script.scenes.get(number - 1) is some(scene) and every actor in scene.cast { wages.has(actor) }
+  }
+}
+
+spec fn are_owed(
+  script: Script,
+  days: [Day],
+  scenes: [SceneNumber],
+  wages: Map<Label, Wage>,
+) -> Bool {
+  every actor, wage in wages {
+    scenes.any(number => script.scene(number).cast.has(actor))
+      and wage.idle_days == days_waiting(days, actor)
+      and wage.pay == (wage.idle_days + 1) * script.actor(actor).day_rate
+  }
 }
 
 // The wages for shooting `scenes` on the day after `days`.
@@ -45,8 +57,14 @@ pub fn wages_for(script: Script, days: [Day], scenes: [SceneNumber]) -> Map<Labe
   claim are_due(script, days, scenes, result)
 
   var wages = Map<Label, Wage>()
-  for number in scenes {
-    for actor in script.scene(number).cast {
+  for at, number in scenes {
+    invariant are_owed(script, days, scenes, wages) and cover(script, scenes[..at], wages)
+
+    cast = script.scene(number).cast
+    for done, actor in cast {
+      invariant are_owed(script, days, scenes, wages) and cover(script, scenes[..at], wages)
+      invariant every i in 0..done { wages.has(cast[i]) }
+
       if wages.has(actor) { continue }
       idle_days = days_waiting(days, actor)
       wages[actor] = Wage { idle_days, pay: (idle_days + 1) * script.actor(actor).day_rate }

@@ -44,6 +44,11 @@ pub fn Production.new(script_id: Str, script: Script) -> Production {
 // Returns none for a day that's too far off to say.
 pub fn Production.rain_chance(self, day: DayNumber) -> Percent? { @rain_chances.get(day - 1) }
 
+// Whether each chance of rain that was seen in `earlier` still stands.
+pub fn Production.keeps_outlook_of(self, earlier: Production) -> Bool {
+  @rain_chances.starts_with(earlier.rain_chances)
+}
+
 // The forecast as it stood after this many days, from what the trainee could see then.
 pub fn Production.forecast_after(self, script: Script, days_shot: Size) -> Forecast {
   require days_shot <= @diary.days.size

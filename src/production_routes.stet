@@ -29,7 +29,7 @@ fn start(caller: SignedIn<Text>, request: Request, new: NewProduction) -> Respon
   database.write(request, caller, (state, tx) => {
     script = state.scripts.get(new.script) else fail error.not_found("there's no such script")
     (id, game) = (tx.new_id(), Production(new.script, script))
-    access.save(edit state, access.writer_for(tx), id, game)
+    access.add(edit state, access.writer_for(tx), id, game)
     Created(Summary.of(id, script, game)).respond()
   })
 }

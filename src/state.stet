@@ -4,7 +4,7 @@ import server/saved_state { Tx }
 import server/store
 import ./access { Viewer }
 import ./production { Production }
-import ./script { Script, shooting_days }
+import ./script { Script }
 
 const max_productions = 100
 
@@ -58,13 +58,6 @@ fn follows_schedule(state: State, was: Production, game: Production, now: Moment
   schedule.shoots_at <= now and game.posted is none and game.diary.days == was.diary.days + [quoted]
 }
 
-// Whether each chance of rain that the trainee has seen still stands.
-fn keeps_outlook(was: Production, game: Production) -> Bool {
-  every day in 1..=shooting_days {
-    was.rain_chance(day) is none or game.rain_chance(day) == was.rain_chance(day)
-  }
-}
-
 // Whether `rule` holds of each production that's been edited, as it was and as it is now.
 inline fn all_edits(
   before: State,
@@ -73,8 +66,9 @@ inline fn all_edits(
   rule: fn(Production, Production) -> Bool,
 ) -> Bool {
   after.productions.all_changes(before.productions, (_, was, now) => {
-    old_game = access.read_production(viewer, was else return true) else return false
-    new_game = access.read_production(viewer, now else return true) else return false
+    (some(old_row), some(new_row)) = (was, now) else return true
+    old_game = access.read_production(viewer, old_row) else return false
+    new_game = access.read_production(viewer, new_row) else return false
     rule(old_game, new_game)
   })
 }
@@ -86,7 +80,8 @@ pub State is saved_state.Stored {
     State { scripts, productions } = after  // A new table won't compile until it's listed here.
 
     scripts_are_fixed = scripts.all_old_rows(before.scripts, _ => false)
-    tx.guard_rule("a published script never changes", scripts_are_fixed)
+    kept_scripts_are_fixed = tx.keeps_rule("a published script never changes", scripts_are_fixed)
+    proved require kept_scripts_are_fixed
 
     scripts_are_sound =
       scripts.all_changes(before.scripts, (_, _, script) => script?.flaw() is none)
@@ -96,15 +91,20 @@ pub State is saved_state.Stored {
       trainee == tx.user_id and (stored is none or stored?.owner == trainee)
     })
 
-    tx.guard_rule("a production is changed only for its trainee", only_own)
+    kept_only_own = tx.keeps_rule("a production is changed only for its trainee", only_own)
+    proved require kept_only_own
 
     viewer = access.writer_for(tx)
+    outlooks_stand = all_edits(before, after, viewer, (was, game) => game.keeps_outlook_of(was))
+    kept_outlooks_stand =
+      tx.keeps_rule("a chance of rain that's been seen is never redrawn", outlooks_stand)
+    proved require kept_outlooks_stand
+
     diaries_follow_schedules =
       all_edits(before, after, viewer, (was, game) => follows_schedule(before, was, game, tx.now))
-    tx.guard_rule("a day is shot once, as quoted, and never rewritten", diaries_follow_schedules)
-
-    outlooks_stand = all_edits(before, after, viewer, keeps_outlook)
-    tx.guard_rule("a chance of rain that's been seen is never redrawn", outlooks_stand)
+    kept_diaries_follow_schedules =
+      tx.keeps_rule("a day is shot once, as quoted, and never rewritten", diaries_follow_schedules)
+    proved require kept_diaries_follow_schedules
 
     start_afresh = productions.all_changes(before.productions, (_, was, now) => {
       if was is not none { return true }
@@ -112,7 +112,9 @@ pub State is saved_state.Stored {
       scripts.has(game.script_id) and game.diary.days.is_empty()
     })
 
-    tx.guard_rule("a production starts on day 1 of a published script", start_afresh)
+    kept_start_afresh =
+      tx.keeps_rule("a production starts on day 1 of a published script", start_afresh)
+    proved require kept_start_afresh
 
     tx.guard_rule(
       "a trainee has at most 100 productions",
