@@ -2,6 +2,7 @@ import random
 import ./diary { CallSheet, day_off }
 import ./invented { invent_script, invent_sheet }
 import ./planner
+import ./script { Change }
 import ./samples { diary_after, sheet, short }
 
 fn strip_of(diary: Diary, scene: SceneNumber) -> Strip {
@@ -35,6 +36,33 @@ test "the ashes can't be shot by day before the night of the fire" {
   ashes = strip_of(after_days_off(3), 7)
   expect ashes.dates == [5] and ashes.waits_for == [4, 5]
   expect strip_of(after_days_off(4), 7).warning == :no_dates_left
+}
+
+// Daylight scenes of these lengths, each of which waits for a change in the one before.
+fn run_of_changes(lengths: [Int]) -> Script {
+  scenes = List.filled_by(lengths.size, at => {
+    Scene { ..short().scenes[0], number: at + 1, light: :day, minutes: lengths[at] }
+  })
+
+  changes = List.filled_by(lengths.size - 1, at => {
+    Change { id: "cut {at}", scene: at + 1, subject: :actor("al"), what: "A cut.", restore_cost: 1 }
+  })
+
+  Script { ..short(), scenes, changes }
+}
+
+test "a day on which a scene just fits after its changes is offered, and not if it's a minute over" {
+  // Day 1 has 660 minutes of daylight.
+  (earlier, over): (List<Int>, Int) = (each([460], [1, 459], [200, 200, 60]), each(0, 1))
+  script = run_of_changes(earlier + [200 + over])
+  all_at_once = sheet("07:00", script.scenes.map(scene => scene.number))
+  if over == 0 {
+    expect Diary().rehearse(script, all_at_once, :dry) succeeds
+  } else {
+    expect Diary().rehearse(script, all_at_once, :dry) fails :misses_light(..)
+  }
+
+  expect strips(script, Diary()).last()?.dates.first() == 1 + over
 }
 
 test "a stranded scene keeps its dates, and says what to restore" {
