@@ -71,6 +71,13 @@ pub fn Diary.shot_scenes(self) -> List<SceneNumber> {
 }
 
 pub fn Diary.scenes_left(self, script: Script) -> List<SceneNumber> {
+  claim every number: SceneNumber {
+    result.has(number)
+      == (script.scenes.any(scene => scene.number == number) and not @shot_scenes().has(number))
+  }
+
+  claim if script.is_numbered_in_order() { result.is_sorted() }
+
   shot = @shot_scenes()
   script.scenes.map(scene => scene.number).filter(number => not shot.has(number))
 }
@@ -94,6 +101,12 @@ pub fn Diary.earliest_call_on(self, day: DayNumber) -> Int {
     if earlier.work is some(work) { (day - 1 - at) * 24 * 60 + result - work.wrap >= 12 * 60 }
   }
 
+  // Nobody is kept waiting for longer than that.
+  claim result >= first_call
+  claim result == first_call or any at, earlier in @days {
+    earlier.work is some(work) and (day - 1 - at) * 24 * 60 + result - work.wrap == 12 * 60
+  }
+
   var earliest = first_call
   for at, earlier in @days {
     work = earlier.work else continue
@@ -105,6 +118,8 @@ pub fn Diary.earliest_call_on(self, day: DayNumber) -> Int {
 
 // Says what keeps a scene from being shot that day, whatever the hour.
 pub fn obstacle(script: Script, scene: Scene, day: DayNumber, weather: Weather) -> Refusal? {
+  claim (result is none) == is_available(script, scene, day, weather)
+
   place = script.place(scene.place)
   if weather is :rain and not place.is_indoors { return :outdoors_in_rain(scene.number) }
   if place.closed.has(day) { return :place_closed(scene.number, place.id) }
@@ -128,11 +143,17 @@ spec fn Diary.are_new(self, scenes: [SceneNumber]) -> Bool {
 }
 
 spec fn has_its_needs(script: Script, number: SceneNumber, day: Int, weather: Weather) -> Bool {
-  scene = script.scenes.get(number - 1) else return false
-  place = script.place(scene.place)
+  script.scenes.get(number - 1) is some(scene) and is_available(script, scene, day, weather)
+}
+
+pub spec fn is_available(script: Script, scene: Scene, day: Int, weather: Weather) -> Bool {
+  place = script.places.first_where(place => place.id == scene.place) else return false
   (weather is :dry or place.is_indoors)
     and place.closed.all(closed => closed != day)
-    and every id in scene.cast { script.actor(id).away.all(away => away != day) }
+    and every id in scene.cast {
+      script.actors.first_where(actor => actor.id == id) is some(actor)
+        and actor.away.all(away => away != day)
+    }
 }
 
 // Whether the day's total is its crew, wages, restorations, driving and overtime, and nothing else.

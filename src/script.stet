@@ -104,6 +104,8 @@ pub fn Script.scene(self, number: SceneNumber) -> read Scene {
   @scenes[number - 1]
 }
 
+pub spec fn Script.has_scene(self, scene: Scene) -> Bool { @scenes.get(scene.number - 1) == scene }
+
 pub spec fn Script.is_numbered_in_order(self) -> Bool {
   every at, scene in @scenes { scene.number == at + 1 }
 }

@@ -1,10 +1,12 @@
 // The scenes that are left, with the dates on which each could still be shot.
+part proofs/possible_dates
+
 import json { Json }
 import ./continuity
 import ./daylight
 import ./diary as diaries { Diary }
 import ./script { DayNumber, Label, Scene, SceneNumber, Script, shooting_days }
-import ./timetable { Unit }
+import ./timetable { Call, Slot }
 
 pub type Warning = no_dates_left | last_date | few_dates
 
@@ -31,20 +33,29 @@ table warning_for(dates: Int, is_outdoors: Bool) -> Warning? {
 data Chance { day: DayNumber, end: Int }
 
 pub fn strips(script: Script, diary: Diary) -> List<Strip> {
+  claim every takes: List<Take> {
+    if are_possible(script, diary, takes) { are_offered(result, takes) }
+  }
+
   shot = diary.shot_scenes()
+  left = diary.scenes_left(script)
   var board = List<Strip>(), first_chances = Map<SceneNumber, Chance>()
 
   // A scene only waits for earlier ones, so their chances are known by the time that it's reached.
-  for number in diary.scenes_left(script) {
-    scene = script.scene(number)
-    waits_for = continuity.awaited(script, shot, scene).map(change => change.scene)
-    var dates = List<DayNumber>()
-    for day in diary.days.size + 1..=shooting_days {
-      end = soonest_end(script, diary, scene, day, waits_for, first_chances) else continue
-      if dates.is_empty() { first_chances[number] = Chance { day, end } }
-      dates.push(day)
+  for at, number in left {
+    invariant every takes: List<Take> {
+      if are_possible(script, diary, takes) {
+        are_offered(board, takes) and are_foreseen(first_chances, left[..at], takes)
+      }
     }
 
+    scene = script.scene(number)
+    waits_for = continuity.awaited(script, shot, scene).map(change => change.scene)
+    chances = chances_for(script, diary, scene, waits_for, first_chances)
+    proof takes_are_open(script, diary, left, at, waits_for, first_chances)
+    if chances.first() is some(first) { first_chances[number] = first }
+
+    dates = chances.map(chance => chance.day)
     is_outdoors = not script.place(scene.place).is_indoors
     board.push(Strip {
       scene: number,
@@ -66,6 +77,33 @@ pub fn warnings(script: Script, diary: Diary) -> List<Strip> {
     .sorted_by(strip => (strip.dates.size, strip.dates.last() else 0))
 }
 
+fn chances_for(
+  script: Script,
+  diary: Diary,
+  scene: Scene,
+  waits_for: [SceneNumber],
+  first_chances: Map<SceneNumber, Chance>,
+) -> List<Chance> {
+  claim every shoot: Take {
+    if is_open(script, diary, scene, waits_for, first_chances, shoot) { foresee(result, shoot) }
+  }
+
+  var chances = List<Chance>()
+  for day in diary.days.size + 1..shooting_days + 1 {
+    invariant every chance in chances { chance.day < day }
+    invariant every shoot: Take {
+      if shoot.day < day and is_open(script, diary, scene, waits_for, first_chances, shoot) {
+        foresee(chances, shoot)
+      }
+    }
+
+    end = soonest_end(script, diary, scene, day, waits_for, first_chances) else continue
+    chances.push(Chance { day, end })
+  }
+
+  chances
+}
+
 // Returns none if the scene can't be shot that day.
 fn soonest_end(
   script: Script,
@@ -75,10 +113,14 @@ fn soonest_end(
   waits_for: [SceneNumber],
   first_chances: Map<SceneNumber, Chance>,
 ) -> Int? {
+  claim every shoot: Take {
+    if shoot.day == day and is_open(script, diary, scene, waits_for, first_chances, shoot) {
+      result is some(end) and end <= shoot.slot.end
+    }
+  }
+
   if diaries.obstacle(script, scene, day, :dry) is not none { return none }
-  call = try timetable.call_for(script, day, [scene.number], diary.earliest_call_on(day))
-  var unit = Unit(day, call)
-  var end: Int = (unit.shoot(script, scene) catch _ { return none }).end
+  var end = try timetable.soonest_end(script, day, scene, diary.earliest_call_on(day))
   for number in waits_for {
     first = try first_chances.get(number)
     if day < first.day { return none }

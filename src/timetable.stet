@@ -87,6 +87,31 @@ pub fn call_for(
   Call.of(max(earliest_call, min(without_waiting, latest)))
 }
 
+// When the scene would end if it had the day to itself, or none if it wouldn't fit even so.
+pub fn soonest_end(script: Script, day: DayNumber, scene: Scene, earliest_call: Int) -> Int? {
+  require earliest_call >= first_call
+  claim every call: Call, slot: Slot {
+    if script.has_scene(scene)
+        and earliest_call <= call
+        and has_room(script, day, call, scene, slot) {
+      result is some(end) and end <= slot.end
+    }
+  }
+
+  call = try call_for(script, day, [scene.number], earliest_call)
+  var unit = Unit(day, call)
+  (unit.shoot(script, scene) catch _ { return none }).end
+}
+
+// Whether the slot has the scene's light, and leaves time to drive from the base and back.
+pub spec fn has_room(script: Script, day: DayNumber, call: Int, scene: Scene, slot: Slot) -> Bool {
+  place = script.places.first_where(place => place.id == scene.place) else return false
+  drive = 2 * (place.east_km.abs() + place.north_km.abs())
+  is_lit(script, day, scene, slot)
+    and call + drive <= slot.start
+    and slot.end + drive <= call + 14 * 60
+}
+
 // Whether the scenes are shot one after another, each in full and in its light, with time to drive
 // to it, between a call and a wrap that are at most 14 hours apart.
 pub spec fn holds(script: Script, day: DayNumber, scenes: [SceneNumber], work: Timetable?) -> Bool {
