@@ -156,6 +156,25 @@ pub spec fn is_available(script: Script, scene: Scene, day: Int, weather: Weathe
     }
 }
 
+// Whether every day kept this script's rules. That's true of a new diary, and `shoot` keeps it so.
+pub spec fn Diary.is_of(self, script: Script) -> Bool {
+  every at, day in @days { keeps_rules(script, @days[..at], day) }
+}
+
+pub spec fn keeps_rules(script: Script, days_before: [Day], day: Day) -> Bool {
+  days_before.size < shooting_days
+    and (every number in day.scenes {
+      has_its_needs(script, number, days_before.size + 1, day.weather)
+    })
+    and timetable.holds(script, days_before.size + 1, day.scenes, day.work)
+    and continuity.is_kept(
+      script,
+      days_before.flat_map(earlier => earlier.scenes),
+      day.scenes,
+      day.restored,
+    )
+}
+
 // Whether the day's total is its crew, wages, restorations, driving and overtime, and nothing else.
 spec fn is_billed_in_full(script: Script, day: Day) -> Bool {
   rates = script.rates
@@ -268,6 +287,7 @@ pub fn Diary.rehearse(self, script: Script, sheet: CallSheet, weather: Weather) 
   }
 
   claim if succeeds { is_billed_in_full(script, result) }
+  claim if succeeds { keeps_rules(script, @days, result) }
 
   @check_scenes(script, sheet, weather)
   work = @rested_timetable(script, sheet)
@@ -307,6 +327,7 @@ pub fn Diary.shoot(edit self, script: Script, sheet: CallSheet, weather: Weather
   }
 
   claim if fails { identical(self, old self) }
+  claim if (old self).is_of(script) { @is_of(script) }
 
   @days.push(@rehearse(script, sheet, weather))
 }

@@ -4,8 +4,8 @@ part proofs/possible_dates
 import json { Json }
 import ./continuity
 import ./daylight
-import ./diary as diaries { Diary }
-import ./script { DayNumber, Label, Scene, SceneNumber, Script, shooting_days }
+import ./diary as diaries { Day, Diary }
+import ./script { DayNumber, Label, Scene, SceneNumber, Script, max_scenes, shooting_days }
 import ./timetable { Call, Slot }
 
 pub type Warning = no_dates_left | last_date | few_dates
@@ -33,8 +33,14 @@ table warning_for(dates: Int, is_outdoors: Bool) -> Warning? {
 data Chance { day: DayNumber, end: Int }
 
 pub fn strips(script: Script, diary: Diary) -> List<Strip> {
-  claim every takes: List<Take> {
+  claim every takes: [Take] {
     if are_possible(script, diary, takes) { are_offered(result, takes) }
+  }
+
+  claim result.map(strip => strip.scene) == diary.scenes_left(script)
+  claim every strip in result {
+    (strip.warning == :no_dates_left) == strip.dates.is_empty()
+      and (strip.warning == :last_date) == (strip.dates.size == 1)
   }
 
   shot = diary.shot_scenes()
@@ -43,7 +49,7 @@ pub fn strips(script: Script, diary: Diary) -> List<Strip> {
 
   // A scene only waits for earlier ones, so their chances are known by the time that it's reached.
   for at, number in left {
-    invariant every takes: List<Take> {
+    invariant every takes: [Take] {
       if are_possible(script, diary, takes) {
         are_offered(board, takes) and are_foreseen(first_chances, left[..at], takes)
       }
@@ -70,8 +76,26 @@ pub fn strips(script: Script, diary: Diary) -> List<Strip> {
   board
 }
 
+// However the production goes on from here, each scene is shot on a date that the board offered.
+pub proof fn no_date_is_missed(script: Script, diary: Diary, ended: Diary) {
+  require script.flaw() is none, ended.is_of(script), goes_on_from(ended, diary)
+  claim every strip in strips(script, diary) {
+    every at, day in ended.days {
+      if day.scenes.has(strip.scene) { strip.dates.has(at + 1) }
+    }
+  }
+
+  takes_are_offered(script, diary, ended)
+}
+
+spec fn goes_on_from(ended: Diary, diary: Diary) -> Bool {
+  diary.days.size <= ended.days.size and identical(ended.days[..diary.days.size], diary.days)
+}
+
 // The strips that have a warning, with the most pressing first.
 pub fn warnings(script: Script, diary: Diary) -> List<Strip> {
+  claim every strip in result { strips(script, diary).has(strip) }
+
   strips(script, diary)
     .filter(strip => strip.warning is not none)
     .sorted_by(strip => (strip.dates.size, strip.dates.last() else 0))

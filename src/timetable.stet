@@ -1,4 +1,6 @@
 // Turns a call time and a list of scenes into the day's hours and miles.
+part proofs/driving
+
 import ./clock_time { Minute, minutes_per_day }
 import ./daylight
 import ./refusal { Refusal }
@@ -153,6 +155,28 @@ spec fn is_lit(script: Script, day: DayNumber, scene: Scene, slot: Slot) -> Bool
     and slot.end - slot.start == scene.minutes
     and light.opens <= slot.start
     and slot.end <= light.closes
+}
+
+// However a scene is reached, there's been time to drive straight to it, and is time to drive back.
+pub proof fn slot_has_room(
+  script: Script,
+  day: DayNumber,
+  scenes: [SceneNumber],
+  hours: Timetable,
+  at: Size,
+) {
+  require at < scenes.size
+  require every number in scenes {
+    script.scenes.get(number - 1) is some(scene)
+      and script.places.any(place => place.id == scene.place)
+  }
+
+  require holds(script, day, scenes, hours)
+  claim has_room(script, day, hours.call, script.scenes[scenes[at] - 1], hours.slots[at])
+  claim every earlier in 0..at { hours.slots[earlier].end <= hours.slots[at].start }
+
+  drive_out(script, scenes, hours, at)
+  drive_back(script, scenes, hours, at)
 }
 
 pub fn lay_out(script: Script, day: DayNumber, call: Call, scenes: [SceneNumber]) -> Timetable {

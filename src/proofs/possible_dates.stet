@@ -1,4 +1,5 @@
-// Why the board never leaves out a date on which a scene could be shot.
+// Why the board never leaves out a date on which a scene could be shot. `strips` offers the
+// date of each take in any possible list of them, and the rest of a real diary is such a list.
 part of stripboard
 
 // A scene that's shot on some later day.
@@ -105,7 +106,7 @@ proof fn takes_are_open(
     }
   }
 
-  claim every takes: List<Take>, shoot: Take {
+  claim every takes: [Take], shoot: Take {
     if are_possible(script, diary, takes)
         and are_foreseen(first_chances, left[..at], takes)
         and takes.has(shoot)
@@ -128,5 +129,120 @@ proof fn takes_are_open(
 
     prove every number in waits_for { left.has(number) }
     prove every number in waits_for { left[..at].has(number) }
+  }
+}
+
+// The takes of the days after the first `days_shot`.
+spec fn takes_in(days: [Day], days_shot: Size) -> [Take] {
+  require days.size <= shooting_days,
+    every day in days {
+      if day.work is some(work) { work.slots.size <= max_scenes }
+    }
+
+  claim result.size <= days.size * max_scenes
+  claim every shoot: Take {
+    result.has(shoot) == (shoot.day > days_shot and has_take(days, shoot))
+  }
+
+  if days.size <= days_shot { return [] }
+  earlier = takes_in(days[..days.size - 1], days_shot)
+  work = days[days.size - 1].work else return earlier
+  earlier + work.slots.map(slot => Take { day: days.size, call: work.call, slot })
+}
+
+spec fn has_take(days: [Day], shoot: Take) -> Bool {
+  days.get(shoot.day - 1) is some(day)
+    and day.work is some(work)
+    and work.call == shoot.call
+    and work.slots.has(shoot.slot)
+}
+
+proof fn scene_has_take(
+  script: Script,
+  ended: Diary,
+  days_shot: Size,
+  at: Size,
+  number: SceneNumber,
+) {
+  require script.is_numbered_in_order(), ended.is_of(script)
+  require days_shot <= at < ended.days.size, ended.days[at].scenes.has(number)
+  claim any shoot in takes_in(ended.days, days_shot) {
+    shoot.day == at + 1 and shoot.slot.scene == number
+  }
+
+  day = ended.days[at]
+  prove diaries.keeps_rules(script, ended.days[..at], day)
+  if day.work is some(work) and day.scenes.find(number) is some(position) {
+    prove work.slots[position].scene == number
+    prove has_take(ended.days, Take { day: at + 1, call: work.call, slot: work.slots[position] })
+  }
+}
+
+proof fn take_is_possible(script: Script, diary: Diary, ended: Diary, shoot: Take) {
+  require script.is_numbered_in_order(), ended.is_of(script), goes_on_from(ended, diary)
+  require shoot.day > diary.days.size, has_take(ended.days, shoot)
+  claim is_possible(script, diary, takes_in(ended.days, diary.days.size), shoot)
+
+  at = shoot.day - 1
+  day = ended.days[at]
+  takes = takes_in(ended.days, diary.days.size)
+  prove diaries.keeps_rules(script, ended.days[..at], day)
+  if day.work is some(work) and work.slots.find(shoot.slot) is some(position) {
+    prove day.scenes[position] == shoot.slot.scene
+    scene = script.scenes[shoot.slot.scene - 1]
+    timetable.slot_has_room(script, shoot.day, day.scenes, work, position)
+    prove suits(script, diary, scene, shoot)
+    shot = ended.days[..at].flat_map(earlier => earlier.scenes) + day.scenes[..position]
+    prove continuity.looks_right(script, shot, scene, day.restored)
+    prove every change in script.changes {
+      if continuity.needs_new_look(scene, change) { shot.has(change.scene) }
+    }
+
+    prove every number in shot {
+      diary.days.any(earlier => earlier.scenes.has(number)) or any event in takes {
+        event.slot.scene == number
+          and is_no_later(event.day, event.slot.end, shoot.day, shoot.slot.start)
+      }
+    } by {
+      if day.scenes[..position].find(number) is some(before) {
+        prove work.slots[before].scene == number
+        prove has_take(ended.days, Take {
+          day: shoot.day,
+          call: work.call,
+          slot: work.slots[before],
+        })
+      } else {
+        if ended.days[..at].find_where(earlier => earlier.scenes.has(number)) is some(earlier_at) {
+          if earlier_at >= diary.days.size {
+            scene_has_take(script, ended, diary.days.size, earlier_at, number)
+          }
+        }
+      }
+    }
+  }
+}
+
+proof fn takes_are_offered(script: Script, diary: Diary, ended: Diary) {
+  require script.flaw() is none, ended.is_of(script), goes_on_from(ended, diary)
+  claim every strip in strips(script, diary) {
+    every at, day in ended.days {
+      if day.scenes.has(strip.scene) { strip.dates.has(at + 1) }
+    }
+  }
+
+  takes = takes_in(ended.days, diary.days.size)
+  prove every shoot in takes { is_possible(script, diary, takes, shoot) } by {
+    take_is_possible(script, diary, ended, shoot)
+  }
+
+  prove are_possible(script, diary, takes)
+  prove are_offered(strips(script, diary), takes)
+  prove every strip in strips(script, diary) {
+    every at, day in ended.days {
+      if day.scenes.has(strip.scene) { strip.dates.has(at + 1) }
+    }
+  } by {
+    prove at >= diary.days.size
+    scene_has_take(script, ended, diary.days.size, at, strip.scene)
   }
 }
