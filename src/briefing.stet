@@ -23,6 +23,8 @@ pub data Summary is Json {
 }
 
 pub fn Summary.of(id: Str, script: Script, game: Production) -> Summary {
+  claim result.spent == game.diary.days.sum(day => day.costs.exact_total())
+
   Summary {
     id,
     script: game.script_id,

@@ -20,6 +20,14 @@ pub fn CastReport.of(script: Script, diary: Diary) -> CastReport {
 }
 
 fn ActorLine.of(script: Script, diary: Diary, actor: Actor) -> ActorLine {
+  claim result.actor == actor.id and result.paid_days == payroll.days_engaged(diary.days, actor.id)
+  claim if diary.is_of(script) {
+    result.pay == result.paid_days * payroll.rate_of(script, actor.id)
+  } by {
+    payroll.pay_is_exact(script, diary, actor.id)
+  }
+
+  proof payroll.paid_days_are_exact(diary, actor.id)
   scenes_left = diary.scenes_left(script).count(number => script.scene(number).cast.has(actor.id))
   may_return = scenes_left > 0 and diary.tomorrow(script) is not none
   days_owed = if may_return { payroll.days_waiting(diary.days, actor.id) } else { 0 }
@@ -27,7 +35,7 @@ fn ActorLine.of(script: Script, diary: Diary, actor: Actor) -> ActorLine {
     actor: actor.id,
     chart: chart(diary.days, actor.id),
     paid_days: payroll.paid_days(diary.days, actor.id),
-    pay: diary.days.sum(day => day.wages.get(actor.id)?.pay else 0),
+    pay: payroll.total_pay(diary.days, actor.id),
     scenes_left,
     owed_on_return: days_owed * actor.day_rate,
   }

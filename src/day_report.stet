@@ -42,6 +42,8 @@ pub fn DayReport.at(script: Script, days: [Day], at: Int) -> DayReport {
 }
 
 pub fn DayReport.of(script: Script, days_before: [Day], day: Day) -> DayReport {
+  claim result.costs.items.value == day.costs and result.costs.total == day.costs.exact_total()
+
   DayReport {
     day: days_before.size + 1,
     weather: day.weather,

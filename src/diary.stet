@@ -167,6 +167,7 @@ pub spec fn keeps_rules(script: Script, days_before: [Day], day: Day) -> Bool {
       has_its_needs(script, number, days_before.size + 1, day.weather)
     })
     and timetable.holds(script, days_before.size + 1, day.scenes, day.work)
+    and payroll.are_at_rate(script, day.wages)
     and continuity.is_kept(
       script,
       days_before.flat_map(earlier => earlier.scenes),

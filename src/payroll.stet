@@ -51,10 +51,20 @@ spec fn are_owed(
   }
 }
 
+// Whether each wage is its actor's rate for each of the days that it covers.
+pub spec fn are_at_rate(script: Script, wages: Map<Label, Wage>) -> Bool {
+  every actor, wage in wages { wage.pay == (wage.idle_days + 1) * rate_of(script, actor) }
+}
+
+pub spec fn rate_of(script: Script, id: Label) -> Int {
+  script.actors.first_where(actor => actor.id == id)?.day_rate else 0
+}
+
 // The wages for shooting `scenes` on the day after `days`.
 pub fn wages_for(script: Script, days: [Day], scenes: [SceneNumber]) -> Map<Label, Wage> {
   require days.size < shooting_days
   claim are_due(script, days, scenes, result)
+  claim are_at_rate(script, result)
 
   var wages = Map<Label, Wage>()
   for at, number in scenes {
@@ -85,7 +95,20 @@ pub proof fn paid_days_are_exact(diary: Diary, actor: Label) {
   exact_so_far(diary.days, actor, diary.days.size)
 }
 
-spec fn days_engaged(days: [Day], actor: Label) -> Int {
+pub fn total_pay(days: [Day], actor: Label) -> Int {
+  days.sum(day => day.wages.get(actor)?.pay else 0)
+}
+
+// Those days are all that they've been paid for, and each was at their rate.
+pub proof fn pay_is_exact(script: Script, diary: Diary, actor: Label) {
+  require diary.is_of(script)
+  claim total_pay(diary.days, actor) == days_engaged(diary.days, actor) * rate_of(script, actor)
+
+  paid_days_are_exact(diary, actor)
+  at_rate_so_far(script, diary.days, actor, diary.days.size)
+}
+
+pub spec fn days_engaged(days: [Day], actor: Label) -> Int {
   first = days.find_where(day => day.wages.has(actor)) else return 0
   last = days.find_last_where(day => day.wages.has(actor)) else return 0
   last - first + 1
@@ -97,4 +120,12 @@ proof fn exact_so_far(days: [Day], actor: Label, count: Size) {
     == days_engaged(days[..count], actor)
 
   if count > 0 { exact_so_far(days, actor, count - 1) }
+}
+
+proof fn at_rate_so_far(script: Script, days: [Day], actor: Label, count: Size) {
+  require count <= days.size, every day in days { are_at_rate(script, day.wages) }
+  claim days[..count].sum(day => day.wages.get(actor)?.pay else 0)
+    == days[..count].sum(day => day.wages.get(actor)?.paid_days() else 0) * rate_of(script, actor)
+
+  if count > 0 { at_rate_so_far(script, days, actor, count - 1) }
 }
