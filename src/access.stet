@@ -25,7 +25,7 @@ pub fn writer_for(tx: Tx) -> Viewer {
 
 pub fn Viewer.trainee(self) -> Str { @reader.owner }
 
-pub fn Viewer.key(self, id: Str) -> (Text, Text) { (@trainee(), id) }
+fn Viewer.key(self, id: Str) -> (Text, Text) { (@trainee(), id) }
 
 // Returns none if the viewer may not see this production.
 pub fn read_production(viewer: Viewer, stored: Private<Production>) -> Production? {
@@ -48,6 +48,15 @@ pub fn production(state: State, viewer: Viewer, id: Str) -> Production {
   error.found(read_production(viewer, stored))
 }
 
+// The ids of the viewer's productions, oldest first.
+pub fn ids(state: State, viewer: Viewer) -> List<Text> {
+  claim every id: Text {
+    result.has(id) == (state.productions.row((viewer.reader.owner, id)) is not none)
+  }
+
+  state.productions.all().under(viewer.trainee()).keys().map(((_, id)) => id)
+}
+
 pub fn add(edit state: State, viewer: Viewer, id: Str, take game: Production) {
   state.productions.insert(viewer.key(id), Private(viewer.trainee(), game))
 }
@@ -57,4 +66,9 @@ pub fn save(edit state: State, viewer: Viewer, id: Str, take game: Production) {
   claim state.productions.differs_only_at(old state.productions, (viewer.reader.owner, id))
 
   state.productions.put(viewer.key(id), Private(viewer.trainee(), game))
+}
+
+pub fn remove(edit state: State, viewer: Viewer, id: Str) {
+  _ = production(state, viewer, id)  // This fails unless it's the viewer's.
+  state.productions.remove(viewer.key(id))
 }

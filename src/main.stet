@@ -14,6 +14,7 @@ import ./access
 import ./accounts
 import ./nights
 import ./overnight
+import ./privacy
 import ./production_routes
 import ./schedule_routes
 import ./script_routes
@@ -22,6 +23,11 @@ import ./state { database }
 // A saved production can only be read for its trainee, once they've signed in or in a change that's
 // made for them. That takes this claim and the three in access.stet.
 claim never uses private_rows.read_as except [access.viewer_for, access.writer_for]
+
+// These are the two ways round that. One only tells the night when a production is due, and the
+// other only lets the night shoot it.
+claim never uses private_rows.Private.read_for_index except [state.ProductionIndexes.add_keys]
+claim never uses saved_state.Tx.act_for except [overnight.shoot]
 
 // No change is left out of the proofs of the rules in state.stet.
 claim never uses saved_state.Tx.skip_proof

@@ -354,6 +354,38 @@ test "nobody else can tell that Ann has a production" with scenarios {
   })
 }
 
+test "nobody else can tell what Ann has posted, or what she's shot" with scenarios {
+  set_time_limit(5m)
+  nights = each(0, 1)
+  two_worlds.run(with_server, worlds => {
+    (ann, bo) = (sign_up("ann"), sign_up("bo"))
+    (path, _) = (start_production(ann, "low-water"), start_production(bo, "low-water"))
+    _ = worlds.secretly_either(
+      owner: ann,
+      outsiders: [bo],
+      () => ann.put("{path}/days/1/schedule", `{"plan":{"scenes":[3]}}`),
+      () => ann.put("{path}/days/1/schedule", `{"plan":{"scenes":[]}}`),
+    )
+
+    wait(day * nights)
+  })
+}
+
+test "one trainee's productions don't count against another's hundred" with scenarios {
+  with_server(() => {
+    ann = sign_up("ann")
+    paths = List.filled_by(100, _ => start_production(ann, "low-water"))
+    expect ann.post("/productions", `{"script":"low-water"}`).status() == 409
+    expect sign_up("bo").post("/productions", `{"script":"low-water"}`).status() == 201
+
+    listed = ann.get("/productions")
+    expect List.filled_by(100, at => "/productions/{listed.text_at("productions.{at}.id")}")
+      == paths
+    expect ann.delete(paths[0]).status() == 204
+    expect ann.post("/productions", `{"script":"low-water"}`).status() == 201
+  })
+}
+
 test "an old session needs the password to delete the account" with scenarios {
   with_server(() => {
     ann = sign_up("ann")

@@ -40,7 +40,7 @@ data Productions is Json { productions: List<Summary> }
 fn list(caller: SignedIn<Text>, request: Request) -> Productions {
   database.read(request, state => {
     viewer = access.viewer_for(caller)
-    productions = state.productions.all().under(viewer.trainee()).keys().map(((_, id)) => {
+    productions = access.ids(state, viewer).map(id => {
       game = access.production(state, viewer, id)
       Summary.of(id, state.script_of(game), game)
     })
@@ -89,9 +89,7 @@ fn list_scenes(caller: SignedIn<Text>, request: Request, id: Str) -> Board {
 
 fn abandon(caller: SignedIn<Text>, request: Request, id: Str) -> Response {
   database.write(request, caller, (state, tx) => {
-    viewer = access.writer_for(tx)
-    _ = access.production(state, viewer, id)  // This fails unless it's the viewer's.
-    state.productions.remove(viewer.key(id))
+    access.remove(edit state, access.writer_for(tx), id)
     http.empty(204)
   })
 }
