@@ -1,5 +1,18 @@
-import ./diary { day_off }
-import ./samples { short }
+import ./diary { CallSheet, day_off }
+import ./samples { at, sheet, short }
+import ./script { Season }
+
+// A production of Short in a season without rain, once these plans have been shot.
+fn after_plans(plans: [CallSheet]) -> Production {
+  script = Script { ..short(), season: Season { ..short().season, rain_percent: 0 } }
+  var game = Production("short", script)
+  for plan in plans {
+    game.post(script, Schedule { plan, fallback: day_off, shoots_at: Moment.epoch() })
+    game.shoot_posted_day(script)
+  }
+
+  game
+}
 
 test "each morning shows the chances of rain for the next three days, and they never change" {
   var game = Production("short", short()), seen = Map<DayNumber, Percent>()
@@ -17,4 +30,23 @@ test "each morning shows the chances of rain for the next three days, and they n
   }
 
   expect Set.of(seen.values()).size > 3
+}
+
+test "the briefing has the last day, the pages, and when the unit may next be called" {
+  briefing = Briefing.of("id", short(), after_plans([sheet("08:00", [1, 2]), sheet("18:00", [4])]))
+  expect briefing.last_day?.day == 2 and briefing.last_day?.wrap == ClockTime(at("23:53"))
+  expect briefing.tomorrow?.earliest_call == ClockTime(at("11:53"))
+  expect briefing.progress
+    == Progress { pages_finished: "2 7/8", pages_left: "2 6/8", scenes_left: [3, 5, 6, 7, 8] }
+}
+
+test "the outlook has the hours of each light" {
+  light = outlook(short(), after_plans([]), 1)[2].light
+  expect [light.dawn, light.day, light.dusk, light.night].map(hours => "{hours.from}-{hours.to}")
+    == ["06:19-07:49", "07:04-17:56", "17:11-18:41", "18:41-30:21"]
+}
+
+test "a production with scenes left after twenty days is out of days" {
+  briefing = Briefing.of("id", short(), after_plans(List.filled(20, day_off)))
+  expect briefing.summary.value.status is :out_of_days and briefing.tomorrow is none
 }

@@ -53,6 +53,8 @@ test "a day's bill has the crew, the cast, the driving and the overtime" {
   expect diary.days[0].costs == Costs { crew: 1000, cast_working: 110, travel: 60, overtime: 250 }
   expect diary.days[1].costs == Costs { crew: 1000 }
   expect diary.spent().total() == 1420 + 1000 + 1020
+  expect diary.spent()
+    == Costs { crew: 3000, cast_working: 120, cast_idle: 10, travel: 60, overtime: 250 }
 }
 
 test "the diary allows and charges just what a plain model does" (seed: u32) {

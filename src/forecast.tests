@@ -1,7 +1,7 @@
 import random
 import ./diary { day_off }
 import ./invented { invent_script, invent_sheet }
-import ./samples { diary_after, sheet, short }
+import ./samples { diary_after, low_water, sheet, short }
 import ./stripboard
 
 test "the forecast for a production that has ended is its final account" {
@@ -17,6 +17,14 @@ test "burning the barn too soon puts its restoration in the forecast" {
   expect careful.shooting.items.value.restoration == 0
     and hasty.shooting.items.value.restoration == 3000
   expect hasty.total > careful.total
+}
+
+test "the forecast is the cheapest of the planner's days of ten, eleven and twelve hours" {
+  totals = [600, 660, 720].map(
+    minutes => account(low_water(), planner.finish(low_water(), Diary(), [], minutes)).total
+  )
+  expect totals.min() != totals.max()
+    and Forecast.of(low_water(), Diary(), []).total == totals.min()
 }
 
 test "likely rain on an outdoor scene's last dates shows as unshot pages" {

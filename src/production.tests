@@ -22,6 +22,18 @@ test "each night's weather follows that day's chance of rain" {
   expect game.diary.days.map(day => day.weather is :rain) == chances.map(chance => chance == 100)
 }
 
+test "a third of days have the same chance of rain as the day before" {
+  var repeats = 0
+  for _ in 0..100 {
+    chances = outlook_after(short(), 17, [])
+    for day in 1..20 {
+      if chances[day] == chances[day - 1] { repeats += 1 }
+    }
+  }
+
+  expect 570 <= repeats <= 730  // out of 1,900
+}
+
 test "a later day's weather decides between its plan and its fallback" {
   (chances, shot): (List<Percent>, Int) = each(([100, 100, 0, 100, 100], 3), ([0, 0, 100, 0, 0], 1))
   var game = after_days_off(2, chances)

@@ -65,6 +65,12 @@ test "a day on which a scene just fits after its changes is offered, and not if 
   expect strips(script, Diary()).last()?.dates.first() == 1 + over
 }
 
+test "a scene isn't offered before the first date of a change that it waits for" {
+  var script = run_of_changes([60, 60])
+  script.scenes[0].cast.push("cy")
+  expect strips(script, Diary())[1].dates.first() == 3
+}
+
 test "a stranded scene keeps its dates, and says what to restore" {
   stranded = strip_of(diary_after([sheet("08:00", [5])]), 2)
   expect stranded.restore == ["shave"] and stranded.dates.size == 18
