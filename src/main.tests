@@ -193,6 +193,55 @@ const whole_short = [
   `{"call":"05:30","scenes":[6,7]}`,
 ]
 
+test "a trainee is told which rule a later day would break" with scenarios {
+  with_server(() => {
+    ann = sign_up("ann")
+    path = start_short(ann, 0)
+    (days_off, plan, code, detail) = each(
+      (0, `{"call":"13:00","scenes":[5,7]}`, "actor_away", "needs cy"),
+      (2, `{"scenes":[7]}`, "not_changed_yet", "scene 4 has to be shot first"),
+      (0, `{"call":"16:00","scenes":[3]}`, "misses_light", "before day ends"),
+      (1, `{"call":"04:00","scenes":[4]}`, "day_too_long", "After scene 4"),
+      (0, `{"call":"09:59","scenes":[2]}`, "too_little_rest", "until 10:00"),
+      (5, `{"scenes":[2]}`, "place_closed", "barn, which is closed"),
+    )
+
+    play(ann, path, [`{"call":"20:00","scenes":[1]}`])
+    for _ in 0..days_off { play(ann, path, [`{"scenes":[]}`]) }
+    refused = ann.put("{path}/days/{days_off + 2}/schedule", `{"plan":` + plan + "}")
+    expect refused.status() == 422 and refused.text_at("error") == code
+    expect refused.text_at("message").contains(detail)
+  })
+}
+
+test "a night pays for each restoration that was posted, and the diary lists each day"
+    with scenarios {
+  with_server(() => {
+    ann = sign_up("ann")
+    path = start_short(ann, 0)
+    play(ann, path, [
+      `{"call":"17:00","scenes":[5,4]}`,
+      `{"call":"12:00","scenes":[2],"restore":["fire","shave"]}`,
+      `{"call":"09:00","scenes":[3],"restore":["shave"]}`,
+    ])
+
+    days = ann.get("{path}/days")
+    expect [0, 1, 2].map(at => days.int_at("days.{at}.costs.restoration")) == [0, 3200, 200]
+    expect days.json_at("days.1.restored") == `["fire","shave"]`
+  })
+}
+
+test "a withdrawal that comes after its night leaves the next day's schedule alone" with scenarios {
+  with_server(() => {
+    ann = sign_up("ann")
+    path = start_short(ann, 0)
+    play(ann, path, [`{"scenes":[]}`])
+    quote = ann.put("{path}/days/2/schedule", field_day)
+    expect ann.delete("{path}/days/1/schedule").text_at("error") == "not_tomorrow"
+    expect ann.get(path).json_at("tomorrow.posted") == quote.body
+  })
+}
+
 test "a trainee is warned of scenes that are running out of dates" with scenarios {
   with_server(() => {
     ann = sign_up("ann")
@@ -282,6 +331,24 @@ test "schedules that race each other and the night leave one day, as it was quot
     quotes = if accepted.is_empty() { [first] } else { accepted }
     days = ann.get("{path}/days").json_at("days")
     expect quotes.any(quote => days == "[{quote.json_at("if_dry")}]")
+  })
+}
+
+test "a withdrawal that races the night stops the day just if it's accepted" with scenarios {
+  with_day_seconds(10, () => {
+    ann = sign_up("ann")
+    path = start_short(ann, 0)
+    quote = ann.put("{path}/days/1/schedule", field_day)
+    wait(time_until(quote) - each(1s, 0s))
+    reply = simulate(only: [], () => ann.delete("{path}/days/1/schedule"))
+    wait(25s)
+
+    days = ann.get("{path}/days").json_at("days")
+    if reply.status() == 204 {
+      expect days == "[]"
+    } else {
+      expect reply.text_at("error") == "not_tomorrow" and days == "[{quote.json_at("if_dry")}]"
+    }
   })
 }
 
