@@ -5,7 +5,7 @@ import time
 import server/access_test { Customer }
 import server/request_search
 import server/scenarios {
-  Reply, TestClient, anonymous, as_user, day, kill, power_loss, start, wait,
+  Reply, TestClient, anonymous, as_user, day, kill, power_loss, start, stored_rows, wait,
 }
 import server/two_worlds
 import ./samples
@@ -459,5 +459,20 @@ test "an old session needs the password to delete the account" with scenarios {
     wait(day)
     expect ann.delete("/me").status() == 403
     expect ann.call("DELETE", "/me", `{"password":"ann password"}`).status() == 204
+  })
+}
+
+test "deleting an account deletes its productions, and the night goes on for others"
+    with scenarios {
+  with_server(() => {
+    (ann, bo) = (sign_up("ann"), sign_up("bo"))
+    (anns, bos) = (start_short(ann, 0), start_short(bo, 0))
+    expect ann.put("{anns}/days/1/schedule", field_day).status() == 200
+    expect bo.put("{bos}/days/1/schedule", field_day).status() == 200
+    expect stored_rows("productions").size == 2
+
+    expect ann.delete("/me").status() == 204
+    wait(day)
+    expect stored_rows("productions").size == 1 and bo.get(bos).int_at("days_shot") == 1
   })
 }
