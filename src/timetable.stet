@@ -188,6 +188,8 @@ pub fn lay_out(script: Script, day: DayNumber, call: Call, scenes: [SceneNumber]
 
     // The drive back is allowed for after each scene, so the day can end at any of them.
     invariant unit.wrap() <= call + longest_minutes
+
+    // The slots so far are as `holds` wants them.
     invariant every i, slot in slots {
       is_lit(script, day, script.scene(scenes[i]), slot)
         and call <= slot.start
@@ -201,10 +203,8 @@ pub fn lay_out(script: Script, day: DayNumber, call: Call, scenes: [SceneNumber]
       and unit.at.north == stop(script, scenes, at - 1).1
     invariant unit.km == range_list(0, at).sum(i => leg_km(script, scenes, i))
 
-    spec km_before = unit.km
     slots.push(unit.shoot(script, script.scene(number)))
     prove unit.at.east == stop(script, scenes, at).0 and unit.at.north == stop(script, scenes, at).1
-    prove unit.km == km_before + leg_km(script, scenes, at)
   }
 
   Timetable { call, slots, wrap: unit.wrap(), km: unit.km + unit.at.km_to(base) }

@@ -115,20 +115,7 @@ proof fn takes_are_open(
     }
   } by {
     prove is_possible(script, diary, takes, shoot)
-    prove every number in waits_for { number < left[at] }
-    prove every number in waits_for {
-      any event in takes {
-        event.slot.scene == number
-          and is_no_later(event.day, event.slot.end, shoot.day, shoot.slot.start)
-      }
-    }
-
-    prove every event in takes {
-      script.scenes.get(event.slot.scene - 1)?.number == event.slot.scene
-    }
-
     prove every number in waits_for { left.has(number) }
-    prove every number in waits_for { left[..at].has(number) }
   }
 }
 
@@ -171,9 +158,7 @@ proof fn scene_has_take(
   }
 
   day = ended.days[at]
-  prove diaries.keeps_rules(script, ended.days[..at], day)
   if day.work is some(work) and day.scenes.find(number) is some(position) {
-    prove work.slots[position].scene == number
     prove has_take(ended.days, Take { day: at + 1, call: work.call, slot: work.slots[position] })
   }
 }
@@ -235,14 +220,13 @@ proof fn takes_are_offered(script: Script, diary: Diary, ended: Diary) {
     take_is_possible(script, diary, ended, shoot)
   }
 
-  prove are_possible(script, diary, takes)
+  // The days to come are a possible list of takes, so the board has all of their dates.
   prove are_offered(strips(script, diary), takes)
   prove every strip in strips(script, diary) {
     every at, day in ended.days {
       if day.scenes.has(strip.scene) { strip.dates.has(at + 1) }
     }
   } by {
-    prove at >= diary.days.size
     scene_has_take(script, ended, diary.days.size, at, strip.scene)
   }
 }
