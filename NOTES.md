@@ -14,11 +14,12 @@
 1. Everyone gets twelve hours' rest between one day's wrap and the next call, rain or shine.
 2. Each actor is paid once for every day from their first appearance to their last, and for no other.
 3. No scene is shot with the wrong look. A changed set or actor is only put back if the trainee asked
-   for that and pays for it.
+   for that and pays for it, and they pay for no other restoration.
 4. No scene is shot twice, or without its actors, its place and its light, or outdoors in the rain.
 5. A posted day is shot once, at the price that was quoted, and is never rewritten.
 6. The warnings never call a date impossible when the scene could be shot on it.
 7. Only its trainee can see or change a production.
+8. A day's weather is drawn from the chance of rain that the trainee saw, which is never redrawn.
 
 ## Other rules that a user would notice
 - Idle days are billed on the day that the actor comes back. Until then they show as `owed_on_return`.
@@ -28,10 +29,11 @@
 - A schedule for any day but tomorrow gets 409, as does one for a production that has ended.
 - A night that's missed while the server is down is shot when it's back.
 - Each production draws its own weather, so two trainees with one script don't get the same luck.
+- Rain comes in spells: about a third of days have the same chance as the day before.
 - A scene's possible dates suppose dry weather and a day to itself. If it waits for a change, a date
   may be listed that the two together turn out not to fit.
 - The forecast doesn't count a schedule until it has been shot.
 - Anyone may sign up and read every script. The commission can't read a trainee's production.
-- A trainee may keep 100 productions, and they're deleted with the account.
+- A trainee may keep 100 productions. They're listed oldest first, and deleted with the account.
 - A script may have 120 scenes, 30 actors, 40 places and 20 changes. It can't be edited or withdrawn.
   It's checked for names that don't match, but not that it can be finished.

@@ -71,19 +71,44 @@ lists the changes that you agree to pay to undo. One that can't be shot gets 422
 - **Warnings** start when a scene has three possible dates left, or five if it's outdoors.
 
 ## What's proved, and what's tested
-**Proved,** for every script and schedule:
-- There are at least twelve hours between a wrap and any later call, and no day is over 14 hours.
-- Each actor is paid, at their rate, for exactly the days from their first appearance to their last.
-- No scene is shot twice, outdoors in the rain, at a closed place or with an actor who's away. Each is
-  shot in full within its light's hours. Working out those hours, and the driving, is only tested.
-- A scene that needs a new look isn't shot before the change. One that needs the old look isn't shot
-  after it, unless the call sheet asked to restore it and the day's bill covers that.
-- A schedule is accepted just if its sheet for dry weather and its sheet for rain can both be shot.
-- A stored production can only be read for its own trainee. That trusts sign-in.
+**Proved,** for every script that can be published, and every schedule:
+- **Rest.** There are at least twelve hours between a wrap and any later call, and no day is over 14
+  hours.
+- **Pay.** Each actor is paid, at their rate, for exactly the days from their first appearance to their
+  last, and those are the cast report's `paid_days` and `pay`. Its other columns are only tested.
+- **Scenes.** None is shot twice, outdoors in the rain, at a closed place or with an actor who's away.
+  Each is shot in full within its light's hours, with time to drive there and back.
+- **Looks.** A scene that needs a new look isn't shot before the change. One that needs the old look
+  isn't shot after it, unless the call sheet asked to restore it. A day pays once for each restoration
+  that it asked for and for no other, and can only ask for those that its scenes need.
+- **The bill.** A day's total is exactly its crew, wages, restorations, driving and overtime, and
+  `spent` is the sum of those totals. How the total is split into lines is mostly only tested.
+- **Posting.** A schedule is accepted just if its sheet for dry weather and its sheet for rain can both
+  be shot. It's then kept as it was given, and nothing else in the production changes. That the rules
+  refuse no legal sheet is only tested.
+- **The night** draws its weather once, from the chance that the production holds for that day, and
+  shoots the day that the quote describes for that weather. A quote is worked out again and isn't
+  stored, so this doesn't cover a new release that changes the prices of a day that's already posted.
+- **Possible dates.** However a production goes on, no scene is ever shot on a date that an earlier
+  morning left out of its dates. `no_dates_left` and `last_date` mean that none or one is listed. That
+  impossible dates are left out, and which scenes get a warning, are only tested.
+- **The forecast** is given just the days and the chances of rain that were known that morning. What
+  it makes of them is only tested.
+- **Privacy.** A stored production can only be read for its own trainee, apart from the time of its
+  next night, which the job needs. Other trainees' productions make no difference to which ones you
+  have, or to what looking one up gives, even a refusal. That trusts sign-in, and says nothing of
+  timing. That the routes' whole replies give nothing away is only tested.
 
-**Checked on every save:** only its trainee changes a production, its diary only gains the scenes that
-were posted, once their night has come, and neither a shot day nor a published script is rewritten.
+**Proved for every route and the night's job, and also checked on every save.** These trust the store.
+- Only its trainee changes a production, and it starts on day 1 of a published script.
+- Its diary only gains the day that was posted, with the call, scenes, restorations, wages and bill
+  that were quoted. The schedule is then used up. The job checks each time that the night has come.
+- A shot day, a chance of rain that's been seen and a published script are never rewritten.
 
-**Only tested:** that every legal day is allowed and its whole bill is right (against a plain model,
-on random scripts), that the warnings never rule out a date that could be used, the forecast, the
-reports, and that a day is shot once and as quoted through crashes, disk faults and racing requests.
+**Only checked on every save:** that a script's names match, and the limit of 100 productions.
+
+**Only tested,** besides what's named above: that every legal day is allowed (against a plain model, on
+random scripts), reading requests and writing reports, how the chances of rain are made up, that an
+account's productions are deleted with it, and that a posted day does get shot, through crashes, disk
+faults and racing requests. The proofs don't rule out a panic, which would fail that request or put
+off that night.
