@@ -58,6 +58,7 @@ pub fn Diary.new() -> Diary { Diary {} }
 // The diary as it was after this many days.
 pub fn Diary.as_of(self, days_shot: Size) -> Diary {
   require days_shot <= @days.size
+  claim identical(result.days, @days[..days_shot])
 
   Diary { days: copy @days[..days_shot] }
 }
