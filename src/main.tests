@@ -5,7 +5,8 @@ import time
 import server/access_test { Customer }
 import server/request_search
 import server/scenarios {
-  Reply, TestClient, anonymous, as_user, day, kill, power_loss, start, stored_rows, wait,
+  Reply, TestClient, anonymous, as_user, day, kill, power_loss, set_disk_fault, start, stored_rows,
+  wait,
 }
 import server/two_worlds
 import ./samples
@@ -349,6 +350,25 @@ test "a withdrawal that races the night stops the day just if it's accepted" wit
     } else {
       expect reply.text_at("error") == "not_tomorrow" and days == "[{quote.json_at("if_dry")}]"
     }
+  })
+}
+
+test "a schedule can't be replaced or withdrawn after its night, even if the shoot is late"
+    with scenarios {
+  with_server(() => {
+    ann = sign_up("ann")
+    path = start_short(ann, 0)
+    quote = ann.put("{path}/days/1/schedule", field_day)
+    set_disk_fault(:full)
+    wait(time_until(quote) + 10m)
+    set_disk_fault(:ok)
+    expect ann.get(path).int_at("days_shot") == 0
+
+    (method, body) = each(("PUT", field_day), ("DELETE", ""))
+    late = ann.call(method, "{path}/days/1/schedule", body)
+    expect late.status() == 409 and late.text_at("error") == "not_tomorrow"
+    wait(5m)
+    expect ann.get("{path}/days").json_at("days") == "[{quote.json_at("if_dry")}]"
   })
 }
 
