@@ -58,6 +58,12 @@ fn follows_schedule(state: State, was: Production, game: Production, now: Moment
   schedule.shoots_at <= now and game.posted is none and game.diary.days == was.diary.days + [quoted]
 }
 
+// Whether a schedule whose night has come is still there, unless its day has now been shot.
+fn keeps_due_schedule(was: Production, game: Production, now: Moment) -> Bool {
+  schedule = was.posted else return true
+  now < schedule.shoots_at or game.posted == schedule or game.diary.days.size > was.diary.days.size
+}
+
 // Whether `rule` holds of each production that's been edited, as it was and as it is now.
 inline fn all_edits(
   before: State,
@@ -105,6 +111,12 @@ pub State is saved_state.Stored {
     kept_diaries_follow_schedules =
       tx.keeps_rule("a day is shot once, as quoted, and never rewritten", diaries_follow_schedules)
     proved require kept_diaries_follow_schedules
+
+    due_schedules_stand =
+      all_edits(before, after, viewer, (was, game) => keeps_due_schedule(was, game, tx.now))
+    kept_due_schedules_stand =
+      tx.keeps_rule("a schedule whose night has come can only be shot", due_schedules_stand)
+    proved require kept_due_schedules_stand
 
     start_afresh = productions.all_changes(before.productions, (_, was, now) => {
       if was is not none { return true }

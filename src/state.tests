@@ -95,6 +95,14 @@ test "a day is shot once, as posted, and never rewritten" {
   expect not may_become(with_rain("short", 0), with_rain("other", 0))
 }
 
+test "a schedule whose night has come can only be shot" {
+  (shoots_at, may_change) = each((Moment.epoch(), false), (Moment.epoch() + 1ms, true))
+  fresh = Production("short", short())
+  posted = with_posted(fresh, 1, shoots_at)
+  changed = each(fresh, with_posted(fresh, 2, shoots_at), with_posted(fresh, 1, shoots_at + 24h))
+  expect may_become(posted, posted) and may_become(posted, changed) == may_change
+}
+
 fn with_plan(take game: Production, plan: CallSheet, fallback: CallSheet? = none) -> Production {
   game.post(short(), Schedule { plan, fallback, shoots_at: Moment.epoch() })
   game
