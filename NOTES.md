@@ -16,7 +16,8 @@
 3. No scene is shot with the wrong look. A changed set or actor is only put back if the trainee asked
    for that and pays for it, and they pay for no other restoration.
 4. No scene is shot twice, or without its actors, its place and its light, or outdoors in the rain.
-5. A posted day is shot once, at the price that was quoted, and is never rewritten.
+5. A posted day is shot once, at the price that was quoted, and is never rewritten. Once its night
+   has come, its schedule can't be replaced or withdrawn, even if the shoot is late.
 6. The warnings never call a date impossible when the scene could be shot on it.
 7. Only its trainee can see or change a production.
 8. A day's weather is drawn from the chance of rain that the trainee saw, which is never redrawn.

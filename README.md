@@ -103,6 +103,7 @@ lists the changes that you agree to pay to undo. One that can't be shot gets 422
 - Only its trainee changes a production, and it starts on day 1 of a published script.
 - Its diary only gains the day that was posted, with the call, scenes, restorations, wages and bill
   that were quoted. The schedule is then used up. The job checks each time that the night has come.
+- A schedule whose night has come isn't replaced or withdrawn.
 - A shot day, a chance of rain that's been seen and a published script are never rewritten.
 
 **Only checked on every save:** that a script's names match, and the limit of 100 productions.

@@ -31,11 +31,16 @@ fn NewSheet.call_sheet(self) -> CallSheet {
   CallSheet { call: @call.minute, scenes: @scenes, restore: @restore }
 }
 
-fn check_is_tomorrow(script: Script, game: Production, day: DayNumber) {
+fn check_is_tomorrow(script: Script, game: Production, day: DayNumber, now: Moment) {
   tomorrow =
     game.diary.tomorrow(script) else fail error.conflict("this production has ended", code: "ended")
   if day != tomorrow {
     fail error.conflict("tomorrow is day {tomorrow}", code: "not_tomorrow")
+  }
+
+  // The night's job may be running late.
+  if game.posted is some(schedule) and schedule.shoots_at <= now {
+    fail error.conflict("day {day} is being shot", code: "not_tomorrow")
   }
 }
 
@@ -51,7 +56,7 @@ fn post(
     viewer = access.writer_for(tx)
     var game = access.production(state, viewer, id)
     script = state.script_of(game)
-    check_is_tomorrow(script, game, day)
+    check_is_tomorrow(script, game, day, tx.now)
 
     schedule = Schedule {
       plan: new.plan.call_sheet(),
@@ -74,7 +79,7 @@ fn withdraw(caller: SignedIn<Text>, request: Request, id: Str, day: DayNumber) -
   database.write(request, caller, (state, tx) => {
     viewer = access.writer_for(tx)
     var game = access.production(state, viewer, id)
-    check_is_tomorrow(state.script_of(game), game, day)
+    check_is_tomorrow(state.script_of(game), game, day, tx.now)
     game.withdraw()
     access.save(edit state, viewer, id, game)
     http.empty(204)
