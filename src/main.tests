@@ -298,6 +298,16 @@ test "a production wraps with its last scene, and takes no more schedules" with 
   })
 }
 
+test "a production that's out of days says that it has ended" with scenarios {
+  with_server(() => {
+    ann = sign_up("ann")
+    path = start_short(ann, 0)
+    play(ann, path, List.filled(20, `{"scenes":[]}`))
+    refused = ann.put("{path}/days/21/schedule", field_day)
+    expect refused.status() == 409 and refused.text_at("error") == "ended"
+  })
+}
+
 test "whatever fails in the night, a posted day is shot exactly once" with scenarios {
   with_server(() => {
     ann = sign_up("ann")
