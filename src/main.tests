@@ -308,6 +308,37 @@ test "a production that's out of days says that it has ended" with scenarios {
   })
 }
 
+test "only tomorrow's schedule can be changed, and any other day gets the reason why not" (
+  drawn_day: Int,
+) with scenarios {
+  with_day_seconds(10, () => {
+    ann = sign_up("ann")
+    path = start_short(ann, 0)
+    for days_shot in 0..=20 {
+      for asked in [drawn_day, days_shot, days_shot + 2, days_shot + 1] {
+        expected: Str = if days_shot == 20 {
+          "ended"
+        } else if asked == days_shot + 1 {
+          "accepted"
+        } else {
+          "not_tomorrow"
+        }
+
+        for (method, body) in [("DELETE", ""), ("PUT", `{"plan":{"scenes":[]}}`)] {
+          reply = ann.call(method, "{path}/days/{asked}/schedule", body)
+          if expected == "accepted" {
+            expect reply.status() == if method == "PUT" { 200 } else { 204 }
+          } else {
+            expect reply.status() == 409 and reply.text_at("error") == expected
+          }
+        }
+      }
+
+      wait(10s)
+    }
+  })
+}
+
 test "whatever fails in the night, a posted day is shot exactly once" with scenarios {
   with_server(() => {
     ann = sign_up("ann")
