@@ -472,13 +472,17 @@ test "no sequence of requests breaks a rule" (seed: request_search.Seed) with sc
 }
 
 test "nobody else can tell that Ann has a production" with scenarios {
+  set_time_limit(5m)
   two_worlds.run(with_server, worlds => {
     (ann, bo) = (sign_up("ann"), sign_up("bo"))
-    _ = worlds.secretly(
+    started = worlds.secretly(
       owner: ann,
       outsiders: [bo, anonymous()],
       () => ann.post("/productions", `{"script":"low-water"}`),
     )
+
+    // The test can't make up this request by itself.
+    _ = bo.put("/productions/{started.text_at("id")}/days/1/schedule", `{"plan":{"scenes":[]}}`)
   })
 }
 

@@ -12,7 +12,7 @@ import ./diary { CallSheet, ChangeList, SceneList }
 import ./nights { Nights }
 import ./problem
 import ./production { Production, Rejected, Schedule }
-import ./script { DayNumber, Script }
+import ./script { Script }
 import ./state { database }
 import ./timetable { first_call }
 
@@ -31,7 +31,7 @@ fn NewSheet.call_sheet(self) -> CallSheet {
   CallSheet { call: @call.minute, scenes: @scenes, restore: @restore }
 }
 
-fn check_is_tomorrow(script: Script, game: Production, day: DayNumber, now: Moment) {
+fn check_is_tomorrow(script: Script, game: Production, day: Int, now: Moment) {
   tomorrow =
     game.diary.tomorrow(script) else fail error.conflict("this production has ended", code: "ended")
   if day != tomorrow {
@@ -48,7 +48,7 @@ fn post(
   caller: SignedIn<Text>,
   request: Request,
   id: Str,
-  day: DayNumber,
+  day: Int,
   new: NewSchedule,
 ) -> Response {
   nights = settings.Given<Nights>.get()
@@ -75,7 +75,7 @@ fn post(
   })
 }
 
-fn withdraw(caller: SignedIn<Text>, request: Request, id: Str, day: DayNumber) -> Response {
+fn withdraw(caller: SignedIn<Text>, request: Request, id: Str, day: Int) -> Response {
   database.write(request, caller, (state, tx) => {
     viewer = access.writer_for(tx)
     var game = access.production(state, viewer, id)
