@@ -57,3 +57,9 @@ test "the best call avoids waiting, unless that would miss an earlier scene's li
   expect call_for(samples.short(), 1, [6, 8], at("04:00")) == at("06:15")
   expect call_for(samples.short(), 1, [1], at("24:00")) is none
 }
+
+test "a scene that needs no light is refused for the day's length, however late it would end" {
+  var script = samples.short()
+  for edit scene in script.scenes { scene.minutes = 720 }
+  expect lay_out(script, 1, at("23:59"), [1, 2]) fails :day_too_long(2)
+}
