@@ -53,7 +53,7 @@ pub fn Unit.shoot(edit self, script: Script, scene: Scene) -> Slot {
   light = daylight.window(script.season, @day, scene.light)
   start = max(@now + @at.km_to(spot) * minutes_per_km, light.opens)
   end = start + scene.minutes
-  if end > light.closes { fail Refusal.misses_light(scene.number, scene.light) }
+  if scene.light is not :any and end > light.closes { fail Refusal.misses_light(scene.number, scene.light) }
   if end + spot.km_to(base) * minutes_per_km > @call + longest_minutes {
     fail Refusal.day_too_long(scene.number)
   }
