@@ -2,6 +2,7 @@ import random
 import ./diary { day_off }
 import ./invented { invent_script, invent_sheet }
 import ./samples { diary_after, low_water, sheet, short }
+import ./script { Scene }
 import ./stripboard
 
 test "the forecast for a production that has ended is its final account" {
@@ -31,6 +32,15 @@ test "likely rain on an outdoor scene's last dates shows as unshot pages" {
   diary = diary_after([day_off, day_off])
   expect not Forecast.of(short(), diary, [0, 0, 50, 50, 49]).unshot_scenes.has(6)
   expect Forecast.of(short(), diary, [0, 0, 50, 50, 50]).unshot_scenes.has(6)
+}
+
+// The dawn needs one of days 3 to 5, and the night can have any.
+test "the forecast doesn't work late on the eve of the only dry dawn" {
+  (night, dawn) =
+    (Scene { ..short().scenes[3], number: 1 }, Scene { ..short().scenes[5], number: 2 })
+  script = Script { ..short(), scenes: [night, dawn], changes: [] }
+  forecast = Forecast.of(script, diary_after([day_off, day_off]), [0, 0, 50, 49, 50])
+  expect forecast.unshot_scenes.is_empty() and forecast.last_day == 5
 }
 
 test "a forecast is never below what's been spent and what has to be" (seed: u32) {
