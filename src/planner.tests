@@ -1,4 +1,6 @@
-import ./script { Change, Scene }
+import random
+import ./invented { invent_script }
+import ./script { Actor, Change, Scene }
 import ./samples { diary_after, low_water, sheet, short }
 
 test "the planner finishes a script, and strands nothing that it needn't" {
@@ -40,4 +42,25 @@ test "it shoots a run of changes in one day, in the story's order" {
 
   done = finish(Script { ..short(), scenes, changes }, Diary(), [], 600)
   expect done.days.size == 1 and done.shot_scenes() == [1, 2, 3, 4, 5, 6]
+}
+
+// Without changes, the board's dates are exact, so a trainee could always shoot this scene.
+test "it never gives up the scene whose dry dates run out first" (seed: u32) {
+  var rng = random.new(seed)
+  var script = Script { ..invent_script(edit rng), changes: [] }
+  all_days = List.filled_by(20, at => DayNumber(at + 1))
+  visits = List.filled_by(rng.between(1, 2), _ => rng.between(1, 4))
+  away = all_days.filter(day => not visits.has(day))
+  script.actors.push(Actor { id: "guest", name: "Guest", day_rate: 1, away })
+  script.scenes[rng.below(script.scenes.size)].cast.push("guest")
+  wet_days = all_days.filter(_ => rng.chance(0.3))
+
+  last_dates = stripboard.strips(script, Diary()).filter_map(strip => {
+    last = try strip.dates.last_where(day => not (strip.is_outdoors and wet_days.has(day)))
+    (last, strip.scene)
+  })
+
+  (soonest, pressed) = last_dates.min() else return
+  if last_dates.count(((last, _)) => last == soonest) > 1 { return }
+  expect finish(script, Diary(), wet_days, each(600, 660, 720)).shot_scenes().has(pressed)
 }
