@@ -10,7 +10,7 @@ import ./script {
 }
 import ./timetable { Call, Timetable, first_call }
 
-const rest_minutes = 12 * 60
+pub const rest_minutes = 12 * 60
 
 pub type Weather = dry | rain
 pub type SceneList = List<SceneNumber> where it.size <= max_scenes

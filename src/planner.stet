@@ -1,14 +1,16 @@
 // An ordinary assistant director, whose plan for the rest of the shoot is what the forecast prices.
 // They take the most pressing scenes first and give no thought to idle actors, so a trainee can do
 // better. They only propose: every day goes through the diary's rules, like a trainee's.
+import ./clock_time { minutes_per_day }
 import ./continuity
-import ./diary as diaries { CallSheet, Diary, Weather, day_off }
+import ./diary as diaries { CallSheet, Diary, Weather, day_off, rest_minutes }
 import ./script { DayNumber, Light, Scene, SceneNumber, Script }
 import ./stripboard
-import ./timetable { longest_minutes }
+import ./timetable { first_call, longest_minutes }
 
 // Returns the diary as it would end. `wet_days` are taken to be rained on and the others to be dry,
-// and a day runs past `usual_minutes` only for a scene that can't wait.
+// and only for a scene that can't wait does a day run past `usual_minutes`, or so late that another
+// scene loses its last date.
 pub fn finish(
   script: Script,
   take diary: Diary,
@@ -79,11 +81,27 @@ fn plan_day(
     if can_wait and strands { continue }
     limit = if can_wait and not sheet.scenes.is_empty() { usual_minutes } else { longest_minutes }
     picked = copy sheet.scenes + [number]
-    sheet = fit(script, diary, day, weather, picked, limit) else continue
+    fuller = fit(script, diary, day, weather, picked, limit) else continue
+    costs_a_last_date = to_shoot.any(other => {
+      other != number
+        and dates[other].last() == day + 1
+        and leaves_time_for(script, day, sheet, other)
+        and not leaves_time_for(script, day, fuller, other)
+    })
+
+    if can_wait and costs_a_last_date { continue }
+    sheet = fuller
     to_shoot.retain(other => other != number)
   }
 
   sheet
+}
+
+// Whether the unit could shoot this scene the next day, once it has rested from a sheet that fits.
+fn leaves_time_for(script: Script, day: DayNumber, sheet: CallSheet, number: SceneNumber) -> Bool {
+  hours = timetable.lay_out(script, day, sheet.call, sheet.scenes) catch _ { panic("the sheet fits") }
+  rested_at = max(hours.wrap + rest_minutes - minutes_per_day, first_call)
+  timetable.soonest_end(script, day + 1, script.scene(number), rested_at) is not none
 }
 
 fn makes_change(script: Script, number: SceneNumber) -> Bool {
