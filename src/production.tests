@@ -48,10 +48,8 @@ test "the forecast goes by the whole of the outlook" {
   forecast = game.forecast_after(short(), 2)
   expect forecast == Forecast.of(short(), game.diary, chances)
 
-  // If only day 4 is dry, the planner may lose its dawn by working late on day 3.
-  if chances != [0, 0, 50, 49, 50] {
-    expect forecast.unshot_scenes.has(6) == (chances == [0, 0, 50, 50, 50])
-  }
+  // Scene 7 needs the fire on the night of day 3 or 4, and either rules out day 4's dawn.
+  expect forecast.unshot_scenes.has(6) == (chances[2] == 50 and chances[4] == 50)
 }
 
 test "an earlier morning's forecast goes by only what could be seen then" {
