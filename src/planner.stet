@@ -99,7 +99,10 @@ fn plan_day(
 
 // Whether the unit could shoot this scene the next day, once it has rested from a sheet that fits.
 fn leaves_time_for(script: Script, day: DayNumber, sheet: CallSheet, number: SceneNumber) -> Bool {
-  hours = timetable.lay_out(script, day, sheet.call, sheet.scenes) catch _ { panic("the sheet fits") }
+  hours = timetable.lay_out(script, day, sheet.call, sheet.scenes) catch _ {
+    panic("the sheet fits")
+  }
+
   rested_at = max(hours.wrap + rest_minutes - minutes_per_day, first_call)
   timetable.soonest_end(script, day + 1, script.scene(number), rested_at) is not none
 }

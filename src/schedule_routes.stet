@@ -44,13 +44,7 @@ fn check_is_tomorrow(script: Script, game: Production, day: Int, now: Moment) {
   }
 }
 
-fn post(
-  caller: SignedIn<Text>,
-  request: Request,
-  id: Str,
-  day: Int,
-  new: NewSchedule,
-) -> Response {
+fn post(caller: SignedIn<Text>, request: Request, id: Str, day: Int, new: NewSchedule) -> Response {
   nights = settings.Given<Nights>.get()
   database.write(request, caller, (state, tx) => {
     viewer = access.writer_for(tx)
