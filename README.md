@@ -84,8 +84,9 @@ lists the changes that you agree to pay to undo. One that can't be shot gets 422
 - **The bill.** A day's total is exactly its crew, wages, restorations, driving and overtime, and
   `spent` is the sum of those totals. How the total is split into lines is mostly only tested.
 - **Posting.** A schedule is accepted just if its sheet for dry weather and its sheet for rain can both
-  be shot. It's then kept as it was given, and nothing else in the production changes. That the rules
-  refuse no legal sheet is only tested.
+  be shot. It's then kept as it was given, and nothing else in the production changes. No sheet that
+  keeps the rules above is refused. The unit is called when the sheet says, and wraps as early as that
+  order of scenes allows. That a refusal gives a true reason is only tested.
 - **The night** draws its weather once, from the chance that the production holds for that day, and
   shoots the day that the quote describes for that weather. A quote is worked out again and isn't
   stored, so this doesn't cover a new release that changes the prices of a day that's already posted.
@@ -108,8 +109,8 @@ lists the changes that you agree to pay to undo. One that can't be shot gets 422
 
 **Only checked on every save:** that a script's names match, and the limit of 100 productions.
 
-**Only tested,** besides what's named above: that every legal day is allowed (against a plain model, on
-random scripts), reading requests and writing reports, how the chances of rain are made up, that an
+**Only tested,** besides what's named above: reading requests and writing reports, when a production
+ends, how the chances of rain are made up, that an
 account's productions are deleted with it, and that a posted day does get shot, through crashes, disk
 faults and racing requests. The proofs don't rule out a panic, which would fail that request or put
 off that night.

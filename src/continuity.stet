@@ -86,12 +86,33 @@ pub fn check(script: Script, shot: [SceneNumber], scene: Scene, restore: [Label]
   }
 }
 
+// Whether `ids` has each change that's in the way of one of `scenes`.
+spec fn is_complete(
+  script: Script,
+  shot: [SceneNumber],
+  scenes: [SceneNumber],
+  ids: [Label],
+) -> Bool {
+  every at, number in scenes {
+    every change in script.changes {
+      if needs_old_look(script.scene(number), change) and (shot + scenes[..at]).has(change.scene) {
+        ids.has(change.id)
+      }
+    }
+  }
+}
+
 // The ids of the changes that have to be undone to shoot `scenes` in order, after those in `shot`.
 pub fn restorations(script: Script, shot: [SceneNumber], scenes: [SceneNumber]) -> List<Label> {
   claim every id in result { is_in_the_way(script, shot, scenes, id) }
+  claim is_complete(script, shot, scenes, result)
 
   var so_far = copy shot, ids = List<Label>()
-  for number in scenes {
+  for at, number in scenes {
+    invariant so_far == shot + scenes[..at]
+    invariant every id in ids { is_in_the_way(script, shot, scenes, id) }
+    invariant is_complete(script, shot, scenes[..at], ids)
+
     for change in to_restore(script, so_far, script.scene(number)) { ids.push_unique(change.id) }
     so_far.push(number)
   }

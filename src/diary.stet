@@ -193,23 +193,28 @@ spec fn is_billed_in_full(script: Script, day: Day) -> Bool {
       + on_the_road
 }
 
+// Whether each scene is new and has its needs and its look, and each restoration is needed.
+spec fn Diary.allows_scenes(self, script: Script, sheet: CallSheet, weather: Weather) -> Bool {
+  @are_new(sheet.scenes)
+    and (every number in sheet.scenes { has_its_needs(script, number, @days.size + 1, weather) })
+    and continuity.is_kept(script, @shot_scenes(), sheet.scenes, sheet.restore)
+    and every id in sheet.restore {
+      continuity.is_in_the_way(script, @shot_scenes(), sheet.scenes, id)
+    }
+}
+
+// Whether the sheet's scenes could be shot to these hours tomorrow, by a unit that has rested.
+spec fn Diary.allows_hours(self, script: Script, sheet: CallSheet, hours: Timetable) -> Bool {
+  @days.size < shooting_days
+    and hours.call == sheet.call
+    and @is_rested_by(sheet.call)
+    and timetable.holds(script, @days.size + 1, sheet.scenes, hours)
+}
+
 // Fails unless each of the scenes can be shot tomorrow, leaving aside the hours.
 fn Diary.check_scenes(self, script: Script, sheet: CallSheet, weather: Weather) {
   require @days.size < shooting_days
-  claim if succeeds { @are_new(sheet.scenes) }
-  claim if succeeds {
-    every number in sheet.scenes { has_its_needs(script, number, @days.size + 1, weather) }
-  }
-
-  claim if succeeds {
-    continuity.is_kept(script, @shot_scenes(), sheet.scenes, sheet.restore)
-  }
-
-  claim if succeeds {
-    every id in sheet.restore {
-      continuity.is_in_the_way(script, @shot_scenes(), sheet.scenes, id)
-    }
-  }
+  claim succeeds == @allows_scenes(script, sheet, weather)
 
   var shot = @shot_scenes()
   for at, number in sheet.scenes {
@@ -236,6 +241,14 @@ fn Diary.rested_timetable(self, script: Script, sheet: CallSheet) -> Timetable? 
   claim if succeeds and result is some(work) { @is_rested_by(work.call) }
   claim if succeeds {
     timetable.holds(script, @days.size + 1, sheet.scenes, result)
+  }
+
+  claim if succeeds and result is some(work) { work.call == sheet.call }
+  claim if sheet.scenes.is_empty() { succeeds and result is none }
+  claim every hours: Timetable {
+    if @allows_hours(script, sheet, hours) {
+      succeeds and (if result is some(work) { work.wrap <= hours.wrap })
+    }
   }
 
   if sheet.scenes.is_empty() { return none }
@@ -290,6 +303,19 @@ pub fn Diary.rehearse(self, script: Script, sheet: CallSheet, weather: Weather) 
 
   claim if succeeds { is_billed_in_full(script, result) }
   claim if succeeds { keeps_rules(script, @days, result) }
+
+  // The unit is called when the sheet says, and on a day off it isn't called at all.
+  claim if succeeds {
+    result.work?.call == if sheet.scenes.is_empty() { none } else { some(sheet.call) }
+  }
+
+  // No sheet that keeps the rules is refused, and none wraps later than it has to.
+  claim if sheet.scenes.is_empty() and sheet.restore.is_empty() { succeeds }
+  claim every hours: Timetable {
+    if @allows_scenes(script, sheet, weather) and @allows_hours(script, sheet, hours) {
+      succeeds and (if result.work is some(work) { work.wrap <= hours.wrap })
+    }
+  }
 
   @check_scenes(script, sheet, weather)
   work = @rested_timetable(script, sheet)

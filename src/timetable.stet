@@ -53,7 +53,10 @@ pub fn Unit.shoot(edit self, script: Script, scene: Scene) -> Slot {
   light = daylight.window(script.season, @day, scene.light)
   start = max(@now + @at.km_to(spot) * minutes_per_km, light.opens)
   end = start + scene.minutes
-  if scene.light is not :any and end > light.closes { fail Refusal.misses_light(scene.number, scene.light) }
+  if scene.light is not :any and end > light.closes {
+    fail Refusal.misses_light(scene.number, scene.light)
+  }
+
   if end + spot.km_to(base) * minutes_per_km > @call + longest_minutes {
     fail Refusal.day_too_long(scene.number)
   }
@@ -182,6 +185,13 @@ pub proof fn slot_has_room(
 pub fn lay_out(script: Script, day: DayNumber, call: Call, scenes: [SceneNumber]) -> Timetable {
   claim if succeeds { result.call == call and holds(script, day, scenes, result) }
 
+  // No day that could be timed is refused, and nobody pays overtime for a needless wait.
+  claim every other: Timetable {
+    if other.call == call and holds(script, day, scenes, other) {
+      succeeds and result.wrap <= other.wrap
+    }
+  }
+
   var unit = Unit(day, call), slots = List<Slot>()
   for at, number in scenes {
     invariant unit.day == day and unit.call == call and call <= unit.now and slots.size == at
@@ -202,6 +212,21 @@ pub fn lay_out(script: Script, day: DayNumber, call: Call, scenes: [SceneNumber]
     invariant unit.at.east == stop(script, scenes, at - 1).0
       and unit.at.north == stop(script, scenes, at - 1).1
     invariant unit.km == range_list(0, at).sum(i => leg_km(script, scenes, i))
+
+    // The unit is never behind any other timetable, which has to leave time for the drive back.
+    invariant every other: Timetable {
+      if other.call == call and holds(script, day, scenes, other) {
+        unit.now <= free_at(call, other.slots, at)
+      }
+    }
+
+    prove every other: Timetable {
+      if other.call == call and holds(script, day, scenes, other) {
+        other.slots[at].end + 2 * km_from_base(script, scenes, at) <= other.wrap
+      }
+    } by {
+      drive_back(script, scenes, other, at)
+    }
 
     slots.push(unit.shoot(script, script.scene(number)))
     prove unit.at.east == stop(script, scenes, at).0 and unit.at.north == stop(script, scenes, at).1
