@@ -10,15 +10,15 @@ import server/http
 import server/members
 import server/private_rows
 import server/saved_state
-import ./access
+import ./stored/access
 import ./accounts
 import ./nights
-import ./overnight
-import ./privacy
+import ./stored/overnight
+import ./stored/privacy
 import ./production_routes
 import ./schedule_routes
 import ./script_routes
-import ./state { database }
+import ./stored/state { database }
 
 // A saved production can only be read for its trainee, once they've signed in or in a change that's
 // made for them. That takes this claim and the three in access.stet.

@@ -3,13 +3,13 @@ import error
 import json { Json }
 import server/http { Created, Reply, Request, Response, SignedIn }
 import server/verbs { Verbs }
-import ./access
+import ./stored/access
 import ./briefing { Briefing, Summary }
 import ./cast_report { CastReport }
 import ./day_report { DayReport }
 import ./production { Production }
 import ./script { Script }
-import ./state { database }
+import ./stored/state { database }
 import ./stripboard { Strip }
 
 pub fn add_routes(edit router: http.Router<Text>) {

@@ -5,7 +5,7 @@ import json { Json }
 import settings
 import server/http { Request, Response, SignedIn }
 import server/verbs { Verbs }
-import ./access
+import ./stored/access
 import ./briefing { Quote }
 import ./clock_time { ClockTime, minutes_per_day }
 import ./diary { CallSheet, ChangeList, SceneList }
@@ -13,7 +13,7 @@ import ./nights { Nights }
 import ./problem
 import ./production { Production, Rejected, Schedule }
 import ./script { Script }
-import ./state { database }
+import ./stored/state { database }
 import ./timetable { first_call }
 
 pub fn add_routes(edit router: http.Router<Text>) {

@@ -6,7 +6,7 @@ import server/rules
 import server/verbs { Verbs }
 import ./problem
 import ./script { Script }
-import ./state { database }
+import ./stored/state { database }
 
 const house_script_id = "low-water"
 const house_script: [u8] = embed "low_water.json"

@@ -1,9 +1,9 @@
 // Proves that what a trainee can look up doesn't depend on anyone else's productions. Nothing calls
-// this code. It covers a route only if that gets at productions through access.stet alone.
+// this code. It covers the routes because they can only get at productions through access.stet.
 import error
 import server/private_rows { Private }
 import ./access { Viewer }
-import ./production { Production }
+import ../production { Production }
 import ./state { State }
 
 type Lookup = found(Production) | refused(error.Error)

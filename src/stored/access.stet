@@ -4,7 +4,7 @@ import error
 import server/http
 import server/private_rows { Private, Reader }
 import server/saved_state { Tx }
-import ./production { Production }
+import ../production { Production }
 import ./state { State }
 
 // Who is asking. The field is private, so that handlers can't read a row themselves.

@@ -1,9 +1,9 @@
 // These tests break each rule in `State.rules` on purpose. The routes never do, so nothing else
 // would notice if a rule were weakened or removed.
-import ./production { Schedule }
-import ./samples { sheet, short }
-import ./script { Change, Percent, Rates, Season }
-import ./diary { CallSheet }
+import ../production { Schedule }
+import ../samples { sheet, short }
+import ../script { Change, Percent, Rates, Season }
+import ../diary { CallSheet }
 
 // Returns whether the rules let `user_id` make this edit, starting from a State in which Ann has
 // one production.

@@ -3,8 +3,8 @@ import server/private_rows { Private }
 import server/saved_state { Tx }
 import server/store
 import ./access { Viewer }
-import ./production { Production }
-import ./script { Script }
+import ../production { Production }
+import ../script { Script }
 
 const max_productions = 100
 
@@ -22,7 +22,7 @@ pub type Productions =
 
 pub type State {
   pub scripts: store.Table<Text, Script> = store.Table(),
-  pub productions: Productions = store.Table(),
+  internal productions: Productions = store.Table(),  // so that routes have to use access.stet
 }
 
 pub State is store.Tables
