@@ -464,6 +464,27 @@ test "each route keeps trainees apart" with scenarios {
   ])
 }
 
+// A customer whose name is in each report on a day that's been shot. They leave nothing posted,
+// since the night that the next customer waits for would shoot it.
+fn set_up_after_a_night(name: Str) -> Customer {
+  (owner, commission) = (sign_up(name), log_in("commission"))
+  script = samples.short_json
+    .replace(`"bo"`, json.quote(name))
+    .replace(`"shave"`, json.quote("{name} shave"))
+  path = start_production(owner, commission.post("/scripts", script).text_at("id"))
+  play(owner, path, [`{"scenes":[5]}`])
+  Customer { people: [owner] }
+}
+
+test "each report on a day that's been shot keeps trainees apart" with scenarios {
+  set_time_limit(5m)
+  access_test.run(with_server, set_up_after_a_night, [
+    :untested("DELETE /me"),  // The test above covers it, with sessions that need no password.
+    :shared("GET /scripts/*"),
+    :shared_input("POST /productions", "script"),
+  ])
+}
+
 // This sends thousands of generated requests, and fails if one breaks a rule in state.stet, causes
 // a panic or gets a 500.
 test "no sequence of requests breaks a rule" (seed: request_search.Seed) with scenarios {
