@@ -9,6 +9,21 @@
   event changes a set or a look, so the ruin can't be shot until the fire has been.
 - **How long does a restoration last?** One day, since the spec calls the change permanent.
 - **How much rest is required?** Twelve hours from wrap to the next call, for the whole unit.
+- **May a day use the dark before its own dawn, or the dawn after its night?** Here it may not. A night
+  scene can't be shot at 04:00, and a night shoot can't end with a dawn scene. Allowing either means
+  deciding which date's weather, closures and absences apply.
+- **What happens to a posted day when a release changes the rules?** Here it's worked out by the new
+  ones. A new price replaces the quote. If the day no longer fits, its briefing gets 500 and it's never
+  shot, so such a release has to clear posted schedules. The alternative is to store each quote.
+- **Should only the commission's trainees get accounts?** Here anyone may sign up, 600 an hour from one
+  address, and each may keep 100 productions in memory, at 1.6 kB or more each. A public server would
+  need invitations or a limit on members.
+- **Should the dates of a scene that waits for a change be exact?** Here they leave out the drive and the
+  rest between the two, so a warning can come late. A dawn scene that waits for a night scene, with only
+  days 1 and 2 for both, gets `last_date` though it can't be shot.
+- **How good should the forecast's plan be?** Here it's greedy, and may give up a scene that a trainee
+  could shoot. It never puts a change that needs no light before a daylight scene on the same day, for
+  one. The alternative is a search, which would slow each briefing.
 
 ## What must always hold
 1. Everyone gets twelve hours' rest between one day's wrap and the next call, rain or shine.
@@ -24,6 +39,7 @@
 
 ## Other rules that a user would notice
 - Idle days are billed on the day that the actor comes back. Until then they show as `owed_on_return`.
+- Work after midnight belongs to the day of its call, for pay, weather, closures and absences.
 - A rained-off plan costs nothing of its own: only the fallback's actors count as appearing.
 - If it rains and there's a fallback, the fallback is shot, even if the plan was all indoors.
 - Asking to restore something that none of the day's scenes needs is refused.

@@ -16,7 +16,7 @@ about scenes that are running out of dates. It comes with one script, *Low Water
 | `DATA` | The folder for its data | data |
 | `NIGHT_HOUR` | When days are shot, in UTC | 2 |
 | `DAY_SECONDS` | The real time between nights, for a workshop or a trial | 86400 |
-| `COMMISSION_NAME`, `COMMISSION_PASSWORD` | An account that may publish scripts | none |
+| `COMMISSION_NAME`, `COMMISSION_PASSWORD` | An account that may publish scripts. Each name is only added once, so a new password needs a new name | none |
 
 ## Playing
 
@@ -57,7 +57,8 @@ lists the changes that you agree to pay to undo. One that can't be shot gets 422
 - **Hours.** Each quarter of an hour that's begun after ten hours is overtime. No day is over 14
   hours, and the next call is at least 12 hours after the wrap.
 - **Light.** A scene has to fit inside its light. Day is sunrise to sunset, dawn and dusk are 45
-  minutes on each side of those, and night is from the end of dusk to the next dawn.
+  minutes on each side of those, and night is from the end of dusk to the next dawn. A day has each
+  of them once, starting with its own dawn.
 - **Dates.** A scene needs its place to be open, and none of its actors to be away.
 - **Rain.** You see the chance of rain three days ahead. If it rains, the fallback is shot, and that
   has to be all indoors. A plan that's all indoors needs none. `"scenes": []` is a day off.
@@ -110,7 +111,6 @@ lists the changes that you agree to pay to undo. One that can't be shot gets 422
 **Only checked on every save:** that a script's names match, and the limit of 100 productions.
 
 **Only tested,** besides what's named above: reading requests and writing reports, when a production
-ends, how the chances of rain are made up, that an
-account's productions are deleted with it, and that a posted day does get shot, through crashes, disk
-faults and racing requests. The proofs don't rule out a panic, which would fail that request or put
-off that night.
+ends, how the chances of rain are made up, that an account's productions are deleted with it, and that
+a posted day does get shot, through crashes, disk faults and racing requests. The proofs don't rule
+out a panic, which would fail that request or put off that night.
