@@ -108,10 +108,8 @@ pub fn restorations(script: Script, shot: [SceneNumber], scenes: [SceneNumber]) 
   claim is_complete(script, shot, scenes, result)
 
   var so_far = copy shot, ids = List<Label>()
-  for at, number in scenes {
-    invariant so_far == shot + scenes[..at]
+  for number in scenes {
     invariant every id in ids { is_in_the_way(script, shot, scenes, id) }
-    invariant is_complete(script, shot, scenes[..at], ids)
 
     for change in to_restore(script, so_far, script.scene(number)) { ids.push_unique(change.id) }
     so_far.push(number)

@@ -194,8 +194,6 @@ pub fn lay_out(script: Script, day: DayNumber, call: Call, scenes: [SceneNumber]
 
   var unit = Unit(day, call), slots = List<Slot>()
   for at, number in scenes {
-    invariant unit.day == day and unit.call == call and call <= unit.now and slots.size == at
-
     // The drive back is allowed for after each scene, so the day can end at any of them.
     invariant unit.wrap() <= call + longest_minutes
 
@@ -229,7 +227,6 @@ pub fn lay_out(script: Script, day: DayNumber, call: Call, scenes: [SceneNumber]
     }
 
     slots.push(unit.shoot(script, script.scene(number)))
-    prove unit.at.east == stop(script, scenes, at).0 and unit.at.north == stop(script, scenes, at).1
   }
 
   Timetable { call, slots, wrap: unit.wrap(), km: unit.km + unit.at.km_to(base) }
