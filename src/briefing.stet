@@ -6,7 +6,7 @@ import ./day_report { DayReport, pages }
 import ./daylight
 import ./diary { Diary }
 import ./forecast { Forecast }
-import ./production { Production, Schedule }
+import ./production { Production }
 import ./script { DayNumber, Light, Percent, SceneNumber, Script, shooting_days }
 import ./stripboard { Strip }
 
@@ -82,14 +82,20 @@ fn outlook(script: Script, game: Production, tomorrow: DayNumber) -> List<Outloo
 // Exactly what a posted schedule will bring, in either weather.
 pub data Quote is Json { shoots_at: Moment, if_dry: DayReport, if_rain: DayReport }
 
-pub fn Quote.of(script: Script, diary: Diary, schedule: Schedule) -> Quote {
-  claim result.if_dry == DayReport.of(script, diary.days, schedule.outcome(script, diary, :dry))
-  claim result.if_rain == DayReport.of(script, diary.days, schedule.outcome(script, diary, :rain))
+// Returns none if nothing is posted.
+pub fn Quote.of(script: Script, game: Production) -> Quote? {
+  claim (result is none) == (game.posted is none)
+  claim if result is some(quote) {
+    game.posted_day(script, :dry) is some(dry)
+      and game.posted_day(script, :rain) is some(wet)
+      and quote.if_dry == DayReport.of(script, game.diary.days, dry)
+      and quote.if_rain == DayReport.of(script, game.diary.days, wet)
+  }
 
   Quote {
-    shoots_at: schedule.shoots_at,
-    if_dry: DayReport.of(script, diary.days, schedule.outcome(script, diary, :dry)),
-    if_rain: DayReport.of(script, diary.days, schedule.outcome(script, diary, :rain)),
+    shoots_at: (try game.posted).shoots_at,
+    if_dry: DayReport.of(script, game.diary.days, try game.posted_day(script, :dry)),
+    if_rain: DayReport.of(script, game.diary.days, try game.posted_day(script, :rain)),
   }
 }
 
@@ -119,7 +125,7 @@ pub fn Briefing.of(id: Str, script: Script, game: Production) -> Briefing {
       day,
       earliest_call: ClockTime(game.diary.earliest_call_on(day)),
       outlook: outlook(script, game, day),
-      posted: game.posted.map(schedule => Quote.of(script, game.diary, schedule)),
+      posted: Quote.of(script, game),
     }),
   }
 }

@@ -1,4 +1,5 @@
 import ./diary { CallSheet, day_off }
+import ./production { Schedule }
 import ./samples { at, sheet, short }
 import ./script { Season }
 
@@ -49,4 +50,17 @@ test "the outlook has the hours of each light" {
 test "a production with scenes left after twenty days is out of days" {
   briefing = Briefing.of("id", short(), after_plans(List.filled(20, day_off)))
   expect briefing.summary.value.status is :out_of_days and briefing.tomorrow is none
+}
+
+test "the briefing has the quote that was given, even if the day would no longer fit" {
+  var game = after_plans([]), slower = short()
+  game.post(short(), Schedule {
+    plan: sheet("08:00", [1, 2]),
+    fallback: none,
+    shoots_at: Moment.epoch(),
+  })
+
+  for edit scene in slower.scenes { scene.minutes = 720 }
+  quote = Briefing.of("id", slower, game).tomorrow?.posted
+  expect quote == Quote.of(short(), game) and quote?.if_dry.wrap == ClockTime(at("13:20"))
 }

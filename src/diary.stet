@@ -158,6 +158,7 @@ pub spec fn is_available(script: Script, scene: Scene, day: Int, weather: Weathe
 }
 
 // Whether every day kept this script's rules. That's true of a new diary, and `shoot` keeps it so.
+// So does `add`, given a day that these rules worked out.
 pub spec fn Diary.is_of(self, script: Script) -> Bool {
   every at, day in @days { keeps_rules(script, @days[..at], day) }
 }
@@ -294,6 +295,7 @@ pub fn Diary.rehearse(self, script: Script, sheet: CallSheet, weather: Weather) 
   }
 
   claim if succeeds { @are_new(result.scenes) }
+  claim if succeeds { @has_room_for(result) }
   claim if succeeds and result.work is some(work) { @is_rested_by(work.call) }
   claim if succeeds { payroll.are_due(script, @days, result.scenes, result.wages) }
   claim if succeeds {
@@ -346,6 +348,39 @@ fn bill(script: Script, work: Timetable?, wages: Map<Label, Wage>, restore: [Lab
   }
 
   costs
+}
+
+// Whether the diary's own claims would still hold with this day added. That asks nothing of a
+// script, or of the rules that time and price a day.
+pub fn Diary.has_room_for(self, day: Day) -> Bool {
+  is_rested = every at, earlier in @days {
+    if earlier.work is some(first) and day.work is some(second) {
+      (@days.size - at) * 24 * 60 + second.call - first.wrap >= 12 * 60
+    } else {
+      true
+    }
+  }
+
+  are_new = every at, number in day.scenes {
+    not day.scenes[..at].has(number) and not @days.any(earlier => earlier.scenes.has(number))
+  }
+
+  covers_each_wait = every actor, wage in day.wages {
+    wage.idle_days == payroll.days_waiting(@days, actor)
+  }
+
+  @days.size < shooting_days and is_rested and are_new and covers_each_wait
+}
+
+// Adds a day that has already been worked out, perhaps by an earlier release.
+pub fn Diary.add(edit self, take day: Day) {
+  proved require @has_room_for(day)
+  claim identical(@days, old @days + [old day])
+  claim every script: Script {
+    if (old self).is_of(script) and keeps_rules(script, old @days, old day) { @is_of(script) }
+  }
+
+  @days.push(day)
 }
 
 pub fn Diary.shoot(edit self, script: Script, sheet: CallSheet, weather: Weather) {

@@ -20,6 +20,10 @@ pub fn Schedule.outcome(self, script: Script, diary: Diary, sky: Weather) -> Day
   diary.rehearse(script, @sheet_for(sky), sky) catch _ { panic("a posted schedule can be shot") }
 }
 
+// The day that a schedule was quoted for each weather.
+pub data QuotedDays { if_dry: Day, if_rain: Day }
+  where if_dry.weather is :dry and if_rain.weather is :rain
+
 pub data Rejected { weather: Weather, refusal: Refusal }
 
 pub type Production {
@@ -27,7 +31,15 @@ pub type Production {
   pub readonly diary: Diary,
   pub readonly posted: Schedule? = none,  // for tomorrow
   rain_chances: List<Percent>,            // from day 1, as far as the trainee can see
+
+  // What was quoted for `posted`. It's stored so that no release can reprice or strand that day.
+  // Only a schedule that was posted before quotes were stored is without one.
+  pub readonly quoted: QuotedDays? = none,
 }
+  // A quote belongs to a posted schedule, and the night can add either of its days to the diary.
+  claim if @quoted is some(days) {
+    @posted is not none and @diary.has_room_for(days.if_dry) and @diary.has_room_for(days.if_rain)
+  }
   // The trainee sees three days ahead.
   claim @rain_chances.size == min(@diary.days.size + 3, shooting_days)
   // A chance of rain that they've seen is never redrawn.
@@ -37,6 +49,7 @@ pub Production is store.Row
 
 pub fn Production.new(script_id: Str, script: Script) -> Production {
   claim result.script_id == script_id and result.diary.days.is_empty() and result.posted is none
+  claim result.quoted is none
 
   Production { script_id, diary: Diary(), rain_chances: outlook_after(script, 0, []) }
 }
@@ -59,6 +72,18 @@ pub fn Production.forecast_after(self, script: Script, days_shot: Size) -> Forec
   Forecast.of(script, @diary.as_of(days_shot), outlook)
 }
 
+// The day that the night will shoot in this weather, or none if nothing is posted.
+pub fn Production.posted_day(self, script: Script, sky: Weather) -> Day? {
+  claim (result is none) == (@posted is none)
+  claim if result is some(day) { day.weather == sky and @diary.has_room_for(day) }
+  claim if @quoted is some(days) {
+    identical(result, some(if sky is :dry { days.if_dry } else { days.if_rain }))
+  }
+
+  days = @quoted else return @posted.map(schedule => schedule.outcome(script, @diary, sky))
+  if sky is :dry { days.if_dry } else { days.if_rain }
+}
+
 // Accepts a schedule only if it can be shot in either weather, so the night has nothing to refuse.
 pub fn Production.post(edit self, script: Script, schedule: Schedule) {
   require @diary.days.size < shooting_days
@@ -66,22 +91,38 @@ pub fn Production.post(edit self, script: Script, schedule: Schedule) {
     (old @diary).rehearse(script, schedule.sheet_for(sky), sky) succeeds
   }
 
-  claim if succeeds { identical(self, Production { ..old self, posted: schedule }) }
+  claim if succeeds {
+    identical(self, Production { ..old self, posted: schedule, quoted: @quoted })
+  }
+
+  claim if succeeds {
+    @quoted is some(days)
+      and identical(days.if_dry, @diary.rehearse(script, schedule.sheet_for(:dry), :dry))
+      and identical(days.if_rain, @diary.rehearse(script, schedule.sheet_for(:rain), :rain))
+  }
+
   claim if fails { identical(self, old self) }
 
-  for sky in Weather.all {
-    _ = @diary.rehearse(script, schedule.sheet_for(sky), sky) catch refusal {
-      fail Rejected { weather: sky, refusal }
-    }
+  days = QuotedDays {
+    if_dry: @quote(script, schedule, :dry),
+    if_rain: @quote(script, schedule, :rain),
   }
 
   @posted = schedule
+  @quoted = days
+}
+
+fn Production.quote(self, script: Script, schedule: Schedule, sky: Weather) -> Day {
+  @diary.rehearse(script, schedule.sheet_for(sky), sky) catch refusal {
+    fail Rejected { weather: sky, refusal }
+  }
 }
 
 pub fn Production.withdraw(edit self) {
-  claim identical(self, Production { ..old self, posted: none })
+  claim identical(self, Production { ..old self, posted: none, quoted: none })
 
   @posted = none
+  @quoted = none
 }
 
 pub fn Production.shoot_posted_day(edit self, script: Script) {
@@ -90,18 +131,16 @@ pub fn Production.shoot_posted_day(edit self, script: Script) {
   claim before weather.draw(chance) { (old self).rain_chance(old @diary.days.size + 1) == chance }
 
   // The diary gains just the day that was quoted for that weather.
-  claim old @posted is some(posted)
-    and last weather.draw returned drawn
-    and identical(@diary.days, old @diary.days + [posted.outcome(script, old @diary, drawn)])
-  claim @posted is none and @script_id == old @script_id
+  claim last weather.draw returned drawn
+    and (old self).posted_day(script, drawn) is some(quoted)
+    and identical(@diary.days, old @diary.days + [quoted])
+  claim @posted is none and @quoted is none and @script_id == old @script_id
 
-  schedule = @posted else panic("only a posted schedule comes due")
   sky = weather.draw(@rain_chances[@diary.days.size])
-  @diary.shoot(script, schedule.sheet_for(sky), sky) catch _ {
-    panic("a posted schedule can be shot")
-  }
-
+  day = @posted_day(script, sky) else panic("only a posted schedule comes due")
+  @diary.add(day)
   @posted = none
+  @quoted = none
   @rain_chances = outlook_after(script, @diary.days.size, @rain_chances)
 }
 

@@ -57,3 +57,33 @@ test "an earlier morning's forecast goes by only what could be seen then" {
   expect game.forecast_after(short(), 2).unshot_scenes.has(6)
   expect not game.forecast_after(short(), 1).unshot_scenes.has(6)
 }
+
+// Short, as a release that changed the rules might see it.
+fn changed_short(change: Int) -> Script {
+  var script = short()
+  match change {
+    0 => script.rates.crew_day += 250
+    1 => script.actors[0].day_rate += 1
+    2 => for edit scene in script.scenes { scene.minutes = 720 }  // The day no longer fits.
+    else => for edit place in script.places { place.closed = [1] }
+  }
+
+  script
+}
+
+test "a posted day is shot as it was quoted, even if the rules have changed since" {
+  (chance, sky): (Percent, Weather) = each((0, :dry), (100, :rain))
+  var game = after_days_off(0, List.filled(3, chance))
+  schedule = Schedule {
+    plan: sheet("08:00", [1, 3]),
+    fallback: sheet("08:00", [1, 2]),
+    shoots_at: Moment.epoch(),
+  }
+
+  game.post(short(), schedule)
+  quoted = Diary().rehearse(short(), schedule.sheet_for(sky), sky)
+  changed = changed_short(each(0..4))
+  expect game.posted_day(changed, sky) == quoted
+  game.shoot_posted_day(changed)
+  expect game.diary.days == [quoted]
+}

@@ -63,7 +63,7 @@ fn post(caller: SignedIn<Text>, request: Request, id: Str, day: Int, new: NewSch
       return problem.respond(refusal.code(), refusal.message(), field)
     }
 
-    quote = Quote.of(script, game.diary, schedule)
+    quote = Quote.of(script, game) else panic("a schedule has just been posted")
     access.save(edit state, viewer, id, game)
     http.json_of(200, quote)
   })

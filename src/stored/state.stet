@@ -47,21 +47,29 @@ fn follows_schedule(state: State, was: Production, game: Production, now: Moment
 
   schedule = was.posted else return false
   day = game.diary.days.last() else return false
-  quoted = was.diary.rehearse(
-    state.script_of(was),
-    schedule.sheet_for(day.weather),
-    day.weather,
-  ) catch _ {
-    return false
-  }
-
+  quoted = was.posted_day(state.script_of(was), day.weather) else return false
   schedule.shoots_at <= now and game.posted is none and game.diary.days == was.diary.days + [quoted]
 }
 
-// Whether a schedule whose night has come is still there, unless its day has now been shot.
+// Whether the schedule and its quote are as they were, or the quote is what the rules now make of
+// it.
+fn is_quoted_truly(state: State, was: Production, game: Production) -> Bool {
+  schedule = game.posted else return true
+  if was.posted == schedule and game.quoted == was.quoted { return true }
+
+  days = game.quoted else return false
+  script = state.script_of(was)
+  dry = game.diary.rehearse(script, schedule.sheet_for(:dry), :dry) catch _ { return false }
+  wet = game.diary.rehearse(script, schedule.sheet_for(:rain), :rain) catch _ { return false }
+  days.if_dry == dry and days.if_rain == wet
+}
+
+// Whether a schedule whose night has come is still there with its quote, unless its day has now
+// been shot.
 fn keeps_due_schedule(was: Production, game: Production, now: Moment) -> Bool {
   schedule = was.posted else return true
-  now < schedule.shoots_at or game.posted == schedule or game.diary.days.size > was.diary.days.size
+  stands = game.posted == schedule and (was.quoted is none or game.quoted == was.quoted)
+  now < schedule.shoots_at or stands or game.diary.days.size > was.diary.days.size
 }
 
 // Whether `rule` holds of each production that's been edited, as it was and as it is now.
@@ -111,6 +119,12 @@ pub State is saved_state.Stored {
     kept_diaries_follow_schedules =
       tx.keeps_rule("a day is shot once, as quoted, and never rewritten", diaries_follow_schedules)
     proved require kept_diaries_follow_schedules
+
+    quotes_are_true =
+      all_edits(before, after, viewer, (was, game) => is_quoted_truly(before, was, game))
+    kept_quotes_are_true =
+      tx.keeps_rule("a schedule is stored with its true quote", quotes_are_true)
+    proved require kept_quotes_are_true
 
     due_schedules_stand =
       all_edits(before, after, viewer, (was, game) => keeps_due_schedule(was, game, tx.now))

@@ -122,7 +122,8 @@ test "a day has the restorations that were posted" {
 }
 
 test "a day is shot at the price that was quoted" {
-  posted = with_plan(Production("short", short()), sheet("08:00", [5, 2], ["shave"]))
+  plan = sheet("08:00", [5, 2], ["shave"])
+  posted = with_plan(Production("short", short()), plan)
   var repriced = short()
   match each(0..4) {
     0 => repriced.rates.crew_day += 1
@@ -131,9 +132,26 @@ test "a day is shot at the price that was quoted" {
     else => repriced.changes[1].restore_cost -= 1
   }
 
-  var shot = copy posted
-  shot.shoot_posted_day(repriced)
-  expect may_become(posted, after_night(posted)) and not may_become(posted, shot)
+  // This is the same schedule, as a release with other prices would have quoted it.
+  var other = copy posted
+  other.post(repriced, Schedule { plan, fallback: none, shoots_at: Moment.epoch() })
+  expect may_become(posted, after_night(posted)) and not may_become(posted, after_night(other))
+  expect may_become(other, after_night(other)) and not may_become(other, after_night(posted))
+  expect not may_become(posted, other) and not may_become(other, posted)
+}
+
+test "a schedule is stored with its true quote" {
+  fresh = Production("short", short())
+  (at_the_house, at_the_barn) = (sheet("08:00", [1]), sheet("08:00", [2]))
+  (plan, fallback) = each((at_the_house, at_the_barn), (at_the_barn, at_the_house))
+  schedule = Schedule { plan, fallback, shoots_at: Moment.epoch() + 1h }
+  var posted = copy fresh, misquoted = copy fresh
+  posted.post(short(), schedule)
+  misquoted.post(Script { ..short(), rates: Rates { ..short().rates, km: 3 } }, schedule)
+  expect may_become(fresh, posted) and not may_become(fresh, misquoted)
+
+  // A quote from an earlier release stands, until the trainee posts again.
+  expect may_become(misquoted, misquoted) and may_become(misquoted, posted)
 }
 
 // A production of Short whose first three days have this chance of rain, which is 0 or 100.
