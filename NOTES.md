@@ -36,6 +36,8 @@
 - If it rains and there's a fallback, the fallback is shot, even if the plan was all indoors.
 - Asking to restore something that none of the day's scenes needs is refused.
 - A schedule for any day but tomorrow gets 409, as does one for a production that has ended.
+- A schedule that was posted before quotes were stored has its quote stored when the server next starts.
+  So data that old has to be opened by a release with the same rules before one that changes them.
 - A night that's missed while the server is down is shot when it's back.
 - Each production draws its own weather, so two trainees with one script don't get the same luck.
 - Rain comes in spells: about a third of days have the same chance as the day before.

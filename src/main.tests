@@ -6,7 +6,7 @@ import server/access_test { Customer }
 import server/request_search
 import server/scenarios {
   Reply, TestClient, anonymous, as_user, day, kill, power_loss, set_disk_fault, start, stored_rows,
-  wait,
+  wait, write_file,
 }
 import server/two_worlds
 import ./samples
@@ -423,6 +423,38 @@ test "a night that's missed while the server is down is shot when it's back" wit
     start([])
     wait(1m)
     expect ann.get(path).int_at("days_shot") == 1
+  })
+}
+
+// The data folder that a scene left, on the last release that didn't store quotes. Ann has posted
+// scenes 3 and 6 for day 1 of Low Water, and was quoted £7,190.
+const unquoted_data = embed "golden/unquoted/"
+
+fn with_unquoted_data(after: Duration, scenario: fn(TestClient, Str)) {
+  scenarios.run(main, autostart: false, () => {
+    for (name, bytes) in unquoted_data { write_file("data/{name}", bytes) }
+    wait(after)
+    start([])
+    wait(5s)
+    ann = log_in("ann")
+    scenario(ann, "/productions/{ann.get("/productions").text_at("productions.0.id")}")
+  })
+}
+
+test "a schedule from before quotes were stored has its quote stored at once" with scenarios {
+  with_unquoted_data(1h, (ann, path) => {
+    expect stored_rows("productions")[0].value.contains("if_rain")
+    expect ann.get(path).int_at("tomorrow.posted.if_dry.costs.total") == 7190
+    expect ann.get(path).text_at("tomorrow.posted.shoots_at").starts_with("2027-03-02T02:00:00")
+    wait(day)
+    expect ann.get(path).int_at("days_shot") == 1 and ann.get(path).int_at("spent") == 7190
+  })
+}
+
+test "a schedule from before quotes were stored is shot, even if its night has passed"
+    with scenarios {
+  with_unquoted_data(day * 3, (ann, path) => {
+    expect ann.get(path).int_at("days_shot") == 1 and ann.get(path).int_at("spent") == 7190
   })
 }
 

@@ -84,6 +84,12 @@ pub fn Production.posted_day(self, script: Script, sky: Weather) -> Day? {
   if sky is :dry { days.if_dry } else { days.if_rain }
 }
 
+// When the night's job has to attend to this production. A missing quote is stored at once, before
+// another release can change it.
+pub fn Production.due_at(self) -> Moment? {
+  @posted.map(schedule => if @quoted is none { Moment.epoch() } else { schedule.shoots_at })
+}
+
 // Accepts a schedule only if it can be shot in either weather, so the night has nothing to refuse.
 pub fn Production.post(edit self, script: Script, schedule: Schedule) {
   require @diary.days.size < shooting_days

@@ -19,10 +19,15 @@ fn shoot(edit state: State, edit tx: Tx, operator: Operator, trainee: Str, id: S
   tx.act_for(operator, trainee)
   viewer = access.writer_for(tx)
   var game = access.production(state, viewer, id)
-  if not (game.posted is some(schedule) and schedule.shoots_at <= tx.now) {
-    panic("the job is only given a production whose night has come")
+  script = state.script_of(game)
+  schedule = game.posted else panic("the job is only given a production that has a schedule")
+  if game.quoted is none {
+    // Posting it again stores its quote, and the job is then given it again when its night comes.
+    game.post(script, schedule) catch _ { panic("a posted schedule can be shot") }
+  } else {
+    if tx.now < schedule.shoots_at { panic("the job is only given a day whose night has come") }
+    game.shoot_posted_day(script)
   }
 
-  game.shoot_posted_day(state.script_of(game))
   access.save(edit state, viewer, id, game)
 }

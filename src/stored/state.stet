@@ -12,7 +12,7 @@ pub data ProductionIndexes { shoots_at: store.Due }
 
 pub ProductionIndexes is store.Indexes<(Text, Text), Private<Production>> {
   fn add_keys(edit self, _key: (Text, Text), stored: Private<Production>) {
-    @shoots_at.add(stored.read_for_index(@shoots_at).posted?.shoots_at)
+    @shoots_at.add(stored.read_for_index(@shoots_at).due_at())
   }
 }
 
