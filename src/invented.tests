@@ -1,9 +1,11 @@
 // Random scripts and call sheets, small and crowded so that the rules get in each other's way.
 import random { Rng }
+import ./board { Board, Entry }
 import ./clock_time { ClockTime }
 import ./diary { CallSheet }
 import ./script {
-  Actor, Change, Days, Label, Light, Place, Rates, Scene, SceneNumber, Script, Season, Subject,
+  Actor, Change, DayNumber, Days, Label, Light, Place, Rates, Scene, SceneNumber, Script, Season,
+  Subject,
 }
 
 const actor_ids: List<Label> = ["a", "b", "c"]
@@ -74,5 +76,25 @@ pub fn invent_sheet(edit rng: Rng, script: Script) -> CallSheet {
     call: rng.between(4 * 60, 24 * 60 - 1),
     scenes: List.filled_by(rng.between(1, 3), _ => rng.between(1, script.scenes.size + 1)),
     restore: script.changes.filter(_ => rng.chance(0.15)).map(change => change.id),
+  }
+}
+
+// Its sheets are longer than most days allow, and ask for more restorations than they need.
+pub fn invent_board(edit rng: Rng, script: Script) -> Board {
+  var entries = Map<DayNumber, Entry>()
+  for _ in 0..rng.below(40) {
+    plan = invent_draft(edit rng, script)
+    fallback = if rng.chance(0.5) { some(invent_draft(edit rng, script)) } else { none }
+    entries[rng.between(1, 20)] = Entry { plan, fallback }
+  }
+
+  Board { entries }
+}
+
+fn invent_draft(edit rng: Rng, script: Script) -> CallSheet {
+  CallSheet {
+    call: rng.between(4 * 60, 24 * 60 - 1),
+    scenes: List.filled_by(rng.below(7), _ => rng.between(1, script.scenes.size + 1)),
+    restore: script.changes.filter(_ => rng.chance(0.6)).map(change => change.id),
   }
 }

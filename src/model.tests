@@ -1,7 +1,8 @@
 // A slow, plain version of the rules, written from README.md. It calls none of the game's code. It
 // ticks through each day a minute at a time, keeps each look as a state, and works out the actors'
 // pay afresh from their first and last days.
-import ./diary { CallSheet }
+import ./board { Board }
+import ./diary { CallSheet, SceneList }
 import ./script { Label, Light, Script, Subject }
 
 pub data Model {
@@ -94,4 +95,47 @@ pub fn Model.after(self, script: Script, sheet: CallSheet, is_raining: Bool) -> 
   next.spent_apart_from_cast += bill
   next.days_shot = day
   next
+}
+
+pub data Played {
+  end: Model,
+  days: List<(SceneList, Set<Label>)> = [],  // the scenes and the restorations
+  skipped: List<(Int, Int)> = [],            // the day and the scene
+}
+
+// Plays a board to the end. A scene is kept if any choice of its sheet's restorations allows it.
+pub fn Model.play_out(self, script: Script, board: Board, wet_days: [Int]) -> Played {
+  var played = Played { end: self }
+  while played.end.days_shot < 20 and played.end.shot.size < script.scenes.size {
+    (morning, day) = (copy played.end, played.end.days_shot + 1)
+    is_raining = wet_days.has(day)
+    var drafted = CallSheet { call: 480, scenes: [] }
+    if board.entries.get(day) is some(entry) {
+      drafted = if is_raining { entry.fallback else entry.plan } else { entry.plan }
+    }
+
+    var kept = CallSheet { call: drafted.call, scenes: [] }
+    for number in drafted.scenes {
+      if morning.shot.has(number) or kept.scenes.has(number) { continue }
+      allowed = subsets(drafted.restore)
+        .map(restore => CallSheet {
+          call: drafted.call,
+          scenes: copy kept.scenes + [number],
+          restore,
+        })
+        .filter(sheet => morning.after(script, sheet, is_raining) is not none)
+      if allowed.is_empty() { played.skipped.push((day, number)) } else { kept = allowed[0] }
+    }
+
+    played.end = morning.after(script, kept, is_raining) else panic("what's kept is allowed")
+    played.days.push((kept.scenes, Set.of(kept.restore)))
+  }
+
+  played
+}
+
+fn subsets(labels: [Label]) -> List<List<Label>> {
+  var all: List<List<Label>> = [[]]
+  for label in labels { all += all.map(subset => copy subset + [label]) }
+  all
 }
