@@ -96,6 +96,11 @@ pub fn Diary.tomorrow(self, script: Script) -> DayNumber? {
   if @scenes_left(script).is_empty() { none } else { DayNumber.of(@days.size + 1) }
 }
 
+// Whether the day is from tomorrow to the twentieth.
+pub fn Diary.is_to_come(self, script: Script, day: Int) -> Bool {
+  @tomorrow(script) is some(tomorrow) and tomorrow <= day <= shooting_days
+}
+
 // After a very late wrap this is past midnight, and that day has to be a day off.
 pub fn Diary.earliest_call_on(self, day: DayNumber) -> Int {
   claim every at, earlier in @days {

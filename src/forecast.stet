@@ -33,7 +33,7 @@ pub fn Forecast.of(script: Script, diary: Diary, rain_chances: [Percent]) -> For
 }
 
 // Pages that are never shot carry a penalty, or the cheapest film would be the one that isn't made.
-fn account(script: Script, ended: Diary) -> Forecast {
+pub fn account(script: Script, ended: Diary) -> Forecast {
   unshot_scenes = ended.scenes_left(script)
   unshot_penalty = script.eighths_in(unshot_scenes) * script.rates.unshot_eighth
   shooting = Bill.of(ended.spent())

@@ -12,6 +12,7 @@ import server/private_rows
 import server/saved_state
 import ./stored/access
 import ./accounts
+import ./board_routes
 import ./nights
 import ./stored/overnight
 import ./stored/privacy
@@ -37,6 +38,7 @@ fn add_routes(edit router: http.Router<Text>) {
   script_routes.add_routes(edit router)
   production_routes.add_routes(edit router)
   schedule_routes.add_routes(edit router)
+  board_routes.add_routes(edit router)
   overnight.add_job(edit router)
   router.health("/healthz", () => true)
 }

@@ -445,6 +445,7 @@ test "a schedule from before quotes were stored has its quote stored at once" wi
   with_unquoted_data(1h, (ann, path) => {
     expect stored_rows("productions")[0].value.contains("if_rain")
     expect ann.get(path).int_at("tomorrow.posted.if_dry.costs.total") == 7190
+    expect ann.get("{path}/board").status() == 404
     expect ann.get(path).text_at("tomorrow.posted.shoots_at").starts_with("2027-03-02T02:00:00")
     wait(day)
     expect ann.get(path).int_at("days_shot") == 1 and ann.get(path).int_at("spent") == 7190
@@ -460,17 +461,23 @@ test "a schedule from before quotes were stored is shot, even if its night has p
 
 test "neither another trainee nor the commission can reach a production" with scenarios {
   with_server(() => {
-    path = start_short(sign_up("ann"), 0)
+    ann = sign_up("ann")
+    path = start_short(ann, 0)
+    saved = ann.put("{path}/board", board_of([(1, `{"scenes":[1]}`)]))
     for other in [sign_up("bo"), log_in("commission")] {
-      for part in ["", "/days", "/cast", "/scenes"] {
+      for part in ["", "/days", "/cast", "/scenes", "/board"] {
         expect other.get("{path}{part}").status() == 404
       }
 
       expect other.put("{path}/days/1/schedule", field_day).status() == 404
       expect other.delete("{path}/days/1/schedule").status() == 404
+      expect other.put("{path}/board", `{"days":[]}`).status() == 404
+      expect other.delete("{path}/board").status() == 404
       expect other.delete(path).status() == 404
       expect other.get("/productions").int_at("productions.size") == 0
     }
+
+    expect ann.get("{path}/board").body == saved.body
   })
 }
 
@@ -480,6 +487,10 @@ fn set_up_customer(name: Str) -> Customer {
   restoring = `{"scenes":[5,2],"restore":["shave"]}`
   schedule = `{"plan":` + restoring + `,"fallback":` + restoring + "}"
   expect owner.put("{path}/days/1/schedule", schedule).status() == 200
+  drafted = `{"scenes":[1],"restore":[` + json.quote(name) + "]}"
+  board = `{"days":[{"day":1,"plan":` + drafted + `,"fallback":` + drafted + "}]}"
+  expect owner.put("{path}/board?rain=1", board).status() == 200
+  expect owner.get("{path}/board?rain=1").status() == 200
   Customer {
     people: [owner],
     staff: [commission],
@@ -497,14 +508,18 @@ test "each route keeps trainees apart" with scenarios {
 }
 
 // A customer whose name is in each report on a day that's been shot. They leave nothing posted,
-// since the night that the next customer waits for would shoot it.
+// since the night that the next customer waits for would shoot it. It never rains, or the test
+// would take a number that only one customer's weather brought for an id, which any board may name.
 fn set_up_after_a_night(name: Str) -> Customer {
   (owner, commission) = (sign_up(name), log_in("commission"))
   script = samples.short_json
+    .replace(`"rain_percent": 40`, `"rain_percent": 0`)
     .replace(`"bo"`, json.quote(name))
     .replace(`"shave"`, json.quote("{name} shave"))
   path = start_production(owner, commission.post("/scripts", script).text_at("id"))
   play(owner, path, [`{"scenes":[5]}`])
+  expect owner.put("{path}/board?rain=2", board_of([(2, `{"scenes":[2]}`)])).status() == 200
+  expect owner.get("{path}/board?rain=2").status() == 200
   Customer { people: [owner] }
 }
 
@@ -534,7 +549,8 @@ test "nobody else can tell that Ann has a production" with scenarios {
       () => ann.post("/productions", `{"script":"low-water"}`),
     )
 
-    // The test can't make up this request by itself.
+    // The test can't make up these requests by itself.
+    _ = bo.put("/productions/{started.text_at("id")}/board", `{"days":[]}`)
     _ = bo.put("/productions/{started.text_at("id")}/days/1/schedule", `{"plan":{"scenes":[]}}`)
   })
 }
@@ -553,6 +569,20 @@ test "nobody else can tell what Ann has posted, or what she's shot" with scenari
     )
 
     wait(day * nights)
+    _ = bo.put("{path}/board", `{"days":[]}`)
+  })
+}
+
+test "nobody else can tell what's on Ann's board" with scenarios {
+  set_time_limit(5m)
+  two_worlds.run(with_server, worlds => {
+    (ann, bo) = (sign_up("ann"), sign_up("bo"))
+    (anns, bos) = (start_production(ann, "low-water"), start_production(bo, "low-water"))
+    _ = worlds.secretly(owner: ann, outsiders: [bo], () => ann.put("{anns}/board", first_board))
+    for path in [anns, bos] {
+      _ = bo.put("{path}/board", `{"days":[]}`)
+      _ = bo.put("{path}/days/1/schedule", `{"plan":{"scenes":[]}}`)
+    }
   })
 }
 
@@ -592,5 +622,173 @@ test "deleting an account deletes its productions, and the night goes on for oth
     expect ann.delete("/me").status() == 204
     wait(day)
     expect stored_rows("productions").size == 1 and bo.get(bos).int_at("days_shot") == 1
+  })
+}
+
+const first_board = `
+  {"days":[
+    {"day":4,"plan":{"scenes":[10,16]}},
+    {"day":1,"plan":{"call":"09:00","scenes":[14,3,6]},"fallback":{"scenes":[3,6,10]}},
+    {"day":2,"plan":{"scenes":[4,9]}}
+  ]}
+  `
+
+// A board with these days and plans, and no fallbacks.
+fn board_of(plans: [(Int, Str)]) -> Text {
+  entries = plans.map(((number, plan)) => `{"day":` + "{number}" + `,"plan":` + plan + "}")
+  `{"days":[` + entries.join(",") + "]}"
+}
+
+// The field `name` of each item in the list at `path`, as JSON.
+fn column(reply: Reply, path: Str, name: Str) -> Text {
+  List.filled_by(reply.int_at("{path}.size"), at => reply.json_at("{path}.{at}.{name}")).join(" ")
+}
+
+// A reported day's scenes and total, as in "3 6 for 8590".
+fn gist(reply: Reply, path: Str) -> Text {
+  "{column(reply, "{path}.scenes", "scene")} for {reply.int_at("{path}.costs.total")}".trim()
+}
+
+test "a board prices idle days ahead, and is only a draft" with scenarios {
+  with_server(() => {
+    ann = sign_up("ann")
+    path = start_production(ann, "low-water")
+    before = ann.get(path)
+    saved = ann.put("{path}/board", first_board)
+    expect saved.status() == 200 and ann.get("{path}/board").body == saved.body
+    expect saved.int_at("days.size") == 20 and saved.json_at("problems") == "[]"
+    expect column(saved, "days", "costs.total").starts_with("8170 7810 5000 14850 5000")
+    expect saved.int_at("days.3.costs.cast_idle") == 5600
+    expect column(saved, "cast", "actor") == `"mara" "tom" "iris" "finn" "edda" "okoro"`
+    expect column(saved, "cast", "paid_days") == "4 3 0 0 4 4"
+    expect saved.int_at("outcome.shooting.total") == 115_830
+    expect saved.int_at("outcome.unshot_penalty") == 1_145_000
+    expect saved.int_at("outcome.unshot_scenes.size") == 33
+    expect saved.int_at("outcome.total") == 1_260_830
+
+    wait(day * 2)
+    briefing = ann.get(path)
+    expect briefing.int_at("spent") == 0 and briefing.int_at("days_shot") == 0
+    for part in ["tomorrow", "forecast", "warnings"] {
+      expect briefing.json_at(part) == before.json_at(part)
+    }
+
+    expect ann.delete("{path}/board").status() == 204 and ann.get(path).body == before.body
+    expect ann.get("{path}/board").status() == 404
+  })
+}
+
+test "a board is read by day, fit to send back, and a new one replaces it" with scenarios {
+  with_server(() => {
+    ann = sign_up("ann")
+    path = start_production(ann, "low-water")
+    saved = ann.put("{path}/board", first_board)
+    expect column(saved, "board", "day") == "1 2 4"
+    expect saved.json_at("board.1")
+      == `{"day":2,"plan":{"call":"08:00","scenes":[4,9],"restore":[]}}`
+    expect ann.put("{path}/board", `{"days":` + saved.json_at("board") + "}").body == saved.body
+
+    emptied = ann.put("{path}/board", `{"days":[]}`)
+    expect emptied.json_at("board") == "[]" and emptied.int_at("outcome.total") == 1_555_000
+    expect ann.get("{path}/board").body == emptied.body
+  })
+}
+
+test "in rain, a fallback borrows a later day's scene" with scenarios {
+  with_server(() => {
+    ann = sign_up("ann")
+    path = start_production(ann, "low-water")
+    dry = ann.put("{path}/board", first_board)
+    wet = ann.get("{path}/board?rain=1")
+    expect gist(wet, "days.0") == "3 6 10 for 8110" and gist(wet, "days.3") == "16 for 12750"
+    expect wet.json_at("problems") == "[]" and wet.json_at("outcome.unshot_scenes").contains(",14,")
+    expect wet.int_at("cast.5.paid_days") == 1 and wet.int_at("outcome.total") == 1_291_170
+
+    expect ann.put("{path}/board?rain=1", first_board).body == wet.body
+    expect ann.get("{path}/board?rain=").body == dry.body
+    expect column(ann.get("{path}/board?rain=4,2,4"), "days", "weather")
+      .starts_with(`"dry" "rain" "dry" "rain" "dry"`)
+  })
+}
+
+test "a board lists every problem, in the words that posting would get" with scenarios {
+  with_server(() => {
+    ann = sign_up("ann")
+    path = start_production(ann, "low-water")
+    saved = ann.put("{path}/board", board_of([
+      (1, `{"call":"19:00","scenes":[12]}`),
+      (2, `{"scenes":[3,6]}`),
+      (3, `{"scenes":[7,3,37,6]}`),
+    ]))
+
+    expect saved.status() == 200 and saved.text_at("days.0.wrap") == "23:31"
+    expect column(saved, "problems", "day") == "2 2 3 3"
+    expect column(saved, "problems", "scene") == "3 6 7 37"
+    expect column(saved, "problems", "error")
+      == `"too_little_rest" "too_little_rest" "actor_away" "not_changed_yet"`
+    expect gist(saved, "days.1") == "for 5000" and gist(saved, "days.2") == "3 6 for 8590"
+    expect saved.int_at("outcome.total") == 1_441_280
+
+    night = `{"plan":{"call":"19:00","scenes":[12]}}`
+    expect ann.put("{path}/days/1/schedule", night).status() == 200
+    wait(day)
+    expect ann.put("{path}/days/2/schedule", `{"plan":{"scenes":[3]}}`).text_at("message")
+      == saved.text_at("problems.0.message")
+  })
+}
+
+test "a board adds no restoration, and a posted day takes the place of its entry" with scenarios {
+  with_server(() => {
+    ann = sign_up("ann")
+    path = start_production(ann, "low-water")
+    shave: (Int, Str) = (1, `{"scenes":[17]}`)
+    bare = ann.put("{path}/board", board_of([shave, (2, `{"scenes":[4,28]}`)]))
+    expect column(bare, "problems", "error") == `"needs_restoring"`
+    expect bare.int_at("problems.0.scene") == 4 and gist(bare, "days.1") == "28 for 6990"
+
+    restored =
+      ann.put("{path}/board", board_of([shave, (2, `{"scenes":[4,28],"restore":["shave"]}`)]))
+    expect restored.json_at("problems") == "[]" and gist(restored, "days.1") == "4 28 for 11040"
+
+    expect ann.put("{path}/days/1/schedule", `{"plan":{"scenes":[3]}}`).status() == 200
+    read = ann.get("{path}/board")
+    expect gist(read, "days.0") == "3 for 6490" and gist(read, "days.1") == "4 for 7810"
+    expect read.json_at("days.1.restored") == "[]" and read.json_at("board.0.plan.scenes") == "[17]"
+    expect column(read, "problems", "error") == `"not_changed_yet"`
+    expect read.int_at("problems.0.scene") == 28
+  })
+}
+
+test "a refusal keeps the old board, and so does a restart" with scenarios {
+  with_server(() => {
+    ann = sign_up("ann")
+    path = start_production(ann, "low-water")
+    expect ann.get("{path}/board").status() == 404 and ann.delete("{path}/board").status() == 204
+
+    saved = ann.put("{path}/board", first_board)
+    off: Str = `{"scenes":[]}`
+    for days in [[0], [21], [2, 2], [3, -1], List.filled_by(21, at => at % 20 + 1)] {
+      refused = ann.put("{path}/board", board_of(days.map(number => (number, off))))
+      expect refused.status() == 422 and refused.text_at("error") == "bad_day"
+    }
+
+    for rain in ["0", "21", "3,-1"] {
+      for refused in [
+        ann.get("{path}/board?rain={rain}"),
+        ann.put("{path}/board?rain={rain}", `{"days":[]}`),
+      ] {
+        expect refused.status() == 422 and refused.text_at("error") == "bad_day"
+      }
+    }
+
+    expect ann.put("{path}/board", board_of([(1, `{"call":"03:00","scenes":[3]}`)])).status() == 400
+    expect ann.get("{path}/board?rain=3,x").status() == 400
+    expect ann.get("{path}/board").body == saved.body
+    power_loss()
+    start([])
+    expect ann.get("{path}/board").body == saved.body
+
+    expect ann.delete(path).status() == 204 and ann.get("{path}/board").status() == 404
+    expect stored_rows("productions").is_empty()
   })
 }

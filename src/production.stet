@@ -1,5 +1,6 @@
 // One trainee's game.
 import server/store
+import ./board { Board }
 import ./diary { CallSheet, Day, Diary, Weather }
 import ./forecast { Forecast }
 import ./refusal { Refusal }
@@ -35,6 +36,7 @@ pub type Production {
   // What was quoted for `posted`. It's stored so that no release can reprice or strand that day.
   // Only a schedule that was posted before quotes were stored is without one.
   pub readonly quoted: QuotedDays? = none,
+  pub readonly board: Board? = none,
 }
   // A quote belongs to a posted schedule, and the night can add either of its days to the diary.
   claim if @quoted is some(days) {
@@ -49,7 +51,7 @@ pub Production is store.Row
 
 pub fn Production.new(script_id: Str, script: Script) -> Production {
   claim result.script_id == script_id and result.diary.days.is_empty() and result.posted is none
-  claim result.quoted is none
+  claim result.quoted is none and result.board is none
 
   Production { script_id, diary: Diary(), rain_chances: outlook_after(script, 0, []) }
 }
@@ -131,6 +133,13 @@ pub fn Production.withdraw(edit self) {
   @quoted = none
 }
 
+// A board is only a draft, so nothing else changes with it.
+pub fn Production.set_board(edit self, take board: Board?) {
+  claim identical(self, Production { ..old self, board: old board })
+
+  @board = board
+}
+
 pub fn Production.shoot_posted_day(edit self, script: Script) {
   // The weather is drawn once, from the chance that the trainee saw for the day.
   claim weather.draw.calls.size == 1
@@ -141,6 +150,7 @@ pub fn Production.shoot_posted_day(edit self, script: Script) {
     and (old self).posted_day(script, drawn) is some(quoted)
     and identical(@diary.days, old @diary.days + [quoted])
   claim @posted is none and @quoted is none and @script_id == old @script_id
+  claim identical(@board, old @board)
 
   sky = weather.draw(@rain_chances[@diary.days.size])
   day = @posted_day(script, sky) else panic("only a posted schedule comes due")

@@ -79,10 +79,10 @@ fn show_cast(caller: SignedIn<Text>, request: Request, id: Str) -> CastReport {
   report(caller, request, id, (script, game) => CastReport.of(script, game.diary))
 }
 
-data Board is Json { scenes: List<Strip> }
+data Stripboard is Json { scenes: List<Strip> }
 
-fn list_scenes(caller: SignedIn<Text>, request: Request, id: Str) -> Board {
-  report(caller, request, id, (script, game) => Board {
+fn list_scenes(caller: SignedIn<Text>, request: Request, id: Str) -> Stripboard {
+  report(caller, request, id, (script, game) => Stripboard {
     scenes: stripboard.strips(script, game.diary),
   })
 }

@@ -7,29 +7,19 @@ import server/http { Request, Response, SignedIn }
 import server/verbs { Verbs }
 import ./stored/access
 import ./briefing { Quote }
-import ./clock_time { ClockTime, minutes_per_day }
-import ./diary { CallSheet, ChangeList, SceneList }
 import ./nights { Nights }
 import ./problem
 import ./production { Production, Rejected, Schedule }
 import ./script { Script }
 import ./stored/state { database }
-import ./timetable { first_call }
+import ./written_sheet { WrittenSheet }
 
 pub fn add_routes(edit router: http.Router<Text>) {
   router.write("PUT /productions/:id/days/:day/schedule", post)
   router.write("DELETE /productions/:id/days/:day/schedule", withdraw)
 }
 
-type CallTime = ClockTime
-  where first_call <= it.minute < minutes_per_day, "must be from 04:00 to 23:59"
-
-data NewSheet { call: CallTime = ClockTime(8 * 60), scenes: SceneList, restore: ChangeList = [] }
-data NewSchedule is Json { plan: NewSheet, fallback: NewSheet? }
-
-fn NewSheet.call_sheet(self) -> CallSheet {
-  CallSheet { call: @call.minute, scenes: @scenes, restore: @restore }
-}
+data NewSchedule is Json { plan: WrittenSheet, fallback: WrittenSheet? }
 
 fn check_is_tomorrow(script: Script, game: Production, day: Int, now: Moment) {
   tomorrow =

@@ -1,0 +1,71 @@
+// A board and its projection, as a trainee reads them.
+import format
+import json { Json }
+import ./board { Board, Entry }
+import ./cast_report { CastReport }
+import ./day_report { DayReport }
+import ./forecast { Forecast }
+import ./production { Production }
+import ./projection { Projection, Skip }
+import ./script { DayNumber, SceneNumber, Script }
+import ./written_sheet { WrittenSheet }
+
+// `day` is any Int, so that one that's out of range gets `bad_day` and not a 400.
+pub data WrittenEntry is Json { day: Int, plan: WrittenSheet, fallback: WrittenSheet? }
+
+fn WrittenEntry.of(day: DayNumber, entry: Entry) -> WrittenEntry {
+  claim result.day == day and result.entry() == entry
+
+  fallback = entry.fallback.map(sheet => WrittenSheet.of(sheet))
+  WrittenEntry { day, plan: WrittenSheet.of(entry.plan), fallback }
+}
+
+pub fn WrittenEntry.entry(self) -> Entry {
+  Entry { plan: @plan.call_sheet(), fallback: @fallback.map(sheet => sheet.call_sheet()) }
+}
+
+data ProblemLine { day: DayNumber, scene: SceneNumber, error: Text, message: Text }
+
+fn ProblemLine.of(skip: Skip) -> ProblemLine {
+  refusal = skip.refusal
+  ProblemLine {
+    day: skip.day,
+    scene: skip.scene,
+    error: refusal.code(),
+    message: refusal.message(),
+  }
+}
+
+pub data BoardReport is Json {
+  board: List<WrittenEntry>,
+  days: List<DayReport>,
+  problems: List<ProblemLine>,
+  cast: format.Flat<CastReport>,
+  outcome: Forecast,
+}
+
+pub fn BoardReport.of(
+  script: Script,
+  game: Production,
+  board: Board,
+  wet_days: [Int],
+) -> BoardReport {
+  Projection { ended, skips } = Projection.of(script, game, board, wet_days)
+  days_shot = game.diary.days.size
+  BoardReport {
+    board: board.entries
+      .filter_map((day, entry) => if game.diary.is_to_come(script, day) {
+        some(WrittenEntry.of(day, entry))
+      } else {
+        none
+      })
+      .sorted_by(entry => entry.day),
+    days: List.filled_by(
+      ended.days.size - days_shot,
+      at => DayReport.at(script, ended.days, days_shot + at),
+    ),
+    problems: skips.map(skip => ProblemLine.of(skip)),
+    cast: format.Flat(CastReport.of(script, ended)),
+    outcome: forecast.account(script, ended),
+  }
+}

@@ -1,0 +1,107 @@
+// Saving, reading and removing a production's board.
+import error
+import json { Json }
+import server/http { Request, Response, SignedIn }
+import server/verbs { Verbs }
+import ./stored/access
+import ./board { Board, Entry }
+import ./board_report { BoardReport, WrittenEntry }
+import ./problem
+import ./production { Production }
+import ./script { DayNumber, Script, shooting_days }
+import ./stored/state { database }
+
+pub fn add_routes(edit router: http.Router<Text>) {
+  router.read("GET /productions/:id/board", show)
+  router.write("DELETE /productions/:id/board", remove)
+
+  // Each day may take as much room as a schedule may.
+  router.with(http.Options { max_body: shooting_days * 65_536 }, group => {
+    group.write("PUT /productions/:id/board", save)
+  })
+}
+
+// Days that are read and written as "3,5".
+data DayList { days: List<Int> }
+
+DayList is Shown {
+  fn text(self) -> Text { @days.map(day => "{day}").join(",") }
+}
+
+DayList is FromText {
+  misfit = "must be days such as 3,5"
+
+  fn read(text: Str) -> DayList? {
+    var days = List<Int>()
+    for part in text.split(',') { days.push(try part.to_int()) }
+    DayList { days }
+  }
+}
+
+data Supposed is http.Query { rain: DayList? }
+
+// Replies with the projection of the production's board.
+fn project(script: Script, game: Production, supposed: Supposed) -> Response {
+  board = game.board else fail error.not_found("this production has no board")
+  wet_days = supposed.rain?.days else []
+  if wet_days.first_where(day => not game.diary.is_to_come(script, day)) is some(day) {
+    return not_to_come(day, "rain")
+  }
+
+  http.json_of(200, BoardReport.of(script, game, board, wet_days))
+}
+
+fn not_to_come(day: Int, field: Str) -> Response {
+  problem.respond("bad_day", "Day {day} isn't one of the days that are left.", field)
+}
+
+fn show(caller: SignedIn<Text>, request: Request, id: Str, supposed: Supposed) -> Response {
+  database.read(request, state => {
+    game = access.production(state, access.viewer_for(caller), id)
+    project(state.script_of(game), game, supposed)
+  })
+}
+
+data NewBoard is Json { days: List<WrittenEntry> }
+
+fn save(
+  caller: SignedIn<Text>,
+  request: Request,
+  id: Str,
+  supposed: Supposed,
+  new: NewBoard,
+) -> Response {
+  database.write(request, caller, (state, tx) => {
+    viewer = access.writer_for(tx)
+    var game = access.production(state, viewer, id), entries = Map<DayNumber, Entry>()
+    script = state.script_of(game)
+    if game.diary.tomorrow(script) is none {
+      fail error.conflict("this production has ended", code: "ended")
+    }
+
+    for written in new.days {
+      day = written.day
+      if not game.diary.is_to_come(script, day) { return not_to_come(day, "days") }
+      if entries.has(day) {
+        return problem.respond("bad_day", "Day {day} is listed twice.", "days")
+      }
+
+      entries[day] = written.entry()
+    }
+
+    game.set_board(Board { entries })
+    reply = project(script, game, supposed)
+    access.save(edit state, viewer, id, game)  // The store discards this if the reply is a refusal.
+    reply
+  })
+}
+
+fn remove(caller: SignedIn<Text>, request: Request, id: Str) -> Response {
+  database.write(request, caller, (state, tx) => {
+    viewer = access.writer_for(tx)
+    var game = access.production(state, viewer, id)
+    game.set_board(none)
+    access.save(edit state, viewer, id, game)
+    http.empty(204)
+  })
+}
