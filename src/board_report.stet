@@ -69,3 +69,20 @@ pub fn BoardReport.of(
     outcome: forecast.account(script, ended),
   }
 }
+
+// What the briefing says of the dry projection.
+pub data BoardSummary is Json {
+  total: Int,
+  problems: List<ProblemLine>,
+  unshot_scenes: List<SceneNumber>,
+}
+
+pub fn BoardSummary.of(script: Script, game: Production, board: Board) -> BoardSummary {
+  Projection { ended, skips } = Projection.of(script, game, board, [])
+  outcome = forecast.account(script, ended)
+  BoardSummary {
+    total: outcome.total,
+    problems: skips.map(skip => ProblemLine.of(skip)),
+    unshot_scenes: outcome.unshot_scenes,
+  }
+}

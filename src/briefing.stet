@@ -1,6 +1,7 @@
 // What a trainee reads in the morning.
 import format
 import json { Json }
+import ./board_report { BoardSummary }
 import ./clock_time { ClockTime }
 import ./day_report { DayReport, pages }
 import ./daylight
@@ -109,6 +110,7 @@ pub data Briefing is Json {
   previous_forecast_total: Int?,
   warnings: List<Strip>,
   tomorrow: Tomorrow?,
+  board: BoardSummary?,
 }
 
 pub fn Briefing.of(id: Str, script: Script, game: Production) -> Briefing {
@@ -127,5 +129,6 @@ pub fn Briefing.of(id: Str, script: Script, game: Production) -> Briefing {
       outlook: outlook(script, game, day),
       posted: Quote.of(script, game),
     }),
+    board: game.board.map(board => BoardSummary.of(script, game, board)),
   }
 }

@@ -668,6 +668,7 @@ test "a board prices idle days ahead, and is only a draft" with scenarios {
 
     wait(day * 2)
     briefing = ann.get(path)
+    expect briefing.int_at("board.total") == 1_260_830 and not before.body.contains(`"board"`)
     expect briefing.int_at("spent") == 0 and briefing.int_at("days_shot") == 0
     for part in ["tomorrow", "forecast", "warnings"] {
       expect briefing.json_at(part) == before.json_at(part)
@@ -728,6 +729,7 @@ test "a board lists every problem, in the words that posting would get" with sce
       == `"too_little_rest" "too_little_rest" "actor_away" "not_changed_yet"`
     expect gist(saved, "days.1") == "for 5000" and gist(saved, "days.2") == "3 6 for 8590"
     expect saved.int_at("outcome.total") == 1_441_280
+    expect ann.get(path).json_at("board.problems") == saved.json_at("problems")
 
     night = `{"plan":{"call":"19:00","scenes":[12]}}`
     expect ann.put("{path}/days/1/schedule", night).status() == 200
@@ -790,5 +792,22 @@ test "a refusal keeps the old board, and so does a restart" with scenarios {
 
     expect ann.delete(path).status() == 204 and ann.get("{path}/board").status() == 404
     expect stored_rows("productions").is_empty()
+  })
+}
+
+test "the briefing shows what last night's rain has cost the board" with scenarios {
+  with_server(() => {
+    ann = sign_up("ann")
+    path = start_short(ann, 100)
+    plans: [(Int, Str)] = [(1, `{"call":"17:00","scenes":[5,4]}`), (3, `{"scenes":[7]}`)]
+    expect ann.put("{path}/board", board_of(plans)).status() == 200
+    expect ann.get(path).json_at("board.unshot_scenes") == "[1,2,3,6,8]"
+    expect ann.get(path).json_at("board.problems") == "[]"
+
+    play(ann, path, [plans[0].1])
+    briefing = ann.get(path)
+    expect briefing.json_at("board.unshot_scenes") == "[1,2,3,4,5,6,7,8]"
+    expect column(briefing, "board.problems", "error") == `"not_changed_yet"`
+    expect briefing.int_at("board.total") == 20 * 1000 + 45 * 500
   })
 }
