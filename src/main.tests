@@ -400,13 +400,15 @@ test "a schedule can't be replaced or withdrawn after its night, even if the sho
     ann = sign_up("ann")
     path = start_short(ann, 0)
     quote = ann.put("{path}/days/1/schedule", field_day)
+    expect ann.put("{path}/board", `{"days":[]}`).status() == 200
     set_disk_fault(:full)
     wait(time_until(quote) + 10m)
     set_disk_fault(:ok)
     expect ann.get(path).int_at("days_shot") == 0
 
-    (method, body) = each(("PUT", field_day), ("DELETE", ""))
-    late = ann.call(method, "{path}/days/1/schedule", body)
+    (method, tail, body) =
+      each(("PUT", "", field_day), ("DELETE", "", ""), ("POST", "/from-board", ""))
+    late = ann.call(method, "{path}/days/1/schedule{tail}", body)
     expect late.status() == 409 and late.text_at("error") == "not_tomorrow"
     wait(5m)
     expect ann.get("{path}/days").json_at("days") == "[{quote.json_at("if_dry")}]"
@@ -473,6 +475,7 @@ test "neither another trainee nor the commission can reach a production" with sc
       expect other.delete("{path}/days/1/schedule").status() == 404
       expect other.put("{path}/board", `{"days":[]}`).status() == 404
       expect other.delete("{path}/board").status() == 404
+      expect post_from_board(other, path, 1).status() == 404
       expect other.delete(path).status() == 404
       expect other.get("/productions").int_at("productions.size") == 0
     }
@@ -518,7 +521,7 @@ fn set_up_after_a_night(name: Str) -> Customer {
     .replace(`"shave"`, json.quote("{name} shave"))
   path = start_production(owner, commission.post("/scripts", script).text_at("id"))
   play(owner, path, [`{"scenes":[5]}`])
-  expect owner.put("{path}/board?rain=2", board_of([(2, `{"scenes":[2]}`)])).status() == 200
+  expect owner.put("{path}/board?rain=2", board_of([(2, `{"scenes":[1]}`)])).status() == 200
   expect owner.get("{path}/board?rain=2").status() == 200
   Customer { people: [owner] }
 }
@@ -766,6 +769,7 @@ test "a refusal keeps the old board, and so does a restart" with scenarios {
     ann = sign_up("ann")
     path = start_production(ann, "low-water")
     expect ann.get("{path}/board").status() == 404 and ann.delete("{path}/board").status() == 204
+    expect post_from_board(ann, path, 1).status() == 404
 
     saved = ann.put("{path}/board", first_board)
     off: Str = `{"scenes":[]}`
@@ -809,5 +813,174 @@ test "the briefing shows what last night's rain has cost the board" with scenari
     expect briefing.json_at("board.unshot_scenes") == "[1,2,3,4,5,6,7,8]"
     expect column(briefing, "board.problems", "error") == `"not_changed_yet"`
     expect briefing.int_at("board.total") == 20 * 1000 + 45 * 500
+  })
+}
+
+fn post_from_board(trainee: TestClient, path: Str, number: Int) -> Reply {
+  trainee.post("{path}/days/{number}/schedule/from-board", "")
+}
+
+test "a day that's posted from the board is shot as projected, in either weather" with scenarios {
+  with_server(() => {
+    (rain_percent, query, total) = each((0, "", 1_260_830), (100, "?rain=1", 1_291_170))
+    var script = samples.low_water()
+    script.season.rain_percent = rain_percent
+    ann = sign_up("ann")
+    path = start_production(
+      ann,
+      log_in("commission").post("/scripts", json.encode(script)).text_at("id"),
+    )
+    projected = ann.put("{path}/board{query}", first_board)
+    expect post_from_board(ann, path, 1).status() == 200
+    wait(day)
+
+    expect ann.get(path).json_at("last_day") == projected.json_at("days.0")
+    read = ann.get("{path}/board")
+    expect column(read, "board", "day") == "2 4" and read.int_at("days.size") == 19
+    expect read.int_at("outcome.total") == total and ann.get(path).int_at("board.total") == total
+    expect ann.get("{path}/board?rain=1").text_at("error") == "bad_day"
+    expect ann.put("{path}/board", first_board).text_at("error") == "bad_day"
+  })
+}
+
+test "posting from the board drops what's shot or not needed, and skips nothing else"
+    with scenarios {
+  with_server(() => {
+    ann = sign_up("ann")
+    path = start_production(ann, "low-water")
+    _ = ann.put("{path}/board", board_of([
+      (1, `{"scenes":[3,6]}`),
+      (2, `{"scenes":[6,4],"restore":["fire"]}`),
+      (3, `{"scenes":[3,9,7]}`),
+    ]))
+
+    for number in [2, 0, 21] {
+      early = post_from_board(ann, path, number)
+      expect early.status() == 409 and early.text_at("error") == "not_tomorrow"
+    }
+
+    first = post_from_board(ann, path, 1)
+    expect gist(first, "if_dry") == "3 6 for 7190" and gist(first, "if_rain") == "3 6 for 7190"
+    wait(day)
+    second = post_from_board(ann, path, 2)
+    expect gist(second, "if_dry") == "4 for 7810" and second.json_at("if_dry.restored") == "[]"
+    wait(day)
+
+    refused = post_from_board(ann, path, 3)
+    expect refused.status() == 422 and refused.text_at("error") == "actor_away"
+    expect refused.body == ann.put("{path}/days/3/schedule", `{"plan":{"scenes":[9,7]}}`).body
+    expect refused.text_at("message").starts_with("Scene 7")
+      and not ann.get(path).contains("posted")
+  })
+}
+
+test "an entry is quoted or refused just as its tidied sheets would be by hand" with scenarios {
+  with_server(() => {
+    ann = sign_up("ann")
+    path = start_short(ann, 0)
+    play(ann, path, [`{"scenes":[5]}`])
+    (drafted, by_hand, status) = each(
+      (
+        `"plan":{"scenes":[1,5,3,1],"restore":["fire","shave"]},"fallback":{"scenes":[5,1,1],"restore":["shave"]}`,
+        `"plan":{"scenes":[1,3],"restore":["shave"]},"fallback":{"scenes":[1]}`,
+        200,
+      ),
+      (`"plan":{"scenes":[5],"restore":["shave"]}`, `"plan":{"scenes":[]}`, 200),
+      (`"plan":{"scenes":[99,1],"restore":["wig"]}`, `"plan":{"scenes":[99,1]}`, 422),
+      (`"plan":{"scenes":[2]}`, `"plan":{"scenes":[2]}`, 422),
+      (`"plan":{"scenes":[8]}`, `"plan":{"scenes":[8]}`, 422),
+    )
+
+    expect ann.put("{path}/board", `{"days":[{"day":2,` + drafted + "}]}").status() == 200
+    reply = post_from_board(ann, path, 2)
+    expect reply.status() == status
+    expect reply.body == ann.put("{path}/days/2/schedule", "\{{by_hand}}").body
+  })
+}
+
+test "changing the board leaves what was posted from it alone" with scenarios {
+  with_server(() => {
+    ann = sign_up("ann")
+    path = start_short(ann, 0)
+    _ = ann.put("{path}/board", board_of([(1, `{"scenes":[1]}`)]))
+    quote = post_from_board(ann, path, 1)
+    changed = ann.put("{path}/board", board_of([(1, `{"scenes":[2]}`)]))
+    expect changed.json_at("days.0") == quote.json_at("if_dry")
+    expect ann.delete("{path}/board").status() == 204
+    expect ann.get(path).json_at("tomorrow.posted") == quote.body
+    wait(day)
+    expect ann.get(path).json_at("last_day") == quote.json_at("if_dry")
+  })
+}
+
+const two_scenes = `
+  {
+    "title": "Two", "logline": "Two scenes.", "budget": 5000,
+    "rates": {"crew_day": 1000, "overtime_quarter_hour": 50, "km": 2, "unshot_eighth": 500},
+    "season": {"sunrise": "07:00", "sunset": "18:00", "drift_minutes": 0, "rain_percent": 0},
+    "actors": [{"id": "al", "name": "Al", "day_rate": 200}],
+    "places": [{"id": "hall", "name": "Hall", "is_indoors": true, "east_km": 0, "north_km": 0}],
+    "scenes": [
+      {"number": 1, "place": "hall", "light": "any", "cast": ["al"], "eighths": 8, "minutes": 60, "action": "In."},
+      {"number": 2, "place": "hall", "light": "any", "cast": ["al"], "eighths": 8, "minutes": 60, "action": "Out."}
+    ]
+  }
+  `
+
+test "a projection ends with the last scene, and is then the final account" with scenarios {
+  with_server(() => {
+    ann = sign_up("ann")
+    path = start_production(ann, log_in("commission").post("/scripts", two_scenes).text_at("id"))
+    board = board_of([(1, `{"scenes":[1]}`), (3, `{"scenes":[2]}`), (5, `{"scenes":[99]}`)])
+    saved = ann.put("{path}/board", board)
+    expect column(saved, "days", "costs.total") == "1200 1000 1400"
+    expect saved.json_at("problems") == "[]" and saved.int_at("cast.0.paid_days") == 3
+    expect ["total", "under_budget", "last_day"].map(name => saved.int_at("outcome.{name}"))
+      == [3600, 1400, 3]
+
+    for number in 1..=3 {
+      expect post_from_board(ann, path, number).status() == 200
+      wait(day)
+    }
+
+    expect ann.get(path).json_at("forecast") == saved.json_at("outcome")
+    expect ann.get("{path}/days").json_at("days") == saved.json_at("days")
+    expect ann.get("{path}/cast").json_at("cast") == saved.json_at("cast")
+
+    ended = ann.get("{path}/board")
+    expect ended.json_at("outcome") == saved.json_at("outcome")
+    expect ended.json_at("days") == "[]" and ended.json_at("board") == "[]"
+    expect ann.get(path).int_at("board.total") == 3600
+    expect ann.get("{path}/board?rain=4").text_at("error") == "bad_day"
+    for refused in [ann.put("{path}/board", board), post_from_board(ann, path, 4)] {
+      expect refused.status() == 409 and refused.text_at("error") == "ended"
+    }
+
+    expect ann.delete("{path}/board").status() == 204
+  })
+}
+
+test "a save, a posting from the board and the night may race, and none is lost" with scenarios {
+  with_day_seconds(10, () => {
+    ann = sign_up("ann")
+    path = start_short(ann, 0)
+    _ = ann.put("{path}/board", board_of([(1, `{"scenes":[1]}`)]))
+    first = ann.put("{path}/days/1/schedule", field_day)
+    wait(time_until(first) - each(1s, 0s))
+    replies = simulate(only: [], () => tasks.map_index(2, i => {
+      if i == 0 {
+        post_from_board(ann, path, 1)
+      } else {
+        ann.put("{path}/board", board_of([(2, `{"scenes":[2]}`)]))
+      }
+    }))
+
+    wait(25s)
+
+    (posted, saved) = (replies[0], replies[1])
+    expect posted.status() == 200 or posted.text_at("error") == "not_tomorrow"
+    quote = if posted.status() == 200 { posted } else { first }
+    expect ann.get("{path}/days").json_at("days") == "[{quote.json_at("if_dry")}]"
+    expect ann.get("{path}/board").json_at("board") == saved.json_at("board")
   })
 }

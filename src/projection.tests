@@ -118,3 +118,19 @@ test "posting a projection's days, in its weather, gives just those days" (seed:
 
   expect game.diary == ended and game.diary.tomorrow(script) is none
 }
+
+test "a day with no problems is posted from the board just as it was projected" (seed: u32) {
+  var rng = random.new(seed)
+  script = invent_script(edit rng)
+  (board, wet_days) = (invent_board(edit rng, script), invent_wet_days(edit rng))
+  projected = Projection.of(script, Production("id", script), board, wet_days)
+  for at, day in projected.ended.days {
+    morning = projected.ended.as_of(at)
+    posted = board.entry_or_day_off(at + 1).ready_to_post(script, morning).sheet_for(day.weather)
+    if projected.skips.any(skip => skip.day == at + 1) {
+      expect morning.rehearse(script, posted, day.weather) fails _
+    } else {
+      expect morning.rehearse(script, posted, day.weather) == day
+    }
+  }
+}

@@ -6,6 +6,7 @@ import settings
 import server/http { Request, Response, SignedIn }
 import server/verbs { Verbs }
 import ./stored/access
+import ./board { Entry }
 import ./briefing { Quote }
 import ./nights { Nights }
 import ./problem
@@ -16,6 +17,7 @@ import ./written_sheet { WrittenSheet }
 
 pub fn add_routes(edit router: http.Router<Text>) {
   router.write("PUT /productions/:id/days/:day/schedule", post)
+  router.write("POST /productions/:id/days/:day/schedule/from-board", post_from_board)
   router.write("DELETE /productions/:id/days/:day/schedule", withdraw)
 }
 
@@ -35,19 +37,34 @@ fn check_is_tomorrow(script: Script, game: Production, day: Int, now: Moment) {
 }
 
 fn post(caller: SignedIn<Text>, request: Request, id: Str, day: Int, new: NewSchedule) -> Response {
+  post_chosen(caller, request, id, (script, game, now) => {
+    check_is_tomorrow(script, game, day, now)
+    Entry { plan: new.plan.call_sheet(), fallback: new.fallback.map(sheet => sheet.call_sheet()) }
+  })
+}
+
+fn post_from_board(caller: SignedIn<Text>, request: Request, id: Str, day: Int) -> Response {
+  post_chosen(caller, request, id, (script, game, now) => {
+    board = game.board else fail error.not_found("this production has no board")
+    check_is_tomorrow(script, game, day, now)
+    board.entry_or_day_off(day).ready_to_post(script, game.diary)
+  })
+}
+
+// Posts the sheets that `choose` gives, and replies with their quote or the reason why not.
+fn post_chosen(
+  caller: SignedIn<Text>,
+  request: Request,
+  id: Str,
+  choose: pure fn(Script, Production, Moment) -> Entry fails error.Error,
+) -> Response {
   nights = settings.Given<Nights>.get()
   database.write(request, caller, (state, tx) => {
     viewer = access.writer_for(tx)
     var game = access.production(state, viewer, id)
     script = state.script_of(game)
-    check_is_tomorrow(script, game, day, tx.now)
-
-    schedule = Schedule {
-      plan: new.plan.call_sheet(),
-      fallback: new.fallback.map(sheet => sheet.call_sheet()),
-      shoots_at: nights.first_after(tx.now),
-    }
-
+    Entry { plan, fallback } = choose(script, game, tx.now)
+    schedule = Schedule { plan, fallback, shoots_at: nights.first_after(tx.now) }
     game.post(script, schedule) catch Rejected { weather, refusal } {
       field: Text = if weather is :dry { "plan" } else { "fallback" }
       return problem.respond(refusal.code(), refusal.message(), field)
