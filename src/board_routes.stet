@@ -71,6 +71,10 @@ fn save(
   supposed: Supposed,
   new: NewBoard,
 ) -> Response {
+  claim Production.post never called
+  claim Production.withdraw never called
+  claim Production.shoot_posted_day never called
+
   database.write(request, caller, (state, tx) => {
     viewer = access.writer_for(tx)
     var game = access.production(state, viewer, id), entries = Map<DayNumber, Entry>()
@@ -97,6 +101,10 @@ fn save(
 }
 
 fn remove(caller: SignedIn<Text>, request: Request, id: Str) -> Response {
+  claim Production.post never called
+  claim Production.withdraw never called
+  claim Production.shoot_posted_day never called
+
   database.write(request, caller, (state, tx) => {
     viewer = access.writer_for(tx)
     var game = access.production(state, viewer, id)

@@ -1,7 +1,7 @@
 // Plays a board out on a copy of the diary. It only chooses each day's scenes, and the diary then
 // works the day out as it does for a posted schedule.
 import ./board { Board, cut_to }
-import ./diary { CallSheet, Diary, Weather, day_off }
+import ./diary { CallSheet, Day, Diary, Weather, day_off }
 import ./production { Production }
 import ./refusal { Refusal }
 import ./script { DayNumber, SceneNumber, Script, shooting_days }
@@ -18,6 +18,31 @@ pub fn Projection.of(
   board: Board,
   wet_days: [Int],
 ) -> Projection {
+  spec days_shot = game.diary.days.size
+  spec first_drafted = if game.posted is none { days_shot } else { days_shot + 1 }
+
+  // It plays on from the days that were shot, until the production would end and no further.
+  claim result.ended.days.size >= days_shot
+    and identical(result.ended.days[..days_shot], game.diary.days)
+  claim result.ended.tomorrow(script) is none
+  claim every at in days_shot..result.ended.days.size {
+    result.ended.as_of(at).tomorrow(script) is not none
+      and (result.ended.days[at].weather is :rain) == wet_days.has(at + 1)
+  }
+
+  // A posted day is the one that its night would shoot.
+  claim if game.posted is not none and game.diary.tomorrow(script) is not none {
+    result.ended.days.get(days_shot) is some(day)
+      and identical(game.posted_day(script, day.weather), some(day))
+  }
+
+  // Each of the others, if it were posted that morning, would be quoted just as it's projected.
+  claim every at in first_drafted..result.ended.days.size {
+    day = result.ended.days[at]
+    result.ended.as_of(at).rehearse(script, sheet_of(day), day.weather) returns quoted
+      and identical(quoted, day)
+  }
+
   var diary = copy game.diary, skips = List<Skip>()
   if diary.tomorrow(script) is some(day)
       and game.posted_day(script, sky_on(day, wet_days)) is some(quoted) {
@@ -25,6 +50,23 @@ pub fn Projection.of(
   }
 
   while diary.tomorrow(script) is some(day) {
+    invariant diary.days.size >= days_shot and identical(diary.days[..days_shot], game.diary.days)
+    invariant every at in days_shot..diary.days.size {
+      diary.as_of(at).tomorrow(script) is not none
+        and (diary.days[at].weather is :rain) == wet_days.has(at + 1)
+    }
+
+    invariant if game.posted is not none and game.diary.tomorrow(script) is not none {
+      diary.days.get(days_shot) is some(first)
+        and identical(game.posted_day(script, first.weather), some(first))
+    }
+
+    invariant every at in first_drafted..diary.days.size {
+      earlier = diary.days[at]
+      diary.as_of(at).rehearse(script, sheet_of(earlier), earlier.weather) returns quoted
+        and identical(quoted, earlier)
+    }
+
     sky = sky_on(day, wet_days)
     drafted = board.entry_or_day_off(day).sheet_for(sky)
     kept = keep_what_fits(script, diary, drafted, sky, edit skips)
@@ -32,6 +74,12 @@ pub fn Projection.of(
   }
 
   Projection { ended: diary, skips }
+}
+
+// The sheet that a trainee would post, from reading the day.
+spec fn sheet_of(day: Day) -> CallSheet {
+  hours = day.work else return day_off
+  CallSheet { call: hours.call, scenes: day.scenes, restore: day.restored }
 }
 
 fn sky_on(day: Int, wet_days: [Int]) -> Weather {
@@ -47,6 +95,19 @@ fn keep_what_fits(
   edit skips: List<Skip>,
 ) -> CallSheet {
   require diary.days.size < shooting_days
+
+  // No scene or restoration is added, and the call isn't moved.
+  claim if result.scenes.is_empty() { result == day_off } else { result.call == drafted.call }
+  claim every scene in result.scenes { drafted.scenes.has(scene) }
+  claim every id in result.restore { drafted.restore.has(id) }
+
+  // No scene is left out in silence, unless it has been shot.
+  claim skips.starts_with(old skips)
+  claim every scene in drafted.scenes {
+    diary.shot_scenes().has(scene)
+      or result.scenes.has(scene)
+      or skips.any(skip => skip.day == diary.days.size + 1 and skip.scene == scene)
+  }
 
   shot = diary.shot_scenes()
   var kept = day_off

@@ -72,6 +72,12 @@ fn keeps_due_schedule(was: Production, game: Production, now: Moment) -> Bool {
   now < schedule.shoots_at or stands or game.diary.days.size > was.diary.days.size
 }
 
+// Whether a change to the board has left the rest of the production alone.
+fn is_only_a_draft(was: Production, game: Production) -> Bool {
+  game.board == was.board
+    or (game.diary == was.diary and game.posted == was.posted and game.quoted == was.quoted)
+}
+
 // Whether `rule` holds of each production that's been edited, as it was and as it is now.
 inline fn all_edits(
   before: State,
@@ -131,6 +137,11 @@ pub State is saved_state.Stored {
     kept_due_schedules_stand =
       tx.keeps_rule("a schedule whose night has come can only be shot", due_schedules_stand)
     proved require kept_due_schedules_stand
+
+    boards_are_drafts = all_edits(before, after, viewer, (was, game) => is_only_a_draft(was, game))
+    kept_boards_are_drafts =
+      tx.keeps_rule("changing a board shoots and posts nothing", boards_are_drafts)
+    proved require kept_boards_are_drafts
 
     start_afresh = productions.all_changes(before.productions, (_, was, now) => {
       if was is not none { return true }

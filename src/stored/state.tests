@@ -1,5 +1,6 @@
 // These tests break each rule in `State.rules` on purpose. The routes never do, so nothing else
 // would notice if a rule were weakened or removed.
+import ../board { Board }
 import ../production { Schedule }
 import ../samples { sheet, short }
 import ../script { Change, Percent, Rates, Season }
@@ -185,4 +186,18 @@ test "a production starts on day 1 of a published script" {
 
   expect is_allowed("ann", state => state.productions.insert(("ann", "1"), Private("ann", game)))
     == is_fair
+}
+
+fn with_board(take game: Production) -> Production {
+  game.set_board(Board { entries: Map() })
+  game
+}
+
+test "changing a board shoots and posts nothing" {
+  fresh = Production("short", short())
+  (later, due) = (with_posted(fresh, 1, Moment.epoch() + 1h), with_posted(fresh, 1))
+  (was, game) = each((fresh, later), (later, fresh), (due, after_night(due)))
+  expect may_become(was, with_board(was)) and may_become(with_board(was), was)
+  expect may_become(with_board(was), with_board(game))
+  expect not may_become(was, with_board(game)) and not may_become(with_board(was), game)
 }
