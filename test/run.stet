@@ -1,5 +1,5 @@
 // Runs the built server on real sockets, files and time: the largest script that the limits allow
-// is shot in one night, and the day outlasts a kill.
+// is projected on the largest board and shot in one night, and the day outlasts a kill.
 import exec
 import json { Json }
 import settings
@@ -12,6 +12,8 @@ data Made is Json { id: Text }
 data Total is Json { total: Int }
 data Day is Json { costs: Total }
 data Quote is Json { if_dry: Day }
+data Skip is Json { error: Text }
+data Projection is Json { problems: List<Skip>, outcome: Total }
 data Briefing is Json { status: Text, days_shot: Int, spent: Int, forecast: Total }
 
 // Starts the server, and waits until it says that it's ready.
@@ -66,6 +68,23 @@ fn largest_script() -> Text {
     """
 }
 
+// Every sheet lists as many scenes and restorations as it may.
+fn largest_board(scene_at: fn(Int) -> Int) -> Text {
+  scenes = list_of(120, at => "{scene_at(at)}")
+  sheet = """
+    \{"scenes":{scenes},"restore":{list_of(20, at => json.quote(label(at)))}}
+    """
+  days = list_of(20, at => """
+    \{"day":{at + 1},"plan":{sheet},"fallback":{sheet}}
+    """)
+  `{"days":` + days + "}"
+}
+
+fn save_board(api: web.Client, id: Str, take board: Text) -> Projection {
+  put = web.Request { method: "PUT", body: :json(board) }
+  api.request("/productions/{id}/board", put).parse_json<Projection>()
+}
+
 fn main() {
   url = settings.url("URL") else panic("URL isn't set")
   var api = web.Client { site: web.site(url) }, server = start()
@@ -81,6 +100,14 @@ fn main() {
   if api.get_json<Briefing>("/productions/{id}").forecast.total <= 0 {
     panic("there's no forecast")
   }
+
+  // The last scene waits for nineteen changes, so this has the most problems that a board can.
+  if save_board(api, id, largest_board(_ => 120)).problems.size != 20 * 120 {
+    panic("a problem is missing")
+  }
+
+  projected = save_board(api, id, largest_board(at => at + 1))
+  if projected.outcome.total != 47_000_000 { panic("the projection is wrong") }
 
   // Fourteen hours: the crew, thirty actors and sixteen quarters of overtime.
   schedule: Text = `{"plan":{"scenes":` + list_of(120, at => "{at + 1}") + "}}"
@@ -104,6 +131,10 @@ fn main() {
 
   if api.get_json<Briefing>("/productions/{id}") != wrapped {
     panic("the day wasn't shot as quoted")
+  }
+
+  if api.get_json<Projection>("/productions/{id}/board") != projected {
+    panic("the board didn't outlast the kill")
   }
 
   _ = api.get_json<json.RawJson>("/productions/{id}/days")
