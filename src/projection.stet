@@ -43,6 +43,11 @@ pub fn Projection.of(
       and identical(quoted, day)
   }
 
+  // And it keeps to the board.
+  claim every at in first_drafted..result.ended.days.size {
+    keeps_to(board, result.ended.days[..at], result.ended.days[at], result.skips)
+  }
+
   var diary = copy game.diary, skips = List<Skip>()
   if diary.tomorrow(script) is some(day)
       and game.posted_day(script, sky_on(day, wet_days)) is some(quoted) {
@@ -67,6 +72,10 @@ pub fn Projection.of(
         and identical(quoted, earlier)
     }
 
+    invariant every at in first_drafted..diary.days.size {
+      keeps_to(board, diary.days[..at], diary.days[at], skips)
+    }
+
     sky = sky_on(day, wet_days)
     drafted = board.entry_or_day_off(day).sheet_for(sky)
     kept = keep_what_fits(script, diary, drafted, sky, edit skips)
@@ -80,6 +89,21 @@ pub fn Projection.of(
 spec fn sheet_of(day: Day) -> CallSheet {
   hours = day.work else return day_off
   CallSheet { call: hours.call, scenes: day.scenes, restore: day.restored }
+}
+
+// Whether the day has the call of the board's sheet for its weather, and adds no scene or
+// restoration to it. Each scene that it leaves out has been shot, or is one of the `skips`.
+spec fn keeps_to(board: Board, days_before: [Day], day: Day, skips: [Skip]) -> Bool {
+  entry = board.entries.get(days_before.size + 1) else return day.scenes.is_empty()
+  drafted = if day.weather is :dry { entry.plan } else { entry.fallback else entry.plan }
+  (day.work?.call else drafted.call) == drafted.call
+    and (every scene in day.scenes { drafted.scenes.has(scene) })
+    and (every id in day.restored { drafted.restore.has(id) })
+    and every scene in drafted.scenes {
+      days_before.any(earlier => earlier.scenes.has(scene))
+        or day.scenes.has(scene)
+        or skips.any(skip => skip.day == days_before.size + 1 and skip.scene == scene)
+    }
 }
 
 fn sky_on(day: Int, wet_days: [Int]) -> Weather {
