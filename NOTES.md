@@ -48,11 +48,12 @@
   change that needs no light before a daylight scene on the same day, for one.
 - A scene that a board's sheet lists twice is tried twice, unless it's kept the first time. Posting from
   the board keeps its first place. A restoration that's listed twice stays so, and is paid for once.
+- Saving a board takes `?rain=` as reading does. Its body may be as large as twenty schedules, 1.25 MiB.
 - With no board, reading it or posting from it gets 404 whatever the days are. A board outlasts its
   days, until it's removed.
 - Anyone may sign up, 600 an hour from one address, and read every script. There are no invitations and
   no limit on members. The commission can't read a trainee's production.
-- A trainee may keep 100 productions, which are held in memory. They're listed oldest first, and
-  deleted with the account.
+- A trainee may keep 100 productions, which are held in memory at 1.6 kB or more each, and about 100 kB
+  with the largest board. They're listed oldest first, and deleted with the account.
 - A script may have 120 scenes, 30 actors, 40 places and 20 changes. It can't be edited or withdrawn.
   It's checked for names that don't match, but not that it can be finished.

@@ -3,7 +3,8 @@
 An HTTP service for a production game. A film commission gives trainee producers a script, a budget
 and twenty days. Each trainee posts tomorrow's schedule with an indoor fallback, and the service
 shoots it overnight. In the morning they find finished pages, a revised cost forecast and warnings
-about scenes that are running out of dates. It comes with one script, *Low Water*.
+about scenes that are running out of dates. They can draft every remaining day on a board, which
+is priced and checked whenever it's read. It comes with one script, *Low Water*.
 
 ## Running it
 
@@ -40,15 +41,46 @@ about scenes that are running out of dates. It comes with one script, *Low Water
 | `GET /scripts`, `GET /scripts/:id` | The shelf (pass its `next` as `?from=`), and one whole script |
 | `POST /scripts` | The commission publishes a script, shaped like src/low_water.json |
 | `POST /productions`, `GET /productions`, `DELETE /productions/:id` | Start, list or abandon your productions |
-| `GET /productions/:id` | The morning briefing: last day, pages, forecast, warnings, weather and light |
+| `GET /productions/:id` | The morning briefing: last day, pages, forecast, warnings, weather, light and how the board stands |
 | `PUT /productions/:id/days/:day/schedule` | Posts or replaces tomorrow's schedule, and quotes it for either weather |
 | `DELETE /productions/:id/days/:day/schedule` | Withdraws it |
+| `PUT /productions/:id/board` | Saves a draft of the days that are left, and answers as reading it does |
+| `GET /productions/:id/board` | Projects it to the end. Days are dry, apart from those in `?rain=3,5` |
+| `DELETE /productions/:id/board` | Removes it |
+| `POST /productions/:id/days/:day/schedule/from-board` | Posts tomorrow's entry, or a day off if it has none |
 | `GET /productions/:id/scenes` | Each scene that's left, with its possible dates |
 | `GET /productions/:id/cast` | Each actor's worked (W), held (H) and paid days |
 | `GET /productions/:id/days` | Every day that's been shot |
 
 A plan or a fallback has `scenes` in shooting order, a `call` (08:00 if left out) and `restore`, which
 lists the changes that you agree to pay to undo. One that can't be shot gets 422, with the reason.
+
+## The board
+
+    as_ann -X PUT $api/productions/$id/board --json '{"days": [
+      {"day": 2, "plan": {"scenes": [4, 9]}},
+      {"day": 4, "plan": {"scenes": [10, 16]}, "fallback": {"scenes": [16]}}
+    ]}'
+    as_ann "$api/productions/$id/board?rain=4"
+    as_ann -X POST $api/productions/$id/days/2/schedule/from-board
+
+A board is saved even if its days can't be shot. A day that's repeated, or that isn't from tomorrow to
+20, gets 422 `bad_day`, and so does such a day of rain. An ended production's board can't be replaced.
+
+The projection plays on from tomorrow until the last scene or day 20:
+1. A posted schedule takes the place of tomorrow's entry. A day with neither is a day off.
+2. In rain the sheet is the fallback, or the plan if there's none.
+3. A scene that's already shot, really or earlier in the projection, is passed over in silence.
+4. The others are tried in order. One that can't follow those kept so far that day is skipped, and is a
+   problem, with the code and message that posting them would get.
+5. Restorations that no kept scene needs are dropped. None is added, and no call is moved.
+
+The reply has the `board` from tomorrow on, which can be sent back as `days`, the projected `days`, the
+`problems`, the `cast` report as it would end, and the final account as `outcome`. The briefing's `board`
+has the dry projection's `total`, `problems` and `unshot_scenes`. The forecast and warnings ignore it.
+
+Posting from the board first drops each sheet's repeats, its scenes already shot, and restorations that
+the rest don't need. It's then quoted or refused as if it were sent by hand.
 
 ## The rules
 - **A day** starts at the unit base, with a call from 04:00 to 23:59. For each scene the unit drives
@@ -72,7 +104,8 @@ lists the changes that you agree to pay to undo. One that can't be shot gets 422
 - **Warnings** start when a scene has three possible dates left, or five if it's outdoors.
 
 ## What's proved, and what's tested
-**Proved,** for every script that can be published, and every schedule:
+**Proved,** for every script that can be published, and every schedule. A day that was quoted by an
+earlier release is shot as it was quoted, so it keeps that release's rules.
 - **Rest.** There are at least twelve hours between a wrap and any later call, and no day is over 14
   hours.
 - **Pay.** Each actor is paid, at their rate, for exactly the days from their first appearance to their
@@ -85,18 +118,24 @@ lists the changes that you agree to pay to undo. One that can't be shot gets 422
 - **The bill.** A day's total is exactly its crew, wages, restorations, driving and overtime, and
   `spent` is the sum of those totals. How the total is split into lines is mostly only tested.
 - **Posting.** A schedule is accepted just if its sheet for dry weather and its sheet for rain can both
-  be shot. It's then kept as it was given, and nothing else in the production changes. No sheet that
-  keeps the rules above is refused. The unit is called when the sheet says, and wraps as early as that
-  order of scenes allows. That a refusal gives a true reason is only tested.
+  be shot. It's then kept as it was given, with its quote, and nothing else in the production changes.
+  No sheet that keeps the rules above is refused. The unit is called when the sheet says, and wraps as
+  early as that order of scenes allows. That a refusal gives a true reason is only tested.
 - **The night** draws its weather once, from the chance that the production holds for that day, and
-  shoots the day that the quote describes for that weather. A quote is worked out again and isn't
-  stored, so this doesn't cover a new release that changes the prices of a day that's already posted.
+  adds the stored quote's day for that weather to the diary, whatever the rules now make of it. The
+  diary can always take that day. That a schedule from before quotes were stored gets one is only tested.
+- **The projection** goes on from the days that were shot, in the weather that was supposed, and stops
+  just when the production would end. A posted day is the one that its night would shoot. Each other day,
+  if it's posted on its morning, is quoted with just those scenes, hours, wages and bill. It has the call
+  of the board's sheet for that weather, adds no scene or restoration, and leaves out no unshot scene
+  without a problem. Only tested: the scenes' order, that none is skipped which would fit, the problems'
+  reasons, how the reply is written up, and what posting from the board drops.
 - **Possible dates.** However a production goes on, no scene is ever shot on a date that an earlier
   morning left out of its dates. `no_dates_left` and `last_date` mean that none or one is listed. That
   impossible dates are left out, and which scenes get a warning, are only tested.
 - **The forecast** is given just the days and the chances of rain that were known that morning. What
   it makes of them is only tested.
-- **Privacy.** A stored production can only be read for its own trainee, apart from the time of its
+- **Privacy.** A stored production, with its board, can only be read for its own trainee, apart from the time of its
   next night, which the job needs. Other trainees' productions make no difference to which ones you
   have, or to what looking one up gives, even a refusal. That trusts sign-in, and says nothing of
   timing. That the routes' whole replies give nothing away is only tested.
@@ -105,7 +144,9 @@ lists the changes that you agree to pay to undo. One that can't be shot gets 422
 - Only its trainee changes a production, and it starts on day 1 of a published script.
 - Its diary only gains the day that was posted, with the call, scenes, restorations, wages and bill
   that were quoted. The schedule is then used up. The job checks each time that the night has come.
-- A schedule whose night has come isn't replaced or withdrawn.
+- A schedule is stored with the quote that the rules give it. Once its night has come, neither is
+  replaced or withdrawn.
+- A change to a board shoots, charges, posts and withdraws nothing. Reading one saves nothing.
 - A shot day, a chance of rain that's been seen and a published script are never rewritten.
 
 **Only checked on every save:** that a script's names match, and the limit of 100 productions.
