@@ -82,6 +82,10 @@ pub fn Production.posted_day(self, script: Script, sky: Weather) -> Day? {
     identical(result, some(if sky is :dry { days.if_dry } else { days.if_rain }))
   }
 
+  claim if @quoted is none and @posted is some(schedule) {
+    identical(result, some(schedule.outcome(script, @diary, sky)))
+  }
+
   days = @quoted else return @posted.map(schedule => schedule.outcome(script, @diary, sky))
   if sky is :dry { days.if_dry } else { days.if_rain }
 }
