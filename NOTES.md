@@ -1,11 +1,12 @@
 # Notes
 
 ## Open questions about the spec
-- **What's in `board` once a production has ended?** Here nothing, since there's no tomorrow and no entry
-  could be sent back. For the same reason, any `rain` day then gets `bad_day`.
-- **Which reason does a projected day give for an outdoor scene with no fallback?** Here it goes by that
-  day's weather alone. If it's dry the scene is shot and is no problem, though posting that entry gets
-  `outdoors_in_rain` until it has a fallback.
+- **With no fallback, what becomes of an indoor scene that waits for a rained-off story event?** The
+  ticket has every indoor scene go ahead, but rule 3 forbids the wrong look. Here that scene is left out
+  too, with any that wait for it in turn, and the schedule is accepted. A projection lists it as
+  `not_changed_yet`. This can't happen in Low Water, whose story events are all indoors.
+- **Does a projection still list the rained-off scenes of a day with no fallback once it's posted?** Here
+  it does, since the schedule takes the entry's place and those scenes still need another day.
 
 ## What must always hold
 1. Everyone gets twelve hours' rest between one day's wrap and the next call, rain or shine.
@@ -22,6 +23,8 @@
 9. A board's projection is exact. A trainee who posts its days, and gets the weather that it supposed,
    ends with just those days, paid days and total.
 10. A board is only a draft. Saving, reading or removing it never shoots, charges or posts anything.
+11. With no fallback, rain never brings a scene or a restoration that wasn't in the plan.
+12. A fallback that the trainee wrote is never changed or added to.
 
 ## Other rules that a user would notice
 - A production waits while nothing is posted. To spend a day without shooting, post an empty plan.
@@ -32,7 +35,9 @@
   shot at 04:00, and a night shoot can't end with a dawn scene.
 - Idle days are billed on the day that the actor comes back. Until then they show as `owed_on_return`.
 - Work after midnight belongs to the day of its call, for pay, weather, closures and absences.
-- A rained-off plan costs nothing of its own: only the fallback's actors count as appearing.
+- A rained-off scene costs nothing of its own: only the actors of the scenes that are shot appear.
+- With no fallback, rain leaves the plan's indoor scenes, in their order and from its call, with just the
+  restorations that they need. The call isn't moved even if the unit then waits on overtime.
 - If it rains and there's a fallback, the fallback is shot, even if the plan was all indoors.
 - Asking to restore something that none of the day's scenes needs is refused.
 - A schedule for any day but tomorrow gets 409, as does one for a production that has ended.
@@ -49,6 +54,9 @@
 - A scene that a board's sheet lists twice is tried twice, unless it's kept the first time. Posting from
   the board keeps its first place. A restoration that's listed twice stays so, and is paid for once.
 - Saving a board takes `?rain=` as reading does. Its body may be as large as twenty schedules, 1.25 MiB.
+- Posting from the board writes no fallback into the entry. Where there's none, each rained-off scene is
+  an `outdoors_in_rain` problem on a day that's supposed wet, and no problem on a dry one.
+- Once a production has ended, its `board` list is empty, and any `rain` day gets `bad_day`.
 - With no board, reading it or posting from it gets 404 whatever the days are. A board outlasts its
   days, until it's removed.
 - Anyone may sign up, 600 an hour from one address, and read every script. There are no invitations and
