@@ -1,24 +1,43 @@
 // One trainee's game.
 import server/store
-import ./board { Board }
+import ./board { Board, cut_to }
+import ./continuity
 import ./diary { CallSheet, Day, Diary, Weather }
 import ./forecast { Forecast }
 import ./refusal { Refusal }
-import ./script { DayNumber, Percent, Script, shooting_days }
+import ./script { DayNumber, Percent, SceneNumber, Script, shooting_days }
 import ./weather
 
-// If it rains, the unit shoots the fallback. A plan that's all indoors can do without one.
+// If it rains, the unit shoots the fallback, or with none, what it can of the plan indoors.
 pub data Schedule { plan: CallSheet, fallback: CallSheet?, shoots_at: Moment }
 
-pub fn Schedule.sheet_for(self, sky: Weather) -> CallSheet {
-  claim result == if sky is :dry { @plan } else { @fallback else @plan }
+// For the day after `diary`. Ask for rain only once the plan's scenes are known to be the script's.
+pub fn Schedule.sheet_for(self, script: Script, diary: Diary, sky: Weather) -> CallSheet {
+  claim if sky is :dry { result == @plan }
+  claim if sky is :rain { result == (@fallback else indoor_part(script, diary, @plan)) }
 
-  if sky is :rain and @fallback is some(fallback) { fallback } else { @plan }
+  if sky is :dry { @plan } else { @fallback else indoor_part(script, diary, @plan) }
+}
+
+// The plan without its outdoor scenes. A story event that's rained off takes with it the scenes
+// that wait for it, since they'd have the wrong look.
+fn indoor_part(script: Script, diary: Diary, plan: CallSheet) -> CallSheet {
+  var shot = diary.shot_scenes(), scenes = List<SceneNumber>()
+  for number in plan.scenes {
+    scene = script.scene(number)
+    if script.place(scene.place).is_indoors and continuity.awaited(script, shot, scene).is_empty() {
+      scenes.push(number)
+      shot.push(number)
+    }
+  }
+
+  cut_to(script, diary, plan, scenes)
 }
 
 // For a schedule that has been accepted for the day after `diary`.
 pub fn Schedule.outcome(self, script: Script, diary: Diary, sky: Weather) -> Day {
-  diary.rehearse(script, @sheet_for(sky), sky) catch _ { panic("a posted schedule can be shot") }
+  sheet = @sheet_for(script, diary, sky)
+  diary.rehearse(script, sheet, sky) catch _ { panic("a posted schedule can be shot") }
 }
 
 // The day that a schedule was quoted for each weather.
@@ -99,9 +118,13 @@ pub fn Production.due_at(self) -> Moment? {
 // Accepts a schedule only if it can be shot in either weather, so the night has nothing to refuse.
 pub fn Production.post(edit self, script: Script, schedule: Schedule) {
   require @diary.days.size < shooting_days
-  claim succeeds == every sky: Weather {
-    (old @diary).rehearse(script, schedule.sheet_for(sky), sky) succeeds
-  }
+  claim succeeds
+    == ((old @diary).rehearse(script, schedule.plan, :dry) succeeds
+      and (old @diary).rehearse(
+        script,
+        schedule.sheet_for(script, old @diary, :rain),
+        :rain,
+      ) succeeds)
 
   claim if succeeds {
     identical(self, Production { ..old self, posted: schedule, quoted: @quoted })
@@ -109,8 +132,11 @@ pub fn Production.post(edit self, script: Script, schedule: Schedule) {
 
   claim if succeeds {
     @quoted is some(days)
-      and identical(days.if_dry, @diary.rehearse(script, schedule.sheet_for(:dry), :dry))
-      and identical(days.if_rain, @diary.rehearse(script, schedule.sheet_for(:rain), :rain))
+      and identical(days.if_dry, @diary.rehearse(script, schedule.plan, :dry))
+      and identical(
+        days.if_rain,
+        @diary.rehearse(script, schedule.sheet_for(script, @diary, :rain), :rain),
+      )
   }
 
   claim if fails { identical(self, old self) }
@@ -125,7 +151,7 @@ pub fn Production.post(edit self, script: Script, schedule: Schedule) {
 }
 
 fn Production.quote(self, script: Script, schedule: Schedule, sky: Weather) -> Day {
-  @diary.rehearse(script, schedule.sheet_for(sky), sky) catch refusal {
+  @diary.rehearse(script, schedule.sheet_for(script, @diary, sky), sky) catch refusal {
     fail Rejected { weather: sky, refusal }
   }
 }

@@ -1,5 +1,6 @@
 import ./diary { day_off }
 import ./samples { diary_after, sheet, short }
+import ./script { Scene }
 
 // A production of Short that has taken this many days off, and has seen these chances of rain.
 fn after_days_off(count: Size, rain_chances: List<Percent>) -> Production {
@@ -81,9 +82,44 @@ test "a posted day is shot as it was quoted, even if the rules have changed sinc
   }
 
   game.post(short(), schedule)
-  quoted = Diary().rehearse(short(), schedule.sheet_for(sky), sky)
+  quoted = Diary().rehearse(short(), schedule.sheet_for(short(), Diary(), sky), sky)
   changed = changed_short(each(0..4))
   expect game.posted_day(changed, sky) == quoted
   game.shoot_posted_day(changed)
   expect game.diary.days == [quoted]
+}
+
+// What rain would bring on day 1, if this plan were posted with no fallback.
+fn rained_on(script: Script, plan: CallSheet) -> Day {
+  var game = Production("id", script)
+  game.post(script, Schedule { plan, fallback: none, shoots_at: Moment.epoch() })
+  game.posted_day(script, :rain) else panic("it has just been posted")
+}
+
+// Here Bo shaves in the field, in scene 3. He's in the fire, so scene 4 waits for that. Scene 7 is
+// Al's alone, and waits only for the fire.
+fn short_with_outdoor_shave() -> Script {
+  var script = short()
+  script.changes[1].scene = 3
+  script.scenes[3] = Scene { ..script.scenes[3], light: :any, cast: ["bo"], minutes: 60 }
+  script.scenes[6].cast = ["al"]
+  script
+}
+
+test "a rained-off story event takes with it the indoor scenes that wait for it" {
+  script = short_with_outdoor_shave()
+  expect rained_on(script, sheet("07:00", [3, 4, 7, 1])).scenes == [1]
+  expect rained_on(script, sheet("07:00", [3, 5])).work is none
+}
+
+test "nobody pays to undo a story event that was rained off" {
+  wet = rained_on(short_with_outdoor_shave(), sheet("07:00", [3, 2], ["shave"]))
+  expect wet.scenes == [2] and wet.restored.is_empty() and wet.costs.restoration == 0
+}
+
+test "an indoor story event goes ahead in rain, with the scenes on each side of it" {
+  var script = short_with_outdoor_shave()
+  script.scenes[2].place = "house"
+  wet = rained_on(script, sheet("07:00", [3, 5, 2, 8], ["shave"]))
+  expect wet.scenes == [3, 5, 2] and wet.restored == ["shave"]
 }

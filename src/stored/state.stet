@@ -59,8 +59,9 @@ fn is_quoted_truly(state: State, was: Production, game: Production) -> Bool {
 
   days = game.quoted else return false
   script = state.script_of(was)
-  dry = game.diary.rehearse(script, schedule.sheet_for(:dry), :dry) catch _ { return false }
-  wet = game.diary.rehearse(script, schedule.sheet_for(:rain), :rain) catch _ { return false }
+  dry = game.diary.rehearse(script, schedule.plan, :dry) catch _ { return false }
+  wet_sheet = schedule.sheet_for(script, game.diary, :rain)
+  wet = game.diary.rehearse(script, wet_sheet, :rain) catch _ { return false }
   days.if_dry == dry and days.if_rain == wet
 }
 
