@@ -91,7 +91,7 @@ pub fn invent_board(edit rng: Rng, script: Script) -> Board {
   Board { entries }
 }
 
-fn invent_draft(edit rng: Rng, script: Script) -> CallSheet {
+pub fn invent_draft(edit rng: Rng, script: Script) -> CallSheet {
   CallSheet {
     call: rng.between(4 * 60, 24 * 60 - 1),
     scenes: List.filled_by(rng.below(7), _ => rng.between(1, script.scenes.size + 1)),

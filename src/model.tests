@@ -103,7 +103,7 @@ pub data Played {
   skipped: List<(Int, Int)> = [],            // the day and the scene
 }
 
-// Plays a board to the end. A scene is kept if any choice of its sheet's restorations allows it.
+// Plays a board to the end.
 pub fn Model.play_out(self, script: Script, board: Board, wet_days: [Int]) -> Played {
   var played = Played { end: self }
   while played.end.days_shot < 20 and played.end.shot.size < script.scenes.size {
@@ -114,24 +114,37 @@ pub fn Model.play_out(self, script: Script, board: Board, wet_days: [Int]) -> Pl
       drafted = if is_raining { entry.fallback else entry.plan } else { entry.plan }
     }
 
-    var kept = CallSheet { call: drafted.call, scenes: [] }
-    for number in drafted.scenes {
-      if morning.shot.has(number) or kept.scenes.has(number) { continue }
-      allowed = subsets(drafted.restore)
-        .map(restore => CallSheet {
-          call: drafted.call,
-          scenes: copy kept.scenes + [number],
-          restore,
-        })
-        .filter(sheet => morning.after(script, sheet, is_raining) is not none)
-      if allowed.is_empty() { played.skipped.push((day, number)) } else { kept = allowed[0] }
-    }
-
+    (kept, skipped) = morning.what_fits(script, drafted, is_raining)
+    for number in skipped { played.skipped.push((day, number)) }
     played.end = morning.after(script, kept, is_raining) else panic("what's kept is allowed")
     played.days.push((kept.scenes, Set.of(kept.restore)))
   }
 
   played
+}
+
+// What can be shot of a sheet, and the scenes that are skipped. A scene is kept if any choice of
+// the sheet's restorations allows it.
+pub fn Model.what_fits(
+  self,
+  script: Script,
+  drafted: CallSheet,
+  is_raining: Bool,
+) -> (CallSheet, List<Int>) {
+  var kept = CallSheet { call: drafted.call, scenes: [] }, skipped = List<Int>()
+  for number in drafted.scenes {
+    if @shot.has(number) or kept.scenes.has(number) { continue }
+    allowed = subsets(drafted.restore)
+      .map(restore => CallSheet {
+        call: drafted.call,
+        scenes: copy kept.scenes + [number],
+        restore,
+      })
+      .filter(sheet => @after(script, sheet, is_raining) is not none)
+    if allowed.is_empty() { skipped.push(number) } else { kept = allowed[0] }
+  }
+
+  (kept, skipped)
 }
 
 fn subsets(labels: [Label]) -> List<List<Label>> {

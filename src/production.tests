@@ -1,4 +1,7 @@
+import random
 import ./diary { day_off }
+import ./invented { invent_draft, invent_script }
+import ./model { Model }
 import ./samples { diary_after, sheet, short }
 import ./script { Scene }
 
@@ -122,4 +125,51 @@ test "an indoor story event goes ahead in rain, with the scenes on each side of 
   script.scenes[2].place = "house"
   wet = rained_on(script, sheet("07:00", [3, 5, 2, 8], ["shave"]))
   expect wet.scenes == [3, 5, 2] and wet.restored == ["shave"]
+}
+
+test "with no fallback, a plan that fits a dry day is accepted, and rain keeps all that it can" (
+  seed: u32,
+) {
+  var rng = random.new(seed), script = invent_script(edit rng), model = Model {}
+
+  // With little else in the way, plans are long, and one scene often waits for another.
+  if rng.chance(0.7) {
+    for edit actor in script.actors { actor.away = [] }
+    for edit place in script.places { place.closed = [] }
+    for edit scene in script.scenes {
+      scene.light = :any
+      scene.minutes = rng.between(1, 60)
+    }
+  }
+
+  var game = Production("id", script)
+  while game.diary.tomorrow(script) is not none {
+    for _ in 0..30 {
+      draft = invent_draft(edit rng, script)
+      for plan in [draft, model.what_fits(script, draft, false).0] {
+        schedule = Schedule { plan, fallback: none, shoots_at: Moment.epoch() }
+        if model.after(script, plan, false) is none {
+          expect game.post(script, schedule) fails Rejected { weather: :dry, .. }
+          continue
+        }
+
+        game.post(script, schedule)
+        wet = game.posted_day(script, :rain) else panic("it has just been posted")
+        (kept, _) = model.what_fits(script, plan, true)
+        expect wet.scenes == kept.scenes and Set.of(wet.restored) == Set.of(kept.restore)
+        expect game.diary.spent().total() + wet.costs.total()
+          == model.after(script, kept, true)?.spent(script)
+      }
+    }
+
+    game.shoot_posted_day(script)
+    day = game.diary.days[game.diary.days.size - 1]
+    shot = CallSheet {
+      call: day.work?.call else day_off.call,
+      scenes: day.scenes,
+      restore: day.restored,
+    }
+
+    model = model.after(script, shot, day.weather is :rain) else panic("the night keeps the rules")
+  }
 }
