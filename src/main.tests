@@ -1095,6 +1095,8 @@ test "an entry with no fallback is posted from the board, and gains none" with s
     expect quote.status() == 200 and quote.json_at("if_rain") == wet.json_at("days.0")
     expect ann.get("{path}/board").json_at("board")
       == `[{"day":1,"plan":{"call":"09:00","scenes":[14,3,6],"restore":[]}}]`
+    expect ann.get("{path}/board").body == saved.body
+    expect ann.get("{path}/board?rain=1").body == wet.body
     expect quote.body == post_plan(ann, path, 1, quay_plan).body
   })
 }

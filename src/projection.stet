@@ -51,6 +51,7 @@ pub fn Projection.of(
   var diary = copy game.diary, skips = List<Skip>()
   if diary.tomorrow(script) is some(day)
       and game.posted_day(script, sky_on(day, wet_days)) is some(quoted) {
+    skips = rained_off(script, game, quoted)
     diary.add(quoted)
   }
 
@@ -108,6 +109,19 @@ spec fn keeps_to(board: Board, days_before: [Day], day: Day, skips: [Skip]) -> B
 
 fn sky_on(day: Int, wet_days: [Int]) -> Weather {
   if wet_days.has(day) { :rain } else { :dry }
+}
+
+// What rain costs a posted plan that has no fallback. The quote says which scenes are lost, and
+// trying the plan as a board's entry says why.
+fn rained_off(script: Script, game: Production, quoted: Day) -> List<Skip> {
+  require game.diary.days.size < shooting_days
+
+  var skips = List<Skip>()
+  if quoted.weather is :rain and game.posted is some(schedule) and schedule.fallback is none {
+    _ = keep_what_fits(script, game.diary, schedule.plan, :rain, edit skips)
+  }
+
+  skips.filter(skip => not quoted.scenes.has(skip.scene))
 }
 
 // Tries each new scene after those kept so far, and returns a sheet that can be shot tomorrow.

@@ -1,7 +1,7 @@
 import random { Rng }
 import ./board { Entry }
 import ./diary { Day }
-import ./invented { invent_board, invent_script }
+import ./invented { invent_board, invent_draft, invent_script }
 import ./model { Model }
 import ./payroll
 import ./production { Schedule }
@@ -68,6 +68,29 @@ test "a posted day is projected as it was quoted, even if the rules have changed
   expect days[0].scenes == [1] and days[0].costs.crew == 1000 and days[1].costs.crew == 2000
 }
 
+test "a posted plan's rained-off scenes are problems, unless it has a fallback" {
+  (fallback, wet_days, problems): (CallSheet?, List<Int>, List<Text>) = each(
+    (none, [1], ["1 3 outdoors_in_rain", "1 5 not_changed_yet"]),
+    (none, [], []),
+    (some(day_off), [1], []),
+  )
+
+  var script = short()
+  script.changes[1].scene = 3  // Bo shaves in the field, so scene 5 waits for that.
+  var game = Production("short", script)
+  game.post(script, Schedule {
+    plan: sheet("08:00", [3, 5, 1]),
+    fallback,
+    shoots_at: Moment.epoch(),
+  })
+
+  expect Projection.of(script, game, board_of([]), wet_days).problems() == problems
+
+  // Scene 1 was quoted, so it's no problem even if it would no longer fit.
+  script.places[0].closed = [1]
+  expect Projection.of(script, game, board_of([]), wet_days).skips.all(skip => skip.scene != 1)
+}
+
 fn invent_wet_days(edit rng: Rng) -> List<Int> {
   List.filled_by(rng.below(12), _ => rng.between(1, 20))
 }
@@ -132,5 +155,23 @@ test "a day with no problems is posted from the board just as it was projected" 
     } else {
       expect morning.rehearse(script, posted, day.weather) == day
     }
+  }
+}
+
+test "posting an entry with no fallback changes neither the projected days nor their problems" (
+  seed: u32,
+) {
+  var rng = random.new(seed)
+  script = invent_script(edit rng)
+  var game = Production("id", script), ignored = List<Skip>()
+  while game.diary.tomorrow(script) is some(day) {
+    draft = invent_draft(edit rng, script)
+    plan = keep_what_fits(script, game.diary, draft, :dry, edit ignored)
+    board = Board { entries: Map.of_pairs([(day, Entry { plan, fallback: none })]) }
+    (dry, wet) = (Projection.of(script, game, board, []), Projection.of(script, game, board, [day]))
+    game.post(script, Schedule { plan, fallback: none, shoots_at: Moment.epoch() })
+    expect Projection.of(script, game, board, []) == dry
+    expect Projection.of(script, game, board, [day]) == wet
+    game.shoot_posted_day(script)
   }
 }
