@@ -22,8 +22,22 @@ pub fn Schedule.sheet_for(self, script: Script, diary: Diary, sky: Weather) -> C
 // The plan without its outdoor scenes. A story event that's rained off takes with it the scenes
 // that wait for it, since they'd have the wrong look.
 fn indoor_part(script: Script, diary: Diary, plan: CallSheet) -> CallSheet {
+  claim result.call == plan.call
+  claim every number in result.scenes { plan.scenes.has(number) }
+  claim every id in result.restore { plan.restore.has(id) }
+
+  // An indoor scene is only left out if it waits for a story event that hasn't been shot.
+  claim every at, number in plan.scenes {
+    result.scenes.has(number) or is_rained_off(script, diary, plan, at, result.scenes)
+  }
+
   var shot = diary.shot_scenes(), scenes = List<SceneNumber>()
-  for number in plan.scenes {
+  for at, number in plan.scenes {
+    invariant shot == diary.shot_scenes() + scenes
+    invariant every i in 0..at {
+      scenes.has(plan.scenes[i]) or is_rained_off(script, diary, plan, i, scenes)
+    }
+
     scene = script.scene(number)
     if script.place(scene.place).is_indoors and continuity.awaited(script, shot, scene).is_empty() {
       scenes.push(number)
@@ -32,6 +46,23 @@ fn indoor_part(script: Script, diary: Diary, plan: CallSheet) -> CallSheet {
   }
 
   cut_to(script, diary, plan, scenes)
+}
+
+// Whether the plan's scene at this position is outdoors, or waits for a story event that's neither
+// in the diary nor `kept` before it.
+spec fn is_rained_off(
+  script: Script,
+  diary: Diary,
+  plan: CallSheet,
+  at: Int,
+  kept: [SceneNumber],
+) -> Bool {
+  scene = script.scene(plan.scenes[at])
+  not script.place(scene.place).is_indoors or any change in script.changes {
+    continuity.needs_new_look(scene, change)
+      and not diary.shot_scenes().has(change.scene)
+      and (not kept.has(change.scene) or plan.scenes[at..].has(change.scene))
+  }
 }
 
 // For a schedule that has been accepted for the day after `diary`.
@@ -137,6 +168,22 @@ pub fn Production.post(edit self, script: Script, schedule: Schedule) {
         days.if_rain,
         @diary.rehearse(script, schedule.sheet_for(script, @diary, :rain), :rain),
       )
+  }
+
+  // With no fallback, rain brings no scene or restoration that wasn't planned, and moves no call.
+  claim if succeeds and schedule.fallback is none {
+    @quoted is some(days)
+      and (every number in days.if_rain.scenes { schedule.plan.scenes.has(number) })
+      and (every id in days.if_rain.restored { schedule.plan.restore.has(id) })
+      and (days.if_rain.work?.call else schedule.plan.call) == schedule.plan.call
+  }
+
+  // A written fallback is never changed or added to.
+  claim if succeeds and schedule.fallback is some(written) {
+    @quoted is some(days)
+      and days.if_rain.scenes == written.scenes
+      and days.if_rain.restored == written.restore
+      and (days.if_rain.work?.call else written.call) == written.call
   }
 
   claim if fails { identical(self, old self) }
