@@ -11,7 +11,7 @@ data Session is Json { token: Text }
 data Made is Json { id: Text }
 data Total is Json { total: Int }
 data Day is Json { costs: Total }
-data Quote is Json { if_dry: Day }
+data Quote is Json { if_dry: Day, if_rain: Day }
 data Skip is Json { error: Text }
 data Projection is Json { problems: List<Skip>, outcome: Total }
 data Briefing is Json { status: Text, days_shot: Int, spent: Int, forecast: Total }
@@ -42,14 +42,14 @@ fn list_of(count: Size, item: fn(Int) -> Text) -> Text {
 }
 
 // Every actor is in every scene, and each of the last twenty scenes changes one of them.
-fn largest_script() -> Text {
+fn largest_script(outdoor_place: Int? = none) -> Text {
   words = json.quote("w".repeat(400))
   cast = list_of(30, at => json.quote(label(at)))
   actors = list_of(30, at => """
     \{"id":"{label(at)}","name":{words},"day_rate":1000000}
     """)
   places = list_of(40, at => """
-    \{"id":"{label(at)}","name":{words},"is_indoors":true,"east_km":0,"north_km":0}
+    \{"id":"{label(at)}","name":{words},"is_indoors":{outdoor_place != at},"east_km":0,"north_km":0}
     """)
   changes = list_of(20, at => """
     \{"id":"{label(at)}","scene":{101 + at},"subject":\{"actor":"{label(at)}"},"what":{words},
@@ -83,6 +83,16 @@ fn largest_board(scene_at: fn(Int) -> Int) -> Text {
 fn save_board(api: web.Client, id: Str, take board: Text) -> Projection {
   put = web.Request { method: "PUT", body: :json(board) }
   api.request("/productions/{id}/board", put).parse_json<Projection>()
+}
+
+// Rain takes scenes 31, 71 and 111, and the nine that wait for scene 111's change. The other 108
+// cost the crew, thirty actors and eleven quarters of overtime.
+fn check_rain_with_no_fallback(api: web.Client, schedule: Str) {
+  script = api.post_json<Made>("/scripts", largest_script(outdoor_place: 30))
+  id = api.post_json<Made>("/productions", json.object().put("script", script.id).finish()).id
+  put = web.Request { method: "PUT", body: :json(schedule) }
+  quote = api.request("/productions/{id}/days/1/schedule", put).parse_json<Quote>()
+  if quote.if_rain.costs.total != 42_000_000 { panic("the quote for rain is wrong") }
 }
 
 fn main() {
@@ -139,5 +149,6 @@ fn main() {
 
   _ = api.get_json<json.RawJson>("/productions/{id}/days")
   _ = api.get_json<json.RawJson>("/productions/{id}/cast")
+  check_rain_with_no_fallback(api, schedule)
   if exec.stop(server, :term, 10s) is not :exited(0) { panic("the server didn't stop cleanly") }
 }
