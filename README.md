@@ -1,10 +1,10 @@
 # Twenty Days to Shoot
 
 An HTTP service for a production game. A film commission gives trainee producers a script, a budget
-and twenty days. Each trainee posts tomorrow's schedule with an indoor fallback, and the service
-shoots it overnight. In the morning they find finished pages, a revised cost forecast and warnings
-about scenes that are running out of dates. They can draft every remaining day on a board, which
-is priced and checked whenever it's read. It comes with one script, *Low Water*.
+and twenty days. Each trainee posts tomorrow's schedule, with an indoor fallback if they like, and
+the service shoots it overnight. In the morning they find finished pages, a revised cost forecast
+and warnings about scenes that are running out of dates. They can draft every remaining day on a
+board, which is priced and checked whenever it's read. It comes with one script, *Low Water*.
 
 ## Running it
 
@@ -72,7 +72,8 @@ The projection plays on from tomorrow until the last scene or day 20:
 2. In rain the sheet is the fallback, or the plan if there's none.
 3. A scene that's already shot, really or earlier in the projection, is passed over in silence.
 4. The others are tried in order. One that can't follow those kept so far that day is skipped, and is a
-   problem, with the code and message that posting them would get.
+   problem, with the code and message that a written sheet of them would get. So with no fallback, each
+   rained-off scene is a problem, even once the day is posted.
 5. Restorations that no kept scene needs are dropped. None is added, and no call is moved.
 
 The reply has the `board` from tomorrow on, which can be sent back as `days`, the projected `days`, the
@@ -93,7 +94,9 @@ the rest don't need. It's then quoted or refused as if it were sent by hand.
   of them once, starting with its own dawn.
 - **Dates.** A scene needs its place to be open, and none of its actors to be away.
 - **Rain.** You see the chance of rain three days ahead. If it rains, the fallback is shot, and that
-  has to be all indoors. A plan that's all indoors needs none. `"scenes": []` is a day off.
+  has to be all indoors. `"scenes": []` is a day off. If the fallback is left out or null, the unit
+  shoots the plan's indoor scenes, in order and from the same call, with just the restorations that
+  they need. One that waits for a rained-off story event is left out too. With none left, it's a day off.
 - **Changes.** Shooting a story event changes a set or a look for good. Later scenes that show it have
   to wait for that. Earlier ones then need it in `restore`, which is paid for once on each such day.
 - **Money** is in whole pounds. The crew is paid every day until the production ends, and driving by
@@ -121,6 +124,10 @@ earlier release is shot as it was quoted, so it keeps that release's rules.
   be shot. It's then kept as it was given, with its quote, and nothing else in the production changes.
   No sheet that keeps the rules above is refused. The unit is called when the sheet says, and wraps as
   early as that order of scenes allows. That a refusal gives a true reason is only tested.
+- **Rain.** A written fallback is quoted with just its own call, scenes and restorations. With none, the
+  day for rain keeps the plan's call, and has no scene or restoration that isn't in the plan. It only
+  leaves out an indoor scene that waits for a story event which hasn't been shot. Only tested: that its
+  scenes keep their order, and that it can always be shot if the plan can, so is never refused.
 - **The night** draws its weather once, from the chance that the production holds for that day, and
   adds the stored quote's day for that weather to the diary, whatever the rules now make of it. The
   diary can always take that day. That a schedule from before quotes were stored gets one is only tested.
@@ -129,7 +136,7 @@ earlier release is shot as it was quoted, so it keeps that release's rules.
   if it's posted on its morning, is quoted with just those scenes, hours, wages and bill. It has the call
   of the board's sheet for that weather, adds no scene or restoration, and leaves out no unshot scene
   without a problem. Only tested: the scenes' order, that none is skipped which would fit, the problems'
-  reasons, how the reply is written up, and what posting from the board drops.
+  reasons, a posted day's problems, how the reply is written up, and what posting from the board drops.
 - **Possible dates.** However a production goes on, no scene is ever shot on a date that an earlier
   morning left out of its dates. `no_dates_left` and `last_date` mean that none or one is listed. That
   impossible dates are left out, and which scenes get a warning, are only tested.
