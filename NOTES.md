@@ -24,7 +24,8 @@
    ends with just those days, paid days and total.
 10. A board is only a draft. Saving, reading or removing it never shoots, charges or posts anything.
 11. With no fallback, rain never brings a scene or a restoration that wasn't in the plan.
-12. A fallback that the trainee wrote is never changed or added to.
+12. A fallback that the trainee wrote is never changed or added to. One that's posted from the board
+    first loses only its repeats, its scenes already shot, and restorations that the rest don't need.
 
 ## Other rules that a user would notice
 - A production waits while nothing is posted. To spend a day without shooting, post an empty plan.

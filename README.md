@@ -124,7 +124,7 @@ earlier release is shot as it was quoted, so it keeps that release's rules.
   be shot. It's then kept as it was given, with its quote, and nothing else in the production changes.
   No sheet that keeps the rules above is refused. The unit is called when the sheet says, and wraps as
   early as that order of scenes allows. That a refusal gives a true reason is only tested.
-- **Rain.** A written fallback is quoted with just its own call, scenes and restorations. With none, the
+- **Rain.** A posted fallback is quoted with just its own call, scenes and restorations. With none, the
   day for rain keeps the plan's call, and has no scene or restoration that isn't in the plan. It only
   leaves out an indoor scene that waits for a story event which hasn't been shot. Only tested: that its
   scenes keep their order, and that it can always be shot if the plan can, so is never refused.
