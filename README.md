@@ -120,34 +120,37 @@ earlier release is shot as it was quoted, so it keeps that release's rules.
   that it asked for and for no other, and can only ask for those that its scenes need.
 - **The bill.** A day's total is exactly its crew, wages, restorations, driving and overtime, and
   `spent` is the sum of those totals. How the total is split into lines is mostly only tested.
-- **Posting.** A schedule is accepted just if its sheet for dry weather and its sheet for rain can both
-  be shot. It's then kept as it was given, with its quote, and nothing else in the production changes.
-  No sheet that keeps the rules above is refused. The unit is called when the sheet says, and wraps as
-  early as that order of scenes allows. That a refusal gives a true reason is only tested.
-- **Rain.** A posted fallback is quoted with just its own call, scenes and restorations. With none, the
-  day for rain keeps the plan's call, and has no scene or restoration that isn't in the plan. It only
-  leaves out an indoor scene that waits for a story event which hasn't been shot. Only tested: that its
-  scenes keep their order, and that it can always be shot if the plan can, so is never refused.
-- **The night** draws its weather once, from the chance that the production holds for that day, and
-  adds the stored quote's day for that weather to the diary, whatever the rules now make of it. The
-  diary can always take that day. That a schedule from before quotes were stored gets one is only tested.
+- **Posting.** Tomorrow's schedule is accepted if it can be shot both in dry weather and in rain, and
+  refused if not. A sheet that keeps the rules above can always be shot. The schedule is kept as it was
+  given, with its quote, and nothing else in the production changes. The unit is called when the sheet
+  says, and wraps as early as that order of scenes allows. That a refusal gives a true reason is only tested.
+- **Rain.** A posted fallback is quoted with just its own call, scenes and restorations. With no fallback,
+  rain keeps the plan's call and adds no scene or restoration. Each of the plan's indoor scenes goes
+  ahead, unless it waits for a story event that hasn't been shot. Only tested: that those scenes keep
+  their order, and that they always fit if the plan does.
+- **The night** draws the weather once, from that day's chance of rain. It then shoots just the day that
+  was quoted for that weather, even if the rules have changed since. That a schedule from before quotes
+  were stored gets one is only tested.
 - **The projection** goes on from the days that were shot, in the weather that was supposed, and stops
-  just when the production would end. A posted day is the one that its night would shoot. Each other day,
-  if it's posted on its morning, is quoted with just those scenes, hours, wages and bill. It has the call
-  of the board's sheet for that weather, adds no scene or restoration, and leaves out no unshot scene
-  without a problem. Only tested: the scenes' order, that none is skipped which would fit, the problems'
-  reasons, a posted day's problems, how the reply is written up, and what posting from the board drops.
+  when the production would end. A posted day is shown as its night would shoot it. Each other day keeps
+  the board's call, adds no scene or restoration, and lists a problem for each unshot scene that it skips.
+  If the earlier days go as shown and you then post that day as shown, its quote for that weather has the
+  same scenes, hours, wages and bill. The other weather isn't tried, so an entry with no problems may still
+  be refused. Only tested: the scenes' order, that none is skipped which would fit, the problems' reasons,
+  and a posted day's problems.
 - **Possible dates.** However a production goes on, no scene is ever shot on a date that an earlier
-  morning left out of its dates. `no_dates_left` and `last_date` mean that none or one is listed. That
-  impossible dates are left out, and which scenes get a warning, are only tested.
+  morning left out of its dates. `no_dates_left` and `last_date` mean that none or one is listed. That a
+  listed date can be used is only tested, and isn't always so for a scene that waits for a change. Which
+  scenes the briefing warns of is only tested.
 - **The forecast** is given just the days and the chances of rain that were known that morning. What
   it makes of them is only tested.
-- **Privacy.** A stored production, with its board, can only be read for its own trainee, apart from the time of its
-  next night, which the job needs. Other trainees' productions make no difference to which ones you
-  have, or to what looking one up gives, even a refusal. That trusts sign-in, and says nothing of
-  timing. That the routes' whole replies give nothing away is only tested.
+- **Privacy.** A stored production and its board can only be read for their own trainee. The one
+  exception is the time of its next night, which the night's job looks up. Other trainees' productions
+  make no difference to which ones you have, or to what you get when you look one up, even a refusal.
+  That trusts sign-in, and says nothing of timing. That whole replies give nothing away is only tested.
 
 **Proved for every route and the night's job, and also checked on every save.** These trust the store.
+They don't stop a trainee from deleting one of their own productions, at any time.
 - Only its trainee changes a production, and it starts on day 1 of a published script.
 - Its diary only gains the day that was posted, with the call, scenes, restorations, wages and bill
   that were quoted. The schedule is then used up. The job checks each time that the night has come.
@@ -158,7 +161,13 @@ earlier release is shot as it was quoted, so it keeps that release's rules.
 
 **Only checked on every save:** that a script's names match, and the limit of 100 productions.
 
-**Only tested,** besides what's named above: reading requests and writing reports, when a production
-ends, how the chances of rain are made up, that an account's productions are deleted with it, and that
-a posted day does get shot, through crashes, disk faults and racing requests. The proofs don't rule
-out a panic, which would fail that request or put off that night.
+**Only tested,** besides what's named above:
+- Reading a request, handing it to the rules, saving the result and writing the reply.
+- What posting from the board makes of an entry. The proofs start from the schedule that comes out, so
+  they don't show that a fallback on the board is posted as you wrote it.
+- The penalty for unshot pages and the final total, both of a production and of a board's projection.
+- That only tomorrow can be posted, which night it's shot on, and when a production ends.
+- That a posted day does get shot, through crashes, disk faults and racing requests.
+- How the chances of rain are made up, and that an account's productions are deleted with it.
+
+The proofs don't rule out a panic, which would fail that request or put off that night.
