@@ -1,12 +1,7 @@
 # Notes
 
 ## Open questions about the spec
-- **With no fallback, what becomes of an indoor scene that waits for a rained-off story event?** The
-  ticket has every indoor scene go ahead, but rule 3 forbids the wrong look. Here that scene is left out
-  too, with any that wait for it in turn, and the schedule is accepted. A projection lists it as
-  `not_changed_yet`. This can't happen in Low Water, whose story events are all indoors.
-- **Does a projection still list the rained-off scenes of a day with no fallback once it's posted?** Here
-  it does, since the schedule takes the entry's place and those scenes still need another day.
+None.
 
 ## What must always hold
 1. Everyone gets twelve hours' rest between one day's wrap and the next call, rain or shine.
@@ -39,6 +34,9 @@
 - A rained-off scene costs nothing of its own: only the actors of the scenes that are shot appear.
 - With no fallback, rain leaves the plan's indoor scenes, in their order and from its call, with just the
   restorations that they need. The call isn't moved even if the unit then waits on overtime.
+- With no fallback, an indoor scene that waits for a rained-off story event is left out too, with any
+  that wait for it in turn. The schedule is accepted, and a projection lists each as `not_changed_yet`.
+- A projection still lists the rained-off scenes of a day with no fallback once that day is posted.
 - If it rains and there's a fallback, the fallback is shot, even if the plan was all indoors.
 - Asking to restore something that none of the day's scenes needs is refused.
 - A schedule for any day but tomorrow gets 409, as does one for a production that has ended.
