@@ -1,8 +1,9 @@
 import random
+import ./clock_time { ClockTime }
 import ./diary { day_off }
 import ./invented { invent_script, invent_sheet }
 import ./samples { diary_after, low_water, sheet, short }
-import ./script { Scene }
+import ./script { Change, Days, Light, Place, Rates, Scene, SceneNumber, Season }
 import ./stripboard
 
 test "the forecast for a production that has ended is its final account" {
@@ -56,4 +57,73 @@ test "a forecast is never below what's been spent and what has to be" (seed: u32
   for strip in stripboard.strips(script, diary) {
     if strip.dates.is_empty() { expect forecast.unshot_scenes.has(strip.scene) }
   }
+}
+
+// Scenes of an hour and a page, in one indoor place at the base. Each of `events` changes it.
+fn small_script(lights: [Light], events: [SceneNumber], closed: Days = []) -> Script {
+  Script {
+    title: "Small",
+    logline: "A hall is wrecked.",
+    budget: 10_000,
+    rates: Rates { crew_day: 1000, overtime_quarter_hour: 0, km: 0, unshot_eighth: 2500 },
+    season: Season {
+      sunrise: ClockTime(7 * 60),
+      sunset: ClockTime(18 * 60),
+      drift_minutes: 0,
+      rain_percent: 0,
+    },
+    actors: [],
+    places: [Place { id: "hall", name: "Hall", is_indoors: true, east_km: 0, north_km: 0, closed }],
+    changes: events.map(scene => Change {
+      id: "wreck {scene}",
+      scene,
+      subject: :place("hall"),
+      what: "It's wrecked.",
+      restore_cost: 14_000,
+    }),
+    scenes: List.filled_by(lights.size, at => Scene {
+      number: at + 1,
+      place: "hall",
+      light: lights[at],
+      cast: [],
+      eighths: 8,
+      minutes: 60,
+      action: "Something happens.",
+    }),
+  }
+}
+
+fn days_after(last: DayNumber) -> Days { List.filled_by(20 - last, at => DayNumber(last + at + 1)) }
+
+fn opening(script: Script) -> Forecast { Forecast.of(script, Diary(), []) }
+
+fn Forecast.restoration(self) -> Int { @shooting.items.value.restoration }
+
+fn Forecast.is_clean(self) -> Bool { @restoration() == 0 and @unshot_scenes.is_empty() }
+
+test "a story event is held back to later in the day, or to another day" {
+  (light, days): (Light, Int) = each((:any, 1), (:dusk, 2), (:night, 2))
+  forecast = opening(small_script([light, :day], [2]))
+  expect forecast.total == days * 1000 and forecast.last_day == days and forecast.is_clean()
+}
+
+test "scenes that fit their only day in story order are all shot" {
+  forecast = opening(small_script([:any, :day], [1], days_after(1)))
+  expect forecast.total == 1000 and forecast.is_clean()
+}
+
+test "a story event that can't wait is shot, and then undone" {
+  forecast = opening(small_script([:night, :day], [2], days_after(1)))
+  expect forecast.total == 15_000 and forecast.restoration() == 14_000
+  expect forecast.unshot_scenes.is_empty()
+}
+
+test "a story event can wait for the last day of a scene that follows it" {
+  forecast = opening(small_script([:dusk, :day, :any], [2], days_after(2)))
+  expect forecast.total == 2000 and forecast.is_clean()
+}
+
+test "Low Water's dry forecast restores nothing and loses nothing" {
+  forecast = opening(low_water())
+  expect forecast.is_clean() and forecast.total <= 185_530
 }
