@@ -1,10 +1,12 @@
 import random
 import ./clock_time { ClockTime }
-import ./diary { day_off }
-import ./invented { invent_script, invent_sheet }
+import ./diary { CallSheet, day_off }
+import ./invented { invent_open_script, invent_script, invent_sheet }
+import ./model { Model }
 import ./samples { diary_after, low_water, sheet, short }
 import ./script { Change, Days, Light, Place, Rates, Scene, SceneNumber, Season }
 import ./stripboard
+import ./timetable
 
 test "the forecast for a production that has ended is its final account" {
   forecast = Forecast.of(short(), diary_after([sheet("08:00", [1])] + List.filled(19, day_off)), [])
@@ -126,4 +128,49 @@ test "a story event can wait for the last day of a scene that follows it" {
 test "Low Water's dry forecast restores nothing and loses nothing" {
   forecast = opening(low_water())
   expect forecast.is_clean() and forecast.total <= 185_530
+}
+
+test "no small script that's always open is forecast a restoration or an unshot scene" (seed: u32) {
+  var rng = random.new(seed)
+  for count in 1..=9 {
+    lights = List.filled_by(count, _ => Light.all[rng.below(Light.all.size)])
+    share = rng.float()
+    events = List.filled_by(count, at => SceneNumber(at + 1)).filter(_ => rng.chance(share))
+    expect opening(small_script(lights, events)).is_clean()
+  }
+}
+
+test "with days to spare, no set or look is changed while a scene still needs it" (seed: u32) {
+  var rng = random.new(seed)
+  for count in 1..=6 {
+    expect opening(invent_open_script(edit rng, count)).is_clean()
+  }
+}
+
+// Whether the plain model can shoot the whole script on day 1, in story order and from this call.
+fn fits_in_story_order(script: Script, call: Int) -> Bool {
+  in_order = CallSheet { call, scenes: script.scenes.map(scene => scene.number) }
+  Model {}.after(script, in_order, false) is not none
+}
+
+test "a script that fits a day in story order loses nothing if it has only that day" (seed: u32) {
+  var rng = random.new(seed)
+  for _ in 0..50 {
+    var script = invent_open_script(edit rng, rng.between(2, 6))
+    if not fits_in_story_order(script, rng.between(4 * 60, 20 * 60)) { continue }
+    for edit place in script.places { place.closed = days_after(1) }
+    expect opening(script).is_clean()
+  }
+}
+
+test "a script that fits ten hours in story order isn't forecast a second day" (seed: u32) {
+  var rng = random.new(seed)
+  for _ in 0..50 {
+    var script = invent_open_script(edit rng, rng.between(2, 6))
+    script.rates.km = 0  // so that a second day can't pay for itself
+    call = rng.between(4 * 60, 20 * 60)
+    if not fits_in_story_order(script, call) { continue }
+    hours = timetable.lay_out(script, 1, call, script.scenes.map(scene => scene.number))
+    if hours.overtime_quarters() == 0 { expect opening(script).last_day == 1 }
+  }
 }

@@ -70,6 +70,27 @@ pub fn invent_script(edit rng: Rng) -> Script {
   }
 }
 
+// Nothing is ever closed or away, and each scene fits any day that it has to itself.
+pub fn invent_open_script(edit rng: Rng, scene_count: Size) -> Script {
+  var script = invent_script(edit rng)
+  script.season.drift_minutes = 0
+  for edit actor in script.actors { actor.away = [] }
+  for edit place in script.places {
+    place.closed = []
+    place.east_km = rng.between(-5, 5)
+    place.north_km = rng.between(-5, 5)
+  }
+
+  script.scenes = List.filled_by(scene_count, at => invent_scene(edit rng, at + 1))
+  for edit scene in script.scenes {
+    scene.minutes = rng.between(1, if scene.light is :dawn | :dusk { 60 } else { 240 })
+  }
+
+  script.changes =
+    List.filled_by(rng.below(6), at => invent_change(edit rng, "change {at}", script.scenes))
+  script
+}
+
 // It may name a scene twice, or one that isn't in the script.
 pub fn invent_sheet(edit rng: Rng, script: Script) -> CallSheet {
   CallSheet {
