@@ -48,8 +48,8 @@ None.
 - A scene's possible dates suppose dry weather and a day to itself. If it waits for a change, they leave
   out the drive and the rest between the two, so a date may not fit and a warning can come late.
 - The forecast doesn't count a schedule until it has been shot.
-- The forecast's plan is greedy, and may give up a scene that a trainee could shoot. It never puts a
-  change that needs no light before a daylight scene on the same day, for one.
+- The forecast tries usual days of ten, eleven and twelve hours, and takes the cheapest. It holds a story
+  event back even where restoring the look would cost less than the wait.
 - A scene that a board's sheet lists twice is tried twice, unless it's kept the first time. Posting from
   the board keeps its first place. A restoration that's listed twice stays so, and is paid for once.
 - Saving a board takes `?rain=` as reading does. Its body may be as large as twenty schedules, 1.25 MiB.

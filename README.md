@@ -103,7 +103,12 @@ the rest don't need. It's then quoted or refused as if it were sent by hand.
   the kilometer. An actor is paid for every day from their first appearance to their last.
 - **The end** comes with the last scene or day 20. Each eighth of a page that's unshot has a penalty.
 - **The forecast** is the cost if an ordinary assistant director took over today. They expect rain
-  only where the outlook says 50% or more, and give no thought to idle actors. You can beat them.
+  only where the outlook says 50% or more, and give no thought to idle actors. They hold a story event
+  back, to later that day or another day, until the scenes that need its old look are shot, unless dates
+  or rain won't let it wait. Scenes that fit a day in story order count as fitting it.
+- **The forecast's limits.** It isn't the cheapest plan, and you can beat it. It fills one day at a time,
+  most pressing scenes first, in the sun's order or the story's. It looks ahead only to each scene's last
+  date, so where dates are tight it may still give up a scene, or restore a look, that you needn't.
 - **Warnings** start when a scene has three possible dates left, or five if it's outdoors.
 
 ## What's proved, and what's tested

@@ -3,11 +3,11 @@ import ./refusal { Refusal }
 import ./script { Change, Label, Scene, SceneNumber, Script }
 
 pub fn needs_old_look(scene: Scene, change: Change) -> Bool {
-  scene.shows(change.subject) and scene.number < change.scene
+  scene.number < change.scene and scene.shows(change.subject)
 }
 
 pub fn needs_new_look(scene: Scene, change: Change) -> Bool {
-  scene.shows(change.subject) and scene.number > change.scene
+  scene.number > change.scene and scene.shows(change.subject)
 }
 
 // The changes that have to happen before the scene can be shot.

@@ -1,8 +1,9 @@
 // What the film is likely to cost in the end.
+import arrays
 import json { Json }
 import ./costs { Bill }
 import ./diary { Diary }
-import ./planner
+import ./planner { Habits }
 import ./script { DayNumber, Percent, SceneNumber, Script }
 
 // The planner tries days of each of these lengths, and the forecast is its cheapest plan.
@@ -27,10 +28,30 @@ pub fn Forecast.of(script: Script, diary: Diary, rain_chances: [Percent]) -> For
   }
 
   day_lengths
-      .map(minutes => account(script, planner.finish(script, copy diary, wet_days, minutes)))
+      .map(minutes => better_plan(script, diary, wet_days, minutes))
       .min_by(forecast => forecast.total)
     else panic("there are day lengths to try")
 }
+
+// The cheaper of a careful plan and one that cuts it fine. But the second may show that an event
+// could have waited, and then it's taken even if the restoration would have cost less.
+fn better_plan(
+  script: Script,
+  diary: Diary,
+  wet_days: [DayNumber],
+  usual_minutes: Int,
+) -> Forecast {
+  [careful, fine] = arrays.map([false, true], cuts_it_fine => {
+    habits = Habits { usual_minutes, cuts_it_fine }
+    account(script, planner.finish(script, copy diary, wet_days, habits))
+  })
+
+  could_wait = fine.restoration() < careful.restoration()
+    and fine.unshot_scenes.size <= careful.unshot_scenes.size
+  if could_wait or fine.total < careful.total { fine } else { careful }
+}
+
+fn Forecast.restoration(self) -> Int { @shooting.items.value.restoration }
 
 // Pages that are never shot carry a penalty, or the cheapest film would be the one that isn't made.
 pub fn account(script: Script, ended: Diary) -> Forecast {

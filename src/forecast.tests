@@ -4,7 +4,7 @@ import ./diary { CallSheet, day_off }
 import ./invented { invent_open_script, invent_script, invent_sheet }
 import ./model { Model }
 import ./samples { diary_after, low_water, sheet, short }
-import ./script { Change, Days, Light, Place, Rates, Scene, SceneNumber, Season }
+import ./script { Actor, Change, Days, Light, Place, Rates, Scene, SceneNumber, Season }
 import ./stripboard
 import ./timetable
 
@@ -24,9 +24,11 @@ test "burning the barn too soon puts its restoration in the forecast" {
 }
 
 test "the forecast is the cheapest of the planner's days of ten, eleven and twelve hours" {
-  totals = [600, 660, 720].map(
-    minutes => account(low_water(), planner.finish(low_water(), Diary(), [], minutes)).total
-  )
+  totals = [600, 660, 720].flat_map(usual_minutes => [false, true].map(cuts_it_fine => {
+    habits = Habits { usual_minutes, cuts_it_fine }
+    account(low_water(), planner.finish(low_water(), Diary(), [], habits)).total
+  }))
+
   expect totals.min() != totals.max()
     and Forecast.of(low_water(), Diary(), []).total == totals.min()
 }
@@ -99,8 +101,6 @@ fn days_after(last: DayNumber) -> Days { List.filled_by(20 - last, at => DayNumb
 
 fn opening(script: Script) -> Forecast { Forecast.of(script, Diary(), []) }
 
-fn Forecast.restoration(self) -> Int { @shooting.items.value.restoration }
-
 fn Forecast.is_clean(self) -> Bool { @restoration() == 0 and @unshot_scenes.is_empty() }
 
 test "a story event is held back to later in the day, or to another day" {
@@ -120,9 +120,33 @@ test "a story event that can't wait is shot, and then undone" {
   expect forecast.unshot_scenes.is_empty()
 }
 
+test "likely rain can keep a story event from waiting" {
+  var script = small_script([:night, :day], [2], days_after(2))
+  script.places[0].is_indoors = false
+  expect Forecast.of(script, Diary(), [0, 49]).total == 2000
+  expect Forecast.of(script, Diary(), [0, 50]).total == 15_000
+}
+
 test "a story event can wait for the last day of a scene that follows it" {
-  forecast = opening(small_script([:dusk, :day, :any], [2], days_after(2)))
-  expect forecast.total == 2000 and forecast.is_clean()
+  var script = small_script([:dusk, :day, :any], [2], days_after(2))
+  script.changes[0].restore_cost = each(14_000, 1)
+  expect opening(script).total == 2000 and opening(script).is_clean()
+}
+
+test "a story event doesn't wait so long that a scene which follows it is lost" {
+  forecast = opening(small_script([:dusk, :day, :dawn], [2], days_after(2)))
+  expect forecast.total == 16_000 and forecast.unshot_scenes.is_empty()
+}
+
+test "an event waits for a scene that has no day to spare itself" {
+  var script = small_script([:any, :any, :any], [1], [1, 2] + days_after(3))
+  script.places.push(Place { ..script.places[0], id: "yard", closed: [] })
+  script.actors = [Actor { id: "al", name: "Al", day_rate: 0 }]
+  script.scenes[0].cast = ["al"]
+  script.scenes[2] = Scene { ..script.scenes[2], place: "yard", cast: ["al"] }
+  script.changes.push(Change { ..script.changes[0], id: "shave", scene: 3, subject: :actor("al") })
+  habits = Habits { usual_minutes: 600, cuts_it_fine: each(false, true) }
+  expect account(script, planner.finish(script, Diary(), [], habits)).is_clean()
 }
 
 test "Low Water's dry forecast restores nothing and loses nothing" {

@@ -74,6 +74,7 @@ pub fn invent_script(edit rng: Rng) -> Script {
 pub fn invent_open_script(edit rng: Rng, scene_count: Size) -> Script {
   var script = invent_script(edit rng)
   script.season.drift_minutes = 0
+  script.season.sunrise = ClockTime(rng.between(5 * 60, 10 * 60))  // so that dawn can be reached
   for edit actor in script.actors { actor.away = [] }
   for edit place in script.places {
     place.closed = []

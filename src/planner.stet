@@ -4,55 +4,57 @@
 import ./clock_time { minutes_per_day }
 import ./continuity
 import ./diary as diaries { CallSheet, Diary, Weather, day_off, rest_minutes }
-import ./script { DayNumber, Light, Scene, SceneNumber, Script }
+import ./script { Change, DayNumber, Light, SceneNumber, Script }
 import ./stripboard
 import ./timetable { first_call, longest_minutes }
 
-// Returns the diary as it would end. `wet_days` are taken to be rained on and the others to be dry,
-// and only for a scene that can't wait does a day run past `usual_minutes`, or so late that another
+// Only for a scene that can't wait does a day run past `usual_minutes`, or so late that another
 // scene loses its last date.
-pub fn finish(
-  script: Script,
-  take diary: Diary,
-  wet_days: [DayNumber],
-  usual_minutes: Int,
-) -> Diary {
-  dates = useful_dates(script, diary, wet_days)
+//
+// A careful director leaves a day between a story event and the last date of a scene that waits for
+// it, since the two may not fit in one. They only put a day in story order for a scene that can't
+// wait, since that can end it late. One who `cuts_it_fine` takes both of those risks.
+pub data Habits { usual_minutes: Int, cuts_it_fine: Bool }
+
+// Returns the diary as it would end. `wet_days` are taken to be rained on and the others to be dry.
+pub fn finish(script: Script, take diary: Diary, wet_days: [DayNumber], habits: Habits) -> Diary {
+  dates = Dates.of(script, diary, wet_days, margin: if habits.cuts_it_fine { 0 } else { 1 })
   while diary.tomorrow(script) is some(day) {
     weather: Weather = if wet_days.has(day) { :rain } else { :dry }
-    sheet = plan_day(script, diary, day, weather, dates, usual_minutes)
+    sheet = plan_day(script, diary, day, weather, dates, habits)
     diary.shoot(script, sheet, weather) catch _ { panic("the planner rehearses each sheet") }
   }
 
   diary
 }
 
-// Each scene's possible dates, less those that are too wet, too late for a scene that waits for it,
-// or after its look has to go.
-fn useful_dates(
-  script: Script,
-  diary: Diary,
-  wet_days: [DayNumber],
-) -> Map<SceneNumber, List<DayNumber>> {
+// `dry` has each scene's possible dates, less those that are too wet. `useful` also leaves out
+// those that are too late for a scene that waits for it, or after its look has to go.
+data Dates { dry: Map<SceneNumber, List<DayNumber>>, useful: Map<SceneNumber, List<DayNumber>> }
+
+fn Dates.of(script: Script, diary: Diary, wet_days: [DayNumber], margin: Size) -> Dates {
   strips = stripboard.strips(script, diary)
-  var dates = Map.of(strips, strip => {
+  dry = Map.of(strips, strip => {
     (strip.scene, strip.dates.filter(day => not (strip.is_outdoors and wet_days.has(day))))
   })
 
+  var useful = copy dry
   for _, strip in reverse strips {
-    last = dates[strip.scene].last() else continue
-
-    // A day's margin, since the two scenes may not fit in one day.
-    for earlier in strip.waits_for { dates[earlier].retain(day => day < last) }
+    last = useful[strip.scene].last() else continue
+    for earlier in strip.waits_for { useful[earlier].retain(day => day <= last - margin) }
     for other in strips {
       if is_stranded_by(script, other.scene, strip.scene)
-          and dates[other.scene].any(day => day <= last) {
-        dates[other.scene].retain(day => day <= last)
+          and useful[other.scene].any(day => day <= last) {
+        useful[other.scene].retain(day => day <= last)
       }
     }
   }
 
-  dates
+  Dates { dry, useful }
+}
+
+fn Dates.count_after(self, day: DayNumber, number: SceneNumber) -> Size {
+  @useful[number].count(date => date > day)
 }
 
 fn plan_day(
@@ -60,37 +62,55 @@ fn plan_day(
   diary: Diary,
   day: DayNumber,
   weather: Weather,
-  dates: Map<SceneNumber, List<DayNumber>>,
-  usual_minutes: Int,
+  dates: Dates,
+  habits: Habits,
 ) -> CallSheet {
   candidates = diary.scenes_left(script)
     .filter(number => diaries.obstacle(script, script.scene(number), day, weather) is none)
-    .map(number => (dates[number].count(date => date > day), number))
+    .map(number => (dates.count_after(day, number), number))
     .sorted()
 
-  // The second pass takes changes that the first held back for scenes that it then picked.
+  // The second pass goes through the story, for events that the first held back for scenes that it
+  // then picked, and for the scenes that wait for an event.
+  var shot = diary.shot_scenes()
+  retried = candidates
+    .filter(((_, number)) => makes_change(script, number) or awaits_change(script, shot, number))
+    .sorted_by(((_, number)) => number)
+
   var sheet = day_off, to_shoot = diary.scenes_left(script)
-  for (later_dates, number) in candidates
-      + candidates.filter(((_, number)) => makes_change(script, number)) {
-    if not to_shoot.has(number) { continue }
+  for (later_dates, number) in candidates + retried {
+    if not to_shoot.has(number) or awaits_change(script, shot, number) { continue }
     can_wait = later_dates > 0
     strands = to_shoot.any(other => {
-      is_stranded_by(script, other, number) and dates[other].any(date => date >= day)
+      is_stranded_by(script, other, number) and dates.dry[other].any(date => date >= day)
     })
 
     if can_wait and strands { continue }
-    limit = if can_wait and not sheet.scenes.is_empty() { usual_minutes } else { longest_minutes }
+    limit = if can_wait and not sheet.scenes.is_empty() {
+      habits.usual_minutes
+    } else {
+      longest_minutes
+    }
+
     picked = copy sheet.scenes + [number]
-    fuller = fit(script, diary, day, weather, picked, limit) else continue
+    if picked.sum(other => Int(script.scene(other).minutes)) > limit { continue }
+
+    // An event is only shot and undone in one day if neither it nor this scene can wait.
+    orders = running_orders(script, picked, tries_story: habits.cuts_it_fine or not can_wait)
+    fuller = best_fit(script, diary, day, weather, orders, limit, may_undo: change => {
+      sheet.restore.has(change.id) or (not can_wait and dates.count_after(day, change.scene) == 0)
+    }) else continue
+
     costs_a_last_date = to_shoot.any(other => {
       other != number
-        and dates[other].last() == day + 1
+        and dates.useful[other].last() == day + 1
         and leaves_time_for(script, day, sheet, other)
         and not leaves_time_for(script, day, fuller, other)
     })
 
     if can_wait and costs_a_last_date { continue }
     sheet = fuller
+    shot.push(number)
     to_shoot.retain(other => other != number)
   }
 
@@ -111,6 +131,10 @@ fn makes_change(script: Script, number: SceneNumber) -> Bool {
   script.changes.any(change => change.scene == number)
 }
 
+fn awaits_change(script: Script, shot: [SceneNumber], number: SceneNumber) -> Bool {
+  not continuity.awaited(script, shot, script.scene(number)).is_empty()
+}
+
 // Whether the scene needs a look that's changed in the scene `event`.
 fn is_stranded_by(script: Script, number: SceneNumber, event: SceneNumber) -> Bool {
   script.changes.any(change => {
@@ -126,10 +150,74 @@ table turn(light: Light) -> Int {
   :night => 4
 }
 
-// Scenes follow the sun, and then the story's changes. Between two changes they keep to one place.
-fn running_order(script: Script, scene: Scene) -> (Int, Int, Bool, Text) {
-  changes_before = script.changes.count(change => change.scene < scene.number)
-  (turn(scene.light), changes_before, makes_change(script, scene.number), scene.place)
+// The orders that are worth trying for a day, with the best first.
+fn running_orders(
+  script: Script,
+  picked: [SceneNumber],
+  tries_story: Bool,
+) -> List<List<SceneNumber>> {
+  by_light = Map.of(picked, number => (number, turn(script.scene(number).light)))
+  var orders: List<List<SceneNumber>> = [in_turns(script, around_changes(script, by_light))]
+  if tries_story { orders.push_unique(picked.sorted()) }
+  orders.push_unique(in_turns(script, by_light))
+  orders
+}
+
+// Moves the turn of each scene that needs no light, so that an event follows the scenes that need
+// its old look, and comes before those that need its new one.
+fn around_changes(script: Script, take turns: Map<SceneNumber, Int>) -> Map<SceneNumber, Int> {
+  var pairs = List<(SceneNumber, SceneNumber)>()
+  for change in script.changes {
+    if not turns.has(change.scene) { continue }
+    for number, _ in turns {
+      if script.scene(number).shows(change.subject) {
+        pairs.push((min(number, change.scene), max(number, change.scene)))
+      }
+    }
+  }
+
+  pairs.sort()
+  for (first, second) in pairs {
+    if script.scene(second).light is :any { turns[second] = max(turns[first], turns[second]) }
+  }
+
+  for _, (first, second) in reverse pairs {
+    if script.scene(first).light is :any { turns[first] = min(turns[first], turns[second]) }
+  }
+
+  turns
+}
+
+// Scenes follow their turns, and then the story's changes. Between two changes they keep to one
+// place.
+fn in_turns(script: Script, turns: Map<SceneNumber, Int>) -> List<SceneNumber> {
+  turns.keys().sorted_by(number => {
+    changes_before = script.changes.count(change => change.scene < number)
+    (turns[number], changes_before, makes_change(script, number), script.scene(number).place)
+  })
+}
+
+// The first order that fits and undoes none of its own events. Failing that, it's the first that
+// fits and undoes only those that it may.
+fn best_fit(
+  script: Script,
+  diary: Diary,
+  day: DayNumber,
+  weather: Weather,
+  orders: [List<SceneNumber>],
+  limit: Int,
+  may_undo: fn(Change) -> Bool,
+) -> CallSheet? {
+  var last_resort: CallSheet? = none
+  for scenes in orders {
+    sheet = fit(script, diary, day, weather, scenes, limit) else continue
+    undone =
+      script.changes.filter(change => scenes.has(change.scene) and sheet.restore.has(change.id))
+    if undone.is_empty() { return sheet }
+    if last_resort is none and undone.all(may_undo) { last_resort = sheet }
+  }
+
+  last_resort
 }
 
 // Returns a call sheet for these scenes, or none if they don't fit in a day of `limit` minutes.
@@ -138,11 +226,9 @@ fn fit(
   diary: Diary,
   day: DayNumber,
   weather: Weather,
-  picked: [SceneNumber],
+  scenes: [SceneNumber],
   limit: Int,
 ) -> CallSheet? {
-  if picked.sum(number => Int(script.scene(number).minutes)) > limit { return none }
-  scenes = picked.sorted_by(number => running_order(script, script.scene(number)))
   call = try timetable.call_for(script, day, scenes, diary.earliest_call_on(day))
   hours = timetable.lay_out(script, day, call, scenes) catch _ { return none }
   if hours.wrap - call > limit { return none }

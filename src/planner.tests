@@ -3,29 +3,36 @@ import ./invented { invent_script }
 import ./script { Actor, Change, Scene }
 import ./samples { diary_after, low_water, sheet, short }
 
+// A test that calls this runs for both kinds of director.
+fn either_way(usual_minutes: Int) -> Habits {
+  Habits { usual_minutes, cuts_it_fine: each(false, true) }
+}
+
 test "the planner finishes a script, and strands nothing that it needn't" {
-  done = finish(short(), Diary(), [], 600)
+  done = finish(short(), Diary(), [], either_way(600))
   expect done.scenes_left(short()).is_empty() and done.days.size <= 5
   expect done.spent().restoration == 0
 }
 
 test "it keeps indoors on wet days" {
-  done = finish(short(), Diary(), [1, 2, 3], 600)
+  done = finish(short(), Diary(), [1, 2, 3], either_way(600))
   expect done.scenes_left(short()).is_empty()
   expect done.days[..3].all(day => day.weather is :rain)
 }
 
 test "it pays to restore a look that's gone" {
-  expect finish(short(), diary_after([sheet("18:00", [4])]), [], 600).spent().restoration == 3000
+  expect finish(short(), diary_after([sheet("18:00", [4])]), [], either_way(600))
+      .spent().restoration
+    == 3000
 }
 
 test "it leaves only the scenes that have no dates" {
-  done = finish(short(), diary_after(List.filled(5, day_off)), [], 600)
+  done = finish(short(), diary_after(List.filled(5, day_off)), [], either_way(600))
   expect done.scenes_left(short()) == [6, 7]
 }
 
 test "Low Water can be finished in the twenty days" {
-  expect finish(low_water(), Diary(), [], 600).scenes_left(low_water()).is_empty()
+  expect finish(low_water(), Diary(), [], either_way(600)).scenes_left(low_water()).is_empty()
 }
 
 test "it shoots a run of changes in one day, in the story's order" {
@@ -40,7 +47,7 @@ test "it shoots a run of changes in one day, in the story's order" {
     Change { id: "cut {at}", scene: at + 1, subject: :actor("al"), what: "A cut.", restore_cost: 1 }
   })
 
-  done = finish(Script { ..short(), scenes, changes }, Diary(), [], 600)
+  done = finish(Script { ..short(), scenes, changes }, Diary(), [], either_way(600))
   expect done.days.size == 1 and done.shot_scenes() == [1, 2, 3, 4, 5, 6]
 }
 
@@ -62,5 +69,7 @@ test "it never gives up the scene whose dry dates run out first" (seed: u32) {
 
   (soonest, pressed) = last_dates.min() else return
   if last_dates.count(((last, _)) => last == soonest) > 1 { return }
-  expect finish(script, Diary(), wet_days, each(600, 660, 720)).shot_scenes().has(pressed)
+  expect finish(script, Diary(), wet_days, either_way(each(600, 660, 720)))
+    .shot_scenes()
+    .has(pressed)
 }

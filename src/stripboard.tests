@@ -99,7 +99,8 @@ test "no date is called impossible when the scene can be shot on it" (seed: u32)
   }
 
   expect_boards_foresaw(script, diary)
-  expect_boards_foresaw(script, planner.finish(script, Diary(), [], 14 * 60))
+  habits = planner.Habits { usual_minutes: 14 * 60, cuts_it_fine: each(false, true) }
+  expect_boards_foresaw(script, planner.finish(script, Diary(), [], habits))
 }
 
 test "a scene that waits for nothing is offered tomorrow just if some call would do" (seed: u32) {
