@@ -1119,3 +1119,29 @@ test "when it really rains on a plan with no fallback, the night shoots its indo
     expect cast.text_at("cast.4.actor") == "edda" and cast.int_at("cast.4.paid_days") == 0
   })
 }
+
+// Restarts the server with this commission, or with neither setting if the name is empty.
+fn start_with_commission(name: Str) {
+  password: Text = if name.is_empty() { "" } else { "{name} password" }
+  start(["COMMISSION_NAME={name}", "COMMISSION_PASSWORD={password}"])
+}
+
+fn may_publish(member: TestClient) -> Bool {
+  reply = member.post("/scripts", two_scenes)
+  expect reply.status() == 201 or (reply.status() == 403 and reply.text_at("error") == "forbidden")
+  reply.status() == 201
+}
+
+test "a new commission makes the old one an ordinary trainee, for good" with scenarios {
+  with_server(() => {
+    (first, ann) = (log_in("commission"), sign_up("ann"))
+    script = first.post("/scripts", two_scenes).text_at("id")
+    path = start_production(first, script)
+    for name in ["second", "", "commission", "ann"] {
+      start_with_commission(name)
+      expect may_publish(log_in("second"))
+      for member in [first, log_in("commission"), ann] { expect not may_publish(member) }
+      expect first.get(path).status() == 200 and ann.get("/scripts/{script}").status() == 200
+    }
+  })
+}
