@@ -1145,3 +1145,41 @@ test "a new commission makes the old one an ordinary trainee, for good" with sce
     }
   })
 }
+
+type AccountName = first | second | third
+type AccountStep = start_as(AccountName) | start_with_none | join(AccountName) | leave(AccountName)
+type AccountSteps = List<AccountStep> where it.size <= 8
+
+test "whatever the starts and sign-ups, only the last account that a start added may publish" (
+  steps: AccountSteps,
+) with scenarios {
+  set_time_limit(2m)
+  with_server(() => {
+    var sessions = Map<Text, TestClient>()
+    var added = List<AccountName>()
+    var publisher: Text = "commission"
+    sessions["commission"] = log_in("commission")
+    for step in steps {
+      match step {
+        :start_with_none => start_with_commission("")
+        :start_as(account) => {
+          start_with_commission(account.name)
+          if not sessions.has(account.name) and not added.has(account) {
+            added.push(account)
+            sessions[account.name] = log_in(account.name)
+            publisher = account.name
+          }
+        }
+        :join(account) => if not sessions.has(account.name) {
+          sessions[account.name] = sign_up(account.name)
+        }
+        :leave(account) => if sessions.swap_remove(account.name) is some(member) {
+          expect member.delete("/me").status() == 204
+          if publisher == account.name { publisher = "" }
+        }
+      }
+
+      for name, member in sessions { expect may_publish(member) == (name == publisher) }
+    }
+  })
+}
