@@ -21,6 +21,7 @@ None.
 11. With no fallback, rain never brings a scene or a restoration that wasn't in the plan.
 12. A fallback that the trainee wrote is never changed or added to. One that's posted from the board
     first loses only its repeats, its scenes already shot, and restorations that the rest don't need.
+13. Once a new commission account is added, no earlier one ever publishes again.
 
 ## Other rules that a user would notice
 - A production waits while nothing is posted. To spend a day without shooting, post an empty plan.

@@ -17,7 +17,11 @@ board, which is priced and checked whenever it's read. It comes with one script,
 | `DATA` | The folder for its data | data |
 | `NIGHT_HOUR` | When days are shot, in UTC | 2 |
 | `DAY_SECONDS` | The real time between nights, for a workshop or a trial | 86400 |
-| `COMMISSION_NAME`, `COMMISSION_PASSWORD` | An account that may publish scripts. Each name is only added once, so a new password needs a new name | none |
+| `COMMISSION_NAME`, `COMMISSION_PASSWORD` | The account that may publish scripts | none |
+
+Each commission name is only added once, so a new password needs a new name that no trainee has. When a
+start adds one, every earlier commission account becomes an ordinary trainee for good. It keeps its
+password and productions, and its scripts stay. A start that adds no account changes nobody's rights.
 
 ## Playing
 

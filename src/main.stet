@@ -33,6 +33,9 @@ claim never uses saved_state.Tx.act_for except [overnight.shoot]
 // No change is left out of the proofs of the rules in state.stet.
 claim never uses saved_state.Tx.skip_proof
 
+// No account's role is ever raised, so a commission that has been replaced stays a trainee.
+claim before members.set_role(_, _, role, _, _) { role == 0 }
+
 fn add_routes(edit router: http.Router<Text>) {
   accounts.add_routes(edit router)
   script_routes.add_routes(edit router)
@@ -62,7 +65,7 @@ fn main() {
   // Check the settings first, since opening the data may upgrade it, and that can't be undone.
   http_config.validate(host)
   with settings.Given = settings.give(shooting_nights), saved_state.Store = database.open() {
-    members.add_admin_from_env("COMMISSION_NAME", "COMMISSION_PASSWORD", database)
+    accounts.appoint_commission()
     script_routes.stock_shelf()
     cores.each(config.core_count(port), _ => {
       http.serve(
