@@ -1183,3 +1183,26 @@ test "whatever the starts and sign-ups, only the last account that a start added
     }
   })
 }
+
+fn is_unknown_name(reply: Reply, name: Str) -> Bool {
+  reply.status() == 400
+    and reply.text_at("error") == "unknown_name"
+    and reply.text_at("field") == name
+}
+
+test "a mistyped ?rain= is refused, and saves nothing" with scenarios {
+  with_server(() => {
+    ann = sign_up("ann")
+    path = start_production(ann, "low-water")
+    saved = ann.put("{path}/board", board_of([(1, quay_plan)]))
+    expect gist(ann.get("{path}/board?rain=1"), "days.0") == "3 6 for 7190"
+    expect gist(ann.get("{path}/board?rain="), "days.0") == "14 3 6 for 8170"
+    for (query, name) in [("Rain=1", "Rain"), ("rain=1&x=1", "x"), ("rain[]=1", "rain[]")] {
+      expect is_unknown_name(ann.get("{path}/board?{query}"), name)
+    }
+
+    refused = ann.put("{path}/board?rian=1", `{"days":[]}`)
+    expect is_unknown_name(refused, "rian") and ann.get("{path}/board").body == saved.body
+    expect refused.body == ann.put("{path}/board", `{"days":[],"rian":1}`).body
+  })
+}
