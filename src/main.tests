@@ -1,5 +1,6 @@
 // These tests run the real server on a simulated network, disk and clock.
 import json
+import random
 import tasks
 import time
 import server/access_test { Customer }
@@ -1204,5 +1205,50 @@ test "a mistyped ?rain= is refused, and saves nothing" with scenarios {
     refused = ann.put("{path}/board?rian=1", `{"days":[]}`)
     expect is_unknown_name(refused, "rian") and ann.get("{path}/board").body == saved.body
     expect refused.body == ann.put("{path}/board", `{"days":[],"rian":1}`).body
+  })
+}
+
+test "a board's query is obeyed or refused, and no part of it is ignored" (seed: u32)
+    with scenarios {
+  with_server(() => {
+    var rng = random.new(seed)
+    ann = sign_up("ann")
+    path = start_production(ann, "low-water")
+    saved = ann.put("{path}/board", first_board)
+    for _ in 0..20 {
+      // It's "rain" with up to two slips, and any of its letters may be escaped.
+      var name = copy "rain".bytes
+      for _ in 0..rng.below(3) {
+        at = rng.below(name.size)
+        if rng.chance(0.5) { _ = name.remove(at) }
+        if rng.chance(0.7) { name.insert(at, "rainRN[]._ &=".bytes[rng.below(13)]) }
+      }
+
+      spelled = name
+        .map(byte => if byte.is_letter() and rng.chance(0.8) {
+          "{Char(byte)}"
+        } else {
+          "%{byte.hex(2)}"
+        })
+        .join("")
+      if name == "rain".bytes {
+        expect ann.get("{path}/board?{spelled}=1").text_at("days.0.weather") == "rain"
+        continue
+      }
+
+      queries = [
+        "{spelled}=1",
+        "{spelled}",
+        "rain=1&{spelled}=",
+        "{spelled}=2&rain=1",
+        "rain=x&{spelled}=1",
+      ]
+      target = "{path}/board?{queries[rng.below(queries.size)]}"
+      for reply in [ann.get(target), ann.put(target, `{"days":[]}`)] {
+        expect is_unknown_name(reply, name.utf8_lossy())
+      }
+    }
+
+    expect ann.get("{path}/board").body == saved.body
   })
 }
