@@ -70,6 +70,7 @@ lists the changes that you agree to pay to undo. One that can't be shot gets 422
 
 A board is saved even if its days can't be shot. A day that's repeated, or that isn't from tomorrow to
 20, gets 422 `bad_day`, and so does such a day of rain. An ended production's board can't be replaced.
+Reading or saving one with any query name but `rain` gets 400 `unknown_name`. An empty `?rain=` is dry.
 
 The projection plays on from tomorrow until the last scene or day 20:
 1. A posted schedule takes the place of tomorrow's entry. A day with neither is a day off.

@@ -1,6 +1,7 @@
 // Saving, reading and removing a production's board.
 import error
 import json { Json }
+import url
 import server/http { Request, Response, SignedIn }
 import server/verbs { Verbs }
 import ./stored/access
@@ -40,10 +41,21 @@ DayList is FromText {
 
 data Supposed is http.Query { rain: DayList? }
 
+// The library would skip a mistyped name, and the board would then seem to have been tried in rain.
+fn wet_days_in(request: Request, supposed: http.Later<Supposed>) -> List<Int> {
+  for param in url.parse_query(request.target().cut('?').1 else "") {
+    if param.name != "rain" {
+      unknown = error.bad_request("isn't a known field", code: "unknown_name")
+      fail error.with_field(unknown, param.name)
+    }
+  }
+
+  supposed.read().rain?.days else []
+}
+
 // Replies with the projection of the production's board.
-fn project(script: Script, game: Production, supposed: Supposed) -> Response {
+fn project(script: Script, game: Production, wet_days: [Int]) -> Response {
   board = game.board else fail error.not_found("this production has no board")
-  wet_days = supposed.rain?.days else []
   if wet_days.first_where(day => not game.diary.is_to_come(script, day)) is some(day) {
     return not_to_come(day, "rain")
   }
@@ -55,10 +67,16 @@ fn not_to_come(day: Int, field: Str) -> Response {
   problem.respond("bad_day", "Day {day} isn't one of the days that are left.", field)
 }
 
-fn show(caller: SignedIn<Text>, request: Request, id: Str, supposed: Supposed) -> Response {
+fn show(
+  caller: SignedIn<Text>,
+  request: Request,
+  id: Str,
+  supposed: http.Later<Supposed>,
+) -> Response {
+  wet_days = wet_days_in(request, supposed)
   database.read(request, state => {
     game = access.production(state, access.viewer_for(caller), id)
-    project(state.script_of(game), game, supposed)
+    project(state.script_of(game), game, wet_days)
   })
 }
 
@@ -68,13 +86,14 @@ fn save(
   caller: SignedIn<Text>,
   request: Request,
   id: Str,
-  supposed: Supposed,
+  supposed: http.Later<Supposed>,
   new: NewBoard,
 ) -> Response {
   claim Production.post never called
   claim Production.withdraw never called
   claim Production.shoot_posted_day never called
 
+  wet_days = wet_days_in(request, supposed)
   database.write(request, caller, (state, tx) => {
     viewer = access.writer_for(tx)
     var game = access.production(state, viewer, id), entries = Map<DayNumber, Entry>()
@@ -94,7 +113,7 @@ fn save(
     }
 
     game.set_board(Board { entries })
-    reply = project(script, game, supposed)
+    reply = project(script, game, wet_days)
     access.save(edit state, viewer, id, game)  // The store discards this if the reply is a refusal.
     reply
   })
