@@ -1252,3 +1252,32 @@ test "a board's query is obeyed or refused, and no part of it is ignored" (seed:
     expect ann.get("{path}/board").body == saved.body
   })
 }
+
+test "a restoration that's listed twice is reported once" with scenarios {
+  with_server(() => {
+    ann = sign_up("ann")
+    path = start_low_water(ann, each(0, 100))
+    for at, plan in [`{"scenes":[]}`, `{"scenes":[17]}`] {
+      expect post_plan(ann, path, at + 1, plan).status() == 200
+      wait(day)
+    }
+
+    twice = `{"scenes":[8,4],"restore":["shave","shave"]}`
+    saved = ann.put("{path}/board", board_of([(3, twice)]))
+    expect saved.json_at("board.0.plan.restore") == `["shave","shave"]`
+    quote = post_plan(ann, path, 3, twice)
+    expect gist(quote, "if_dry") == "8 4 for 11330" and gist(quote, "if_rain") == "4 for 10310"
+    wait(day)
+
+    shot = ann.get(path)
+    for (reply, at) in [
+      (saved, "days.0"),
+      (quote, "if_dry"),
+      (quote, "if_rain"),
+      (shot, "last_day"),
+    ] {
+      expect reply.json_at("{at}.restored") == `["shave"]`
+      expect reply.int_at("{at}.costs.restoration") == 2500
+    }
+  })
+}
