@@ -299,6 +299,11 @@ pub fn Diary.rehearse(self, script: Script, sheet: CallSheet, weather: Weather) 
     }
   }
 
+  // A day names each restoration once, as it pays for it.
+  claim if succeeds {
+    every at, id in result.restored { not result.restored[..at].has(id) }
+  }
+
   claim if succeeds { @are_new(result.scenes) }
   claim if succeeds { @has_room_for(result) }
   claim if succeeds and result.work is some(work) { @is_rested_by(work.call) }
