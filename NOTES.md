@@ -52,7 +52,9 @@ None.
 - The forecast tries usual days of ten, eleven and twelve hours, and takes the cheapest. It holds a story
   event back even where restoring the look would cost less than the wait.
 - A scene that a board's sheet lists twice is tried twice, unless it's kept the first time. Posting from
-  the board keeps its first place. A restoration that's listed twice stays so, and is paid for once.
+  the board keeps its first place.
+- A restoration that's listed twice stays so on a board. A day pays for it once, and its `restored` names
+  it once, unless an earlier release quoted that day.
 - Saving a board takes `?rain=` as reading does. Its body may be as large as twenty schedules, 1.25 MiB.
 - Posting from the board writes no fallback into the entry. Where there's none, each rained-off scene is
   an `outdoors_in_rain` problem on a day that's supposed wet, and no problem on a dry one.

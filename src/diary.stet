@@ -267,7 +267,9 @@ fn Diary.rested_timetable(self, script: Script, sheet: CallSheet) -> Timetable? 
 pub fn Diary.rehearse(self, script: Script, sheet: CallSheet, weather: Weather) -> Day {
   require @days.size < shooting_days
   claim if succeeds {
-    result.scenes == sheet.scenes and result.restored == sheet.restore and result.weather == weather
+    result.scenes == sheet.scenes
+      and result.restored == each_once(sheet.restore)
+      and result.weather == weather
   }
 
   claim if succeeds {
@@ -333,7 +335,18 @@ pub fn Diary.rehearse(self, script: Script, sheet: CallSheet, weather: Weather) 
   work = @rested_timetable(script, sheet)
   wages = payroll.wages_for(script, @days, sheet.scenes)
   costs = bill(script, work, wages, sheet.restore)
-  Day { weather, scenes: sheet.scenes, restored: sheet.restore, work, wages, costs }
+  Day { weather, scenes: sheet.scenes, restored: each_once(sheet.restore), work, wages, costs }
+}
+
+// The ids without their repeats, each in its first place.
+pub fn each_once(ids: ChangeList) -> ChangeList {
+  claim every id: Label { result.has(id) == ids.has(id) }
+  claim every at, id in result { not result[..at].has(id) }
+  claim if (every at, id in ids { not ids[..at].has(id) }) { result == ids }
+
+  var once = List<Label>()
+  for id in ids { once.push_unique(id) }
+  once
 }
 
 // The crew is on hire until the production ends, so it's paid for a day off too.

@@ -2,7 +2,7 @@
 import server/store
 import ./board { Board, cut_to }
 import ./continuity
-import ./diary { CallSheet, Day, Diary, Weather }
+import ./diary { CallSheet, Day, Diary, Weather, each_once }
 import ./forecast { Forecast }
 import ./refusal { Refusal }
 import ./script { DayNumber, Percent, SceneNumber, Script, shooting_days }
@@ -182,7 +182,7 @@ pub fn Production.post(edit self, script: Script, schedule: Schedule) {
   claim if succeeds and schedule.fallback is some(written) {
     @quoted is some(days)
       and days.if_rain.scenes == written.scenes
-      and days.if_rain.restored == written.restore
+      and days.if_rain.restored == each_once(written.restore)
       and (days.if_rain.work?.call else written.call) == written.call
   }
 

@@ -1,4 +1,5 @@
 import random
+import ./day_report
 import ./diary { day_off }
 import ./invented { invent_draft, invent_script }
 import ./model { Model }
@@ -90,6 +91,15 @@ test "a posted day is shot as it was quoted, even if the rules have changed sinc
   expect game.posted_day(changed, sky) == quoted
   game.shoot_posted_day(changed)
   expect game.diary.days == [quoted]
+}
+
+test "a day that was quoted with a restoration twice is shot and reported so" {
+  var game = after_days_off(0, [0, 0, 0])
+  plan = sheet("08:00", [5, 2], ["shave", "shave"])
+  game.post(short(), Schedule { plan, fallback: none, shoots_at: Moment.epoch() })
+  if edit game.quoted is some(days) { days.if_dry.restored = plan.restore }
+  game.shoot_posted_day(short())
+  expect day_report.DayReport.at(short(), game.diary.days, 0).restored == ["shave", "shave"]
 }
 
 // What rain would bring on day 1, if this plan were posted with no fallback.

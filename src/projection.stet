@@ -81,6 +81,8 @@ pub fn Projection.of(
     drafted = board.entry_or_day_off(day).sheet_for(sky)
     kept = keep_what_fits(script, diary, drafted, sky, edit skips)
     diary.shoot(script, kept, sky) catch _ { panic("what's kept has been rehearsed") }
+    prove diary.days[day - 1].restored == kept.restore
+    prove keeps_to(board, diary.days[..day - 1], diary.days[day - 1], skips)
   }
 
   Projection { ended: diary, skips }
@@ -137,7 +139,9 @@ fn keep_what_fits(
   // No scene or restoration is added, and the call isn't moved.
   claim if result.scenes.is_empty() { result == day_off } else { result.call == drafted.call }
   claim every scene in result.scenes { drafted.scenes.has(scene) }
-  claim every id in result.restore { drafted.restore.has(id) }
+  claim every at, id in result.restore {
+    drafted.restore.has(id) and not result.restore[..at].has(id)
+  }
 
   // No scene is left out in silence, unless it has been shot.
   claim skips.starts_with(old skips)
