@@ -1281,3 +1281,64 @@ test "a restoration that's listed twice is reported once" with scenarios {
     }
   })
 }
+
+// Each refusal's day, field and code.
+fn refusals_in(reply: Reply) -> Text {
+  ["day", "field", "error"].map(name => column(reply, "refusals", name)).join(" ").trim()
+}
+
+const night_then_early_fallback = `
+  {"days":[
+    {"day":1,"plan":{"call":"19:00","scenes":[12]}},
+    {"day":2,"plan":{"call":"12:00","scenes":[14]},"fallback":{"scenes":[3]}}
+  ]}
+  `
+
+test "the board and the briefing say that a fallback leaves too little rest" with scenarios {
+  with_server(() => {
+    ann = sign_up("ann")
+    path = start_production(ann, "low-water")
+    refusals = `[{"day":2,"field":"fallback","error":"too_little_rest",`
+      + `"message":"The unit needs 12 hours' rest, which lasts until 11:31."}]`
+    saved = ann.put("{path}/board", night_then_early_fallback)
+    expect saved.json_at("problems") == "[]" and saved.json_at("refusals") == refusals
+    expect ann.get(path).json_at("board.refusals") == refusals
+
+    expect post_from_board(ann, path, 1).status() == 200
+    expect ann.get(path).json_at("board.refusals") == refusals
+    wait(day)
+    expect ann.get(path).json_at("board.refusals") == refusals
+    expect post_from_board(ann, path, 2).status() == 422
+
+    rested = `{"days":` + ann.get("{path}/board").json_at("board").replace("08:00", "11:31") + "}"
+    expect ann.put("{path}/board", rested).json_at("refusals") == "[]"
+    expect post_from_board(ann, path, 2).status() == 200
+  })
+}
+
+test "either sheet can have a day refused in either weather, until that day is posted"
+    with scenarios {
+  with_server(() => {
+    ann = sign_up("ann")
+    path = start_production(ann, "low-water")
+    outdoors = ann.put(
+      "{path}/board",
+      `{"days":[{"day":1,"plan":` + quay_plan + `,"fallback":{"scenes":[3,14]}}]}`,
+    )
+    expect gist(outdoors, "days.0") == "14 3 6 for 8170" and problems_in(outdoors) == ""
+    expect refusals_in(outdoors) == `1 "fallback" "outdoors_in_rain"`
+
+    for query in ["", "?rain=1"] {
+      expect ann.put("{path}/board{query}", board_of([(1, quay_plan)])).json_at("refusals") == "[]"
+    }
+
+    away = ann.put(
+      "{path}/board?rain=1",
+      `{"days":[{"day":1,"plan":{"scenes":[2,3]},"fallback":{"scenes":[3]}}]}`,
+    )
+    expect problems_in(away) == "" and refusals_in(away) == `1 "plan" "actor_away"`
+    expect post_plan(ann, path, 1, `{"scenes":[3]}`).status() == 200
+    expect ann.get("{path}/board?rain=1").json_at("refusals") == "[]"
+    expect ann.get(path).json_at("board.refusals") == "[]"
+  })
+}
