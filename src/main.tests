@@ -10,7 +10,11 @@ import server/scenarios {
   wait, write_file,
 }
 import server/two_worlds
+import ./board_report { WrittenEntry }
+import ./invented
 import ./samples
+import ./script { Script }
+import ./written_sheet { WrittenSheet }
 
 fn with_server(scenario: fn()) { with_day_seconds(86_400, scenario) }
 
@@ -1340,5 +1344,77 @@ test "either sheet can have a day refused in either weather, until that day is p
     expect post_plan(ann, path, 1, `{"scenes":[3]}`).status() == 200
     expect ann.get("{path}/board?rain=1").json_at("refusals") == "[]"
     expect ann.get(path).json_at("board.refusals") == "[]"
+  })
+}
+
+// A drawn board as it's sent. Most sheets are cut short, so that many of its days can be posted.
+fn invent_board_json(edit rng: random.Rng, script: Script) -> Text {
+  entries = invented.invent_board(edit rng, script).entries.map((number, entry) => {
+    var written = WrittenEntry {
+      day: number,
+      plan: WrittenSheet.of(entry.plan),
+      fallback: entry.fallback.map(sheet => WrittenSheet.of(sheet)),
+    }
+
+    written.plan.scenes.truncate(rng.between(1, 4))
+    if edit written.fallback is some(sheet) { sheet.scenes.truncate(rng.below(3)) }
+    written
+  })
+
+  `{"days":` + json.encode(entries) + "}"
+}
+
+// The schedule that brings a reported day in its own weather, and a day off in the other.
+fn schedule_for(reply: Reply, path: Str) -> Text {
+  scenes = column(reply, "{path}.scenes", "scene").replace(" ", ",")
+  call: Text = if scenes.is_empty() { "08:00" } else { reply.text_at("{path}.call") }
+  sheet = """
+    \{"call":"{call}","scenes":[{scenes}],"restore":{reply.json_at("{path}.restored")}}
+    """
+  if reply.text_at("{path}.weather") == "dry" {
+    `{"fallback":{"scenes":[]},"plan":` + sheet + "}"
+  } else {
+    `{"plan":{"scenes":[]},"fallback":` + sheet + "}"
+  }
+}
+
+test "posting a whole board gets just the refusals that it listed at the start" (seed: u32)
+    with scenarios {
+  with_day_seconds(10, () => {
+    var rng = random.new(seed)
+    var script = if rng.chance(0.5) {
+      invented.invent_script(edit rng)
+    } else {
+      invented.invent_open_script(edit rng, 12)
+    }
+
+    script.season.rain_percent = if rng.chance(0.5) { 100 } else { 0 }
+    rain = List.filled_by(script.season.rain_percent / 5, at => "{at + 1}").join(",")
+    ann = log_in("commission")
+    path = start_production(ann, ann.post("/scripts", json.encode(script)).text_at("id"))
+    saved = ann.put("{path}/board?rain={rain}", invent_board_json(edit rng, script))
+    expect ann.get(path).json_at("board.refusals") == ann.get("{path}/board").json_at("refusals")
+
+    var refusals = List<Text>()
+    for number in 1..=saved.int_at("days.size") {
+      reply = post_from_board(ann, path, number)
+      if reply.status() != 200 {
+        expect reply.status() == 422
+        var refusal = json.object().put("day", number)
+        for name in ["field", "error", "message"] {
+          refusal = refusal.put(name, reply.text_at(name))
+        }
+
+        refusals.push(refusal.finish())
+        expect ann.put("{path}/days/{number}/schedule", schedule_for(saved, "days.{number - 1}"))
+            .status()
+          == 200
+      }
+
+      wait(11s)
+    }
+
+    expect ann.get("{path}/days").json_at("days") == saved.json_at("days")
+    expect saved.json_at("refusals") == "[{refusals.join(",")}]"
   })
 }
