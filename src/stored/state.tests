@@ -118,7 +118,7 @@ test "a day is shot at the call that was posted" {
 test "a day has the restorations that were posted" {
   changed = after_night(with_plan(Production("short", short()), sheet("17:00", [5, 4])))
   posted = with_plan(changed, sheet("12:00", [2], ["fire", "shave"]))
-  relisted = with_plan(changed, sheet("12:00", [2], ["fire", "shave", "fire"]))
+  relisted = with_plan(changed, sheet("12:00", [2], ["shave", "fire"]))
   expect may_become(posted, after_night(posted)) and not may_become(posted, after_night(relisted))
 }
 
