@@ -22,6 +22,8 @@ None.
 12. A fallback that the trainee wrote is never changed or added to. One that's posted from the board
     first loses only its repeats, its scenes already shot, and restorations that the rest don't need.
 13. Once a new commission account is added, no earlier one ever publishes again.
+14. A projected day that isn't in `refusals` is accepted when it's posted from the board that morning, if
+    the earlier days went as projected. One that's listed gets just that refusal.
 
 ## Other rules that a user would notice
 - A production waits while nothing is posted. To spend a day without shooting, post an empty plan.
@@ -55,6 +57,8 @@ None.
   the board keeps its first place.
 - A restoration that's listed twice stays so on a board. A day pays for it once, and its `restored` names
   it once, unless an earlier release quoted that day.
+- A posted day is never in `refusals`, even if posting its entry again would be refused. The days after a
+  refused one are tried as if it had gone as projected.
 - Saving a board takes `?rain=` as reading does. Its body may be as large as twenty schedules, 1.25 MiB.
 - Posting from the board writes no fallback into the entry. Where there's none, each rained-off scene is
   an `outdoors_in_rain` problem on a day that's supposed wet, and no problem on a dry one.

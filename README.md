@@ -82,11 +82,17 @@ The projection plays on from tomorrow until the last scene or day 20:
 5. Restorations that no kept scene needs are dropped. None is added, and no call is moved.
 
 The reply has the `board` from tomorrow on, which can be sent back as `days`, the projected `days`, the
-`problems`, the `cast` report as it would end, and the final account as `outcome`. The briefing's `board`
-has the dry projection's `total`, `problems` and `unshot_scenes`. The forecast and warnings ignore it.
+`problems`, the `refusals`, the `cast` report as it would end, and the final account as `outcome`. The
+briefing's `board` has the dry projection's `total`, `problems`, `refusals` and `unshot_scenes`. The
+forecast and warnings ignore it.
 
 Posting from the board first drops each sheet's repeats, its scenes already shot, and restorations that
 the rest don't need. It's then quoted or refused as if it were sent by hand.
+
+Posting tries both weathers, so a day with no problems may still be refused. `refusals` has each projected
+day that would get 422 if you posted it from the board that morning, with the earlier days gone as
+projected. An item has the `day`, and that reply's `field`, `error` and `message`. They're in order of
+day, and a day that's already posted has none.
 
 ## The rules
 - **A day** starts at the unit base, with a call from 04:00 to 23:59. For each scene the unit drives
@@ -127,7 +133,7 @@ earlier release is shot as it was quoted, so it keeps that release's rules.
   Each is shot in full within its light's hours, with time to drive there and back.
 - **Looks.** A scene that needs a new look isn't shot before the change. One that needs the old look
   isn't shot after it, unless the call sheet asked to restore it. A day pays once for each restoration
-  that it asked for and for no other, and can only ask for those that its scenes need.
+  that it asked for and for no other, names each once, and can only ask for those that its scenes need.
 - **The bill.** A day's total is exactly its crew, wages, restorations, driving and overtime, and
   `spent` is the sum of those totals. How the total is split into lines is mostly only tested.
 - **Posting.** Tomorrow's schedule is accepted if it can be shot both in dry weather and in rain, and
@@ -145,9 +151,11 @@ earlier release is shot as it was quoted, so it keeps that release's rules.
   when the production would end. A posted day is shown as its night would shoot it. Each other day keeps
   the board's call, adds no scene or restoration, and lists a problem for each unshot scene that it skips.
   If the earlier days go as shown and you then post that day as shown, its quote for that weather has the
-  same scenes, hours, wages and bill. The other weather isn't tried, so an entry with no problems may still
-  be refused. Only tested: the scenes' order, that none is skipped which would fit, the problems' reasons,
-  and a posted day's problems.
+  same scenes, hours, wages and bill. Only tested: the scenes' order, that none is skipped which would
+  fit, the problems' reasons, and a posted day's problems.
+- **Refusals.** Each projected day that isn't posted yet is listed just if the schedule from its entry
+  would be refused that morning, with the reason that posting it would get. They're in order of day. That
+  the route posts that same schedule, and words the refusal the same way, is only tested.
 - **Possible dates.** However a production goes on, no scene is ever shot on a date that an earlier
   morning left out of its dates. `no_dates_left` and `last_date` mean that none or one is listed. That a
   listed date can be used is only tested, and isn't always so for a scene that waits for a change. Which
@@ -178,6 +186,8 @@ They don't stop a trainee from deleting one of their own productions, at any tim
 - The penalty for unshot pages and the final total, both of a production and of a board's projection.
 - That only tomorrow can be posted, which night it's shot on, and when a production ends.
 - That a posted day does get shot, through crashes, disk faults and racing requests.
+- That a new commission account ends the rights of every earlier one. What's proved is that the program
+  never sets an existing account's role to anything but a trainee's.
 - How the chances of rain are made up, and that an account's productions are deleted with it.
 
 The proofs don't rule out a panic, which would fail that request or put off that night.

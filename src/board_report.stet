@@ -6,7 +6,7 @@ import ./cast_report { CastReport }
 import ./day_report { DayReport }
 import ./forecast { Forecast }
 import ./production { Production }
-import ./projection { Projection, Skip }
+import ./projection { Projection, RefusedDay, Skip }
 import ./script { DayNumber, SceneNumber, Script }
 import ./written_sheet { WrittenSheet }
 
@@ -36,10 +36,23 @@ fn ProblemLine.of(skip: Skip) -> ProblemLine {
   }
 }
 
+data RefusalLine { day: DayNumber, field: Text, error: Text, message: Text }
+
+fn RefusalLine.of(refused: RefusedDay) -> RefusalLine {
+  refusal = refused.rejected.refusal
+  RefusalLine {
+    day: refused.day,
+    field: refused.rejected.field(),
+    error: refusal.code(),
+    message: refusal.message(),
+  }
+}
+
 pub data BoardReport is Json {
   board: List<WrittenEntry>,
   days: List<DayReport>,
   problems: List<ProblemLine>,
+  refusals: List<RefusalLine>,
   cast: format.Flat<CastReport>,
   outcome: Forecast,
 }
@@ -50,7 +63,8 @@ pub fn BoardReport.of(
   board: Board,
   wet_days: [Int],
 ) -> BoardReport {
-  Projection { ended, skips } = Projection.of(script, game, board, wet_days)
+  projection = Projection.of(script, game, board, wet_days)
+  Projection { ended, skips } = projection
   days_shot = game.diary.days.size
   BoardReport {
     board: board.entries
@@ -65,6 +79,7 @@ pub fn BoardReport.of(
       at => DayReport.at(script, ended.days, days_shot + at),
     ),
     problems: skips.map(skip => ProblemLine.of(skip)),
+    refusals: projection.refusals(script, game, board).map(day => RefusalLine.of(day)),
     cast: format.Flat(CastReport.of(script, ended)),
     outcome: forecast.account(script, ended),
   }
@@ -74,15 +89,18 @@ pub fn BoardReport.of(
 pub data BoardSummary is Json {
   total: Int,
   problems: List<ProblemLine>,
+  refusals: List<RefusalLine>,
   unshot_scenes: List<SceneNumber>,
 }
 
 pub fn BoardSummary.of(script: Script, game: Production, board: Board) -> BoardSummary {
-  Projection { ended, skips } = Projection.of(script, game, board, [])
+  projection = Projection.of(script, game, board, [])
+  Projection { ended, skips } = projection
   outcome = forecast.account(script, ended)
   BoardSummary {
     total: outcome.total,
     problems: skips.map(skip => ProblemLine.of(skip)),
+    refusals: projection.refusals(script, game, board).map(day => RefusalLine.of(day)),
     unshot_scenes: outcome.unshot_scenes,
   }
 }

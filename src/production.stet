@@ -77,6 +77,22 @@ pub data QuotedDays { if_dry: Day, if_rain: Day }
 
 pub data Rejected { weather: Weather, refusal: Refusal }
 
+// The sheet that's at fault, as a trainee names it.
+pub fn Rejected.field(self) -> Text {
+  if @weather is :dry { "plan" } else { "fallback" }
+}
+
+// What posting the schedule for the day after `diary` would bring, or why it would be Rejected.
+pub fn Schedule.quote(self, script: Script, diary: Diary) -> QuotedDays {
+  QuotedDays { if_dry: @quote_for(script, diary, :dry), if_rain: @quote_for(script, diary, :rain) }
+}
+
+fn Schedule.quote_for(self, script: Script, diary: Diary, sky: Weather) -> Day {
+  diary.rehearse(script, @sheet_for(script, diary, sky), sky) catch refusal {
+    fail Rejected { weather: sky, refusal }
+  }
+}
+
 pub type Production {
   pub readonly script_id: Text,
   pub readonly diary: Diary,
@@ -188,19 +204,15 @@ pub fn Production.post(edit self, script: Script, schedule: Schedule) {
 
   claim if fails { identical(self, old self) }
 
-  days = QuotedDays {
-    if_dry: @quote(script, schedule, :dry),
-    if_rain: @quote(script, schedule, :rain),
+  // It's refused just when its quote is, and for that reason, which is how a board can foresee it.
+  claim succeeds == (schedule.quote(script, old @diary) succeeds)
+  claim if schedule.quote(script, old @diary) fails foreseen {
+    fails rejected and rejected == foreseen
   }
 
+  days = schedule.quote(script, @diary)
   @posted = schedule
   @quoted = days
-}
-
-fn Production.quote(self, script: Script, schedule: Schedule, sky: Weather) -> Day {
-  @diary.rehearse(script, schedule.sheet_for(script, @diary, sky), sky) catch refusal {
-    fail Rejected { weather: sky, refusal }
-  }
 }
 
 pub fn Production.withdraw(edit self) {

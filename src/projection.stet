@@ -1,8 +1,8 @@
 // Plays a board out on a copy of the diary. It only chooses each day's scenes, and the diary then
 // works the day out as it does for a posted schedule.
-import ./board { Board, cut_to }
+import ./board { Board, Entry, cut_to }
 import ./diary { CallSheet, Day, Diary, Weather, day_off }
-import ./production { Production }
+import ./production { Production, QuotedDays, Rejected, Schedule }
 import ./refusal { Refusal }
 import ./script { DayNumber, SceneNumber, Script, shooting_days }
 
@@ -86,6 +86,55 @@ pub fn Projection.of(
   }
 
   Projection { ended: diary, skips }
+}
+
+pub data RefusedDay { day: DayNumber, rejected: Rejected }
+
+// The projected days that would be refused, if each were posted from the board on its morning.
+// Posting tries both weathers and skips no scene, so these needn't be the days that have skips.
+pub fn Projection.refusals(
+  self,
+  script: Script,
+  game: Production,
+  board: Board,
+) -> List<RefusedDay> {
+  spec first_drafted = if game.posted is none {
+    game.diary.days.size
+  } else {
+    game.diary.days.size + 1
+  }
+
+  // Each is a projected day that isn't posted yet, and has the refusal that it would get.
+  claim every item in result {
+    first_drafted < item.day <= @ended.days.size
+      and quote_from(board, script, @ended.as_of(item.day - 1)) fails rejected
+      and rejected == item.rejected
+  }
+
+  // The others would be accepted.
+  claim every at in first_drafted..@ended.days.size {
+    result.any(item => item.day == at + 1) or quote_from(board, script, @ended.as_of(at)) succeeds
+  }
+
+  claim every at in 1..result.size { result[at - 1].day < result[at].day }
+
+  var refused = List<RefusedDay>()
+  for at in game.diary.days.size..@ended.days.size {
+    if at == game.diary.days.size and game.posted is not none { continue }
+    _ = quote_from(board, script, @ended.as_of(at)) catch rejected {
+      refused.push(RefusedDay { day: at + 1, rejected })
+      continue
+    }
+  }
+
+  refused
+}
+
+// Quotes the board's entry for the day after `morning`. When its night falls makes no difference.
+fn quote_from(board: Board, script: Script, morning: Diary) -> QuotedDays {
+  Entry { plan, fallback } =
+    board.entry_or_day_off(morning.days.size + 1).ready_to_post(script, morning)
+  Schedule { plan, fallback, shoots_at: Moment.epoch() }.quote(script, morning)
 }
 
 // The sheet that a trainee would post, from reading the day.

@@ -10,7 +10,7 @@ import ./board { Entry }
 import ./briefing { Quote }
 import ./nights { Nights }
 import ./problem
-import ./production { Production, Rejected, Schedule }
+import ./production { Production, Schedule }
 import ./script { Script }
 import ./stored/state { database }
 import ./written_sheet { WrittenSheet }
@@ -65,9 +65,8 @@ fn post_chosen(
     script = state.script_of(game)
     Entry { plan, fallback } = choose(script, game, tx.now)
     schedule = Schedule { plan, fallback, shoots_at: nights.first_after(tx.now) }
-    game.post(script, schedule) catch Rejected { weather, refusal } {
-      field: Text = if weather is :dry { "plan" } else { "fallback" }
-      return problem.respond(refusal.code(), refusal.message(), field)
+    game.post(script, schedule) catch rejected {
+      return problem.respond(rejected.refusal.code(), rejected.refusal.message(), rejected.field())
     }
 
     quote = Quote.of(script, game) else panic("a schedule has just been posted")

@@ -13,7 +13,7 @@ data Total is Json { total: Int }
 data Day is Json { costs: Total }
 data Quote is Json { if_dry: Day, if_rain: Day }
 data Skip is Json { error: Text }
-data Projection is Json { problems: List<Skip>, outcome: Total }
+data Projection is Json { problems: List<Skip>, refusals: List<Skip>, outcome: Total }
 data Briefing is Json { status: Text, days_shot: Int, spent: Int, forecast: Total }
 
 // Starts the server, and waits until it says that it's ready.
@@ -112,12 +112,13 @@ fn main() {
   }
 
   // The last scene waits for nineteen changes, so this has the most problems that a board can.
-  if save_board(api, id, largest_board(_ => 120)).problems.size != 20 * 120 {
-    panic("a problem is missing")
-  }
+  stuck = save_board(api, id, largest_board(_ => 120))
+  if stuck.problems.size != 20 * 120 { panic("a problem is missing") }
+  if stuck.refusals.size != 20 { panic("a refusal is missing") }
 
   projected = save_board(api, id, largest_board(at => at + 1))
   if projected.outcome.total != 47_000_000 { panic("the projection is wrong") }
+  if not projected.refusals.is_empty() { panic("a day that can be posted is refused") }
 
   // Fourteen hours: the crew, thirty actors and sixteen quarters of overtime.
   schedule: Text = `{"plan":{"scenes":` + list_of(120, at => "{at + 1}") + "}}"
