@@ -1,5 +1,4 @@
 // What the film is likely to cost in the end.
-import arrays
 import json { Json }
 import ./costs { Bill }
 import ./diary { Diary }
@@ -41,14 +40,15 @@ fn better_plan(
   wet_days: [DayNumber],
   usual_minutes: Int,
 ) -> Forecast {
-  [careful, fine] = arrays.map([false, true], cuts_it_fine => {
-    habits = Habits { usual_minutes, cuts_it_fine }
-    account(script, planner.finish(script, copy diary, wet_days, habits))
-  })
-
+  careful = price(script, diary, wet_days, Habits { usual_minutes, cuts_it_fine: false })
+  fine = price(script, diary, wet_days, Habits { usual_minutes, cuts_it_fine: true })
   could_wait = fine.restoration() < careful.restoration()
     and fine.unshot_scenes.size <= careful.unshot_scenes.size
   if could_wait or fine.total < careful.total { fine } else { careful }
+}
+
+fn price(script: Script, diary: Diary, wet_days: [DayNumber], habits: Habits) -> Forecast {
+  account(script, planner.finish(script, copy diary, wet_days, habits))
 }
 
 fn Forecast.restoration(self) -> Int { @shooting.items.value.restoration }
