@@ -56,6 +56,7 @@ pub fn Projection.of(
   }
 
   while diary.tomorrow(script) is some(day) {
+    // Each claim above holds of the days so far.
     invariant diary.days.size >= days_shot and identical(diary.days[..days_shot], game.diary.days)
     invariant every at in days_shot..diary.days.size {
       diary.as_of(at).tomorrow(script) is not none
@@ -81,6 +82,8 @@ pub fn Projection.of(
     drafted = board.entry_or_day_off(day).sheet_for(sky)
     kept = keep_what_fits(script, diary, drafted, sky, edit skips)
     diary.shoot(script, kept, sky) catch _ { panic("what's kept has been rehearsed") }
+
+    // What's kept has no repeats, so the new day has just its restorations.
     prove diary.days[day - 1].restored == kept.restore
     prove keeps_to(board, diary.days[..day - 1], diary.days[day - 1], skips)
   }

@@ -171,6 +171,8 @@ proof fn take_is_possible(script: Script, diary: Diary, ended: Diary, shoot: Tak
   at = shoot.day - 1
   day = ended.days[at]
   takes = takes_in(ended.days, diary.days.size)
+
+  // The day kept the rules, so the scene had its date, its hours and each change that it waits for.
   prove diaries.keeps_rules(script, ended.days[..at], day)
   if day.work is some(work) and work.slots.find(shoot.slot) is some(position) {
     prove day.scenes[position] == shoot.slot.scene
