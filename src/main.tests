@@ -2,7 +2,6 @@
 import json
 import random
 import tasks
-import time
 import server/access_test { Customer }
 import server/request_search
 import server/scenarios {
@@ -12,37 +11,13 @@ import server/scenarios {
 import server/two_worlds
 import ./board_report { WrittenEntry }
 import ./invented
-import ./samples
+import ./samples { low_water, short }
+import ./server_tests/helpers {
+  column, columns, gist, log_in, publish, sign_up, start_production, start_with_rain, time_until,
+  with_day_seconds, with_server,
+}
 import ./script { Script }
 import ./written_sheet { WrittenSheet }
-
-fn with_server(scenario: fn()) { with_day_seconds(86_400, scenario) }
-
-// Short days keep a simulation's runs short, so that it can try more of them.
-fn with_day_seconds(seconds: Int, scenario: fn()) {
-  settings: List<Text> = [
-    "COMMISSION_NAME=commission",
-    "COMMISSION_PASSWORD=commission password",
-    "DAY_SECONDS={seconds}",
-  ]
-
-  scenarios.run(main, settings: settings, scenario)
-}
-
-fn sign_up(name: Str) -> TestClient {
-  as_user(name).with_login(anonymous().post("/join", "name={name}&password={name}+password", :form))
-}
-
-fn log_in(name: Str) -> TestClient {
-  as_user(name)
-    .with_login(anonymous().post("/login", "name={name}&password={name}+password", :form))
-}
-
-// Returns the path of a new production.
-fn start_production(trainee: TestClient, script: Str) -> Text {
-  started = trainee.post("/productions", json.object().put("script", script).finish())
-  "/productions/{started.text_at("id")}"
-}
 
 test "only the commission publishes a script, and only a sound one" with scenarios {
   with_server(() => {
@@ -89,19 +64,13 @@ test "a trainee starts a production, reads its first briefing and abandons it" w
   })
 }
 
-// Ann's production of Short, in a season with this chance of rain on average.
-fn start_short(ann: TestClient, rain_percent: Int) -> Text {
-  script = samples.short_json.replace(`"rain_percent": 40`, `"rain_percent": ` + "{rain_percent}")
-  start_production(ann, log_in("commission").post("/scripts", script).text_at("id"))
-}
-
 const field_day = `{"plan":{"call":"09:00","scenes":[3]},"fallback":{"scenes":[1,5]}}`
 
 test "a posted schedule is quoted for either weather, and can be replaced or withdrawn"
     with scenarios {
   with_server(() => {
     ann = sign_up("ann")
-    path = start_short(ann, 40)
+    path = start_with_rain(ann, short(), 40)
     quote = ann.put("{path}/days/1/schedule", field_day)
     expect quote.text_at("shoots_at").starts_with("2027-03-02T02:00:00")
     expect quote.text_at("if_dry.wrap") == "14:00" and quote.int_at("if_dry.costs.total") == 1070
@@ -121,7 +90,7 @@ test "a schedule that can't be shot is refused with the reason, and the last one
     with scenarios {
   with_server(() => {
     ann = sign_up("ann")
-    path = start_short(ann, 40)
+    path = start_with_rain(ann, short(), 40)
     quote = ann.put("{path}/days/1/schedule", field_day)
     (schedule, status, code, field) = each(
       (`{"plan":{"scenes":[3,99]}}`, 422, "no_such_scene", "plan"),
@@ -143,7 +112,7 @@ test "the night shoots the plan or the fallback, just as it was quoted" with sce
   with_server(() => {
     (rain_percent, outcome) = each((0, "if_dry"), (100, "if_rain"))
     ann = sign_up("ann")
-    path = start_short(ann, rain_percent)
+    path = start_with_rain(ann, short(), rain_percent)
     quote = ann.put("{path}/days/1/schedule", field_day)
     wait(16h)
     expect ann.get(path).int_at("days_shot") == 0
@@ -172,7 +141,7 @@ test "the operator sets when night falls" with scenarios {
 test "a production waits for a trainee who has nothing posted" with scenarios {
   with_server(() => {
     ann = sign_up("ann")
-    path = start_short(ann, 0)
+    path = start_with_rain(ann, short(), 0)
     _ = ann.put("{path}/days/1/schedule", field_day)
     wait(day * 3)
     _ = ann.put("{path}/days/2/schedule", `{"plan":{"scenes":[1]}}`)
@@ -202,7 +171,7 @@ const whole_short = [
 test "a trainee is told which rule a later day would break" with scenarios {
   with_server(() => {
     ann = sign_up("ann")
-    path = start_short(ann, 0)
+    path = start_with_rain(ann, short(), 0)
     (days_off, plan, code, detail) = each(
       (0, `{"call":"13:00","scenes":[5,7]}`, "actor_away", "needs cy"),
       (2, `{"scenes":[7]}`, "not_changed_yet", "scene 4 has to be shot first"),
@@ -224,7 +193,7 @@ test "a night pays for each restoration that was posted, and the diary lists eac
     with scenarios {
   with_server(() => {
     ann = sign_up("ann")
-    path = start_short(ann, 0)
+    path = start_with_rain(ann, short(), 0)
     play(ann, path, [
       `{"call":"17:00","scenes":[5,4]}`,
       `{"call":"12:00","scenes":[2],"restore":["fire","shave"]}`,
@@ -240,7 +209,7 @@ test "a night pays for each restoration that was posted, and the diary lists eac
 test "a withdrawal that comes after its night leaves the next day's schedule alone" with scenarios {
   with_server(() => {
     ann = sign_up("ann")
-    path = start_short(ann, 0)
+    path = start_with_rain(ann, short(), 0)
     play(ann, path, [`{"scenes":[]}`])
     quote = ann.put("{path}/days/2/schedule", field_day)
     expect ann.delete("{path}/days/1/schedule").text_at("error") == "not_tomorrow"
@@ -251,7 +220,7 @@ test "a withdrawal that comes after its night leaves the next day's schedule alo
 test "a trainee is warned of scenes that are running out of dates" with scenarios {
   with_server(() => {
     ann = sign_up("ann")
-    path = start_short(ann, 0)
+    path = start_with_rain(ann, short(), 0)
     play(ann, path, List.filled(3, `{"scenes":[]}`))
     expect ann.get(path).json_at("warnings.0")
       == `{"scene":7,"warning":"last_date","dates":[5],"is_outdoors":false,"waits_for":[4,5],"restore":[]}`
@@ -263,7 +232,7 @@ test "a trainee is warned of scenes that are running out of dates" with scenario
 test "each morning's forecast is set beside the one before" with scenarios {
   with_server(() => {
     ann = sign_up("ann")
-    path = start_short(ann, 40)
+    path = start_with_rain(ann, short(), 40)
     var previous = ann.get(path).int_at("forecast.total")
     for _ in 0..4 {
       play(ann, path, [`{"scenes":[]}`])
@@ -279,7 +248,7 @@ test "each morning's forecast is set beside the one before" with scenarios {
 test "the briefing's forecast allows for the rain in its outlook" with scenarios {
   with_server(() => {
     ann = sign_up("ann")
-    (dry, wet) = (start_short(ann, 0), start_short(ann, 100))
+    (dry, wet) = (start_with_rain(ann, short(), 0), start_with_rain(ann, short(), 100))
     for path in [dry, wet] { play(ann, path, List.filled(2, `{"scenes":[]}`)) }
     expect ann.get(dry).json_at("forecast.unshot_scenes") == "[]"
     expect ann.get(wet).json_at("forecast.unshot_scenes") == "[6]"
@@ -289,7 +258,7 @@ test "the briefing's forecast allows for the rain in its outlook" with scenarios
 test "a production wraps with its last scene, and takes no more schedules" with scenarios {
   with_server(() => {
     ann = sign_up("ann")
-    path = start_short(ann, 0)
+    path = start_with_rain(ann, short(), 0)
     play(ann, path, whole_short)
 
     // That's four days of the crew, Al and Bo, one of Cy, 70 km and two quarters of overtime.
@@ -306,7 +275,7 @@ test "a production wraps with its last scene, and takes no more schedules" with 
 test "a production that's out of days says that it has ended" with scenarios {
   with_server(() => {
     ann = sign_up("ann")
-    path = start_short(ann, 0)
+    path = start_with_rain(ann, short(), 0)
     play(ann, path, List.filled(20, `{"scenes":[]}`))
     refused = ann.put("{path}/days/21/schedule", field_day)
     expect refused.status() == 409 and refused.text_at("error") == "ended"
@@ -318,7 +287,7 @@ test "only tomorrow's schedule can be changed, and any other day gets the reason
 ) with scenarios {
   with_day_seconds(10, () => {
     ann = sign_up("ann")
-    path = start_short(ann, 0)
+    path = start_with_rain(ann, short(), 0)
     for days_shot in 0..=20 {
       for asked in [drawn_day, days_shot, days_shot + 2, days_shot + 1] {
         expected: Str = if days_shot == 20 {
@@ -347,7 +316,7 @@ test "only tomorrow's schedule can be changed, and any other day gets the reason
 test "whatever fails in the night, a posted day is shot exactly once" with scenarios {
   with_server(() => {
     ann = sign_up("ann")
-    path = start_short(ann, 0)
+    path = start_with_rain(ann, short(), 0)
     quote = ann.put("{path}/days/1/schedule", field_day)
     wait(time_until(quote) - 1s)
     simulate(() => wait(2s))
@@ -356,14 +325,10 @@ test "whatever fails in the night, a posted day is shot exactly once" with scena
   })
 }
 
-fn time_until(quote: Reply) -> Duration {
-  (time.parse(quote.text_at("shoots_at")) else panic("that's a time")) - Clock.now()
-}
-
 test "schedules that race each other and the night leave one day, as it was quoted" with scenarios {
   with_day_seconds(10, () => {
     ann = sign_up("ann")
-    path = start_short(ann, 0)
+    path = start_with_rain(ann, short(), 0)
     first = ann.put("{path}/days/1/schedule", field_day)
     wait(time_until(first) - each(1s, 0s))
     rivals = [`{"plan":{"scenes":[1]}}`, `{"plan":{"scenes":[2]}}`]
@@ -384,7 +349,7 @@ test "schedules that race each other and the night leave one day, as it was quot
 test "a withdrawal that races the night stops the day just if it's accepted" with scenarios {
   with_day_seconds(10, () => {
     ann = sign_up("ann")
-    path = start_short(ann, 0)
+    path = start_with_rain(ann, short(), 0)
     quote = ann.put("{path}/days/1/schedule", field_day)
     wait(time_until(quote) - each(1s, 0s))
     reply = simulate(only: [], () => ann.delete("{path}/days/1/schedule"))
@@ -403,7 +368,7 @@ test "a schedule can't be replaced or withdrawn after its night, even if the sho
     with scenarios {
   with_server(() => {
     ann = sign_up("ann")
-    path = start_short(ann, 0)
+    path = start_with_rain(ann, short(), 0)
     quote = ann.put("{path}/days/1/schedule", field_day)
     expect ann.put("{path}/board", `{"days":[]}`).status() == 200
     set_disk_fault(:full)
@@ -423,7 +388,7 @@ test "a schedule can't be replaced or withdrawn after its night, even if the sho
 test "a night that's missed while the server is down is shot when it's back" with scenarios {
   with_server(() => {
     ann = sign_up("ann")
-    path = start_short(ann, 0)
+    path = start_with_rain(ann, short(), 0)
     _ = ann.put("{path}/days/1/schedule", field_day)
     power_loss()
     wait(day * 3)
@@ -469,7 +434,7 @@ test "a schedule from before quotes were stored is shot, even if its night has p
 test "neither another trainee nor the commission can reach a production" with scenarios {
   with_server(() => {
     ann = sign_up("ann")
-    path = start_short(ann, 0)
+    path = start_with_rain(ann, short(), 0)
     saved = ann.put("{path}/board", board_of([(1, `{"scenes":[1]}`)]))
     for other in [sign_up("bo"), log_in("commission")] {
       for part in ["", "/days", "/cast", "/scenes", "/board"] {
@@ -622,7 +587,7 @@ test "deleting an account deletes its productions, and the night goes on for oth
     with scenarios {
   with_server(() => {
     (ann, bo) = (sign_up("ann"), sign_up("bo"))
-    (anns, bos) = (start_short(ann, 0), start_short(bo, 0))
+    (anns, bos) = (start_with_rain(ann, short(), 0), start_with_rain(bo, short(), 0))
     expect ann.put("{anns}/days/1/schedule", field_day).status() == 200
     expect bo.put("{bos}/days/1/schedule", field_day).status() == 200
     expect stored_rows("productions").size == 2
@@ -645,16 +610,6 @@ const first_board = `
 fn board_of(plans: [(Int, Str)]) -> Text {
   entries = plans.map(((number, plan)) => `{"day":` + "{number}" + `,"plan":` + plan + "}")
   `{"days":[` + entries.join(",") + "]}"
-}
-
-// The field `name` of each item in the list at `path`, as JSON.
-fn column(reply: Reply, path: Str, name: Str) -> Text {
-  List.filled_by(reply.int_at("{path}.size"), at => reply.json_at("{path}.{at}.{name}")).join(" ")
-}
-
-// A reported day's scenes and total, as in "3 6 for 8590".
-fn gist(reply: Reply, path: Str) -> Text {
-  "{column(reply, "{path}.scenes", "scene")} for {reply.int_at("{path}.costs.total")}".trim()
 }
 
 test "a board prices idle days ahead, and is only a draft" with scenarios {
@@ -807,7 +762,7 @@ test "a refusal keeps the old board, and so does a restart" with scenarios {
 test "the briefing shows what last night's rain has cost the board" with scenarios {
   with_server(() => {
     ann = sign_up("ann")
-    path = start_short(ann, 100)
+    path = start_with_rain(ann, short(), 100)
     plans: [(Int, Str)] = [(1, `{"call":"17:00","scenes":[5,4]}`), (3, `{"scenes":[7]}`)]
     expect ann.put("{path}/board", board_of(plans)).status() == 200
     expect ann.get(path).json_at("board.unshot_scenes") == "[1,2,3,6,8]"
@@ -829,7 +784,7 @@ test "a day that's posted from the board is shot as projected, in either weather
   with_server(() => {
     (rain_percent, query, total) = each((0, "", 1_260_830), (100, "?rain=1", 1_291_170))
     ann = sign_up("ann")
-    path = start_low_water(ann, rain_percent)
+    path = start_with_rain(ann, low_water(), rain_percent)
     projected = ann.put("{path}/board{query}", first_board)
     expect post_from_board(ann, path, 1).status() == 200
     wait(day)
@@ -877,7 +832,7 @@ test "posting from the board drops what's shot or not needed, and skips nothing 
 test "an entry is quoted or refused just as its tidied sheets would be by hand" with scenarios {
   with_server(() => {
     ann = sign_up("ann")
-    path = start_short(ann, 0)
+    path = start_with_rain(ann, short(), 0)
     play(ann, path, [`{"scenes":[5]}`])
     (drafted, by_hand, status) = each(
       (
@@ -901,7 +856,7 @@ test "an entry is quoted or refused just as its tidied sheets would be by hand" 
 test "changing the board leaves what was posted from it alone" with scenarios {
   with_server(() => {
     ann = sign_up("ann")
-    path = start_short(ann, 0)
+    path = start_with_rain(ann, short(), 0)
     _ = ann.put("{path}/board", board_of([(1, `{"scenes":[1]}`)]))
     quote = post_from_board(ann, path, 1)
     changed = ann.put("{path}/board", board_of([(1, `{"scenes":[2]}`)]))
@@ -963,7 +918,7 @@ test "a projection ends with the last scene, and is then the final account" with
 test "a save, a posting from the board and the night may race, and none is lost" with scenarios {
   with_day_seconds(10, () => {
     ann = sign_up("ann")
-    path = start_short(ann, 0)
+    path = start_with_rain(ann, short(), 0)
     _ = ann.put("{path}/board", board_of([(1, `{"scenes":[1]}`)]))
     first = ann.put("{path}/days/1/schedule", field_day)
     wait(time_until(first) - each(1s, 0s))
@@ -1036,13 +991,6 @@ test "with no fallback, rain doesn't move the call" with scenarios {
   })
 }
 
-// Ann's production of Low Water, in a season with this chance of rain on average.
-fn start_low_water(ann: TestClient, rain_percent: Int) -> Text {
-  var script = samples.low_water()
-  script.season.rain_percent = rain_percent
-  start_production(ann, log_in("commission").post("/scripts", json.encode(script)).text_at("id"))
-}
-
 test "with no fallback, rain keeps just the restorations that the indoor scenes need"
     with scenarios {
   with_server(() => {
@@ -1082,11 +1030,6 @@ test "a written fallback is taken as it is, and a plan has to fit a dry day" wit
   })
 }
 
-// Each problem's day, scene and code.
-fn problems_in(reply: Reply) -> Text {
-  ["day", "scene", "error"].map(name => column(reply, "problems", name)).join(" ").trim()
-}
-
 test "an entry with no fallback is posted from the board, and gains none" with scenarios {
   with_server(() => {
     ann = sign_up("ann")
@@ -1094,7 +1037,8 @@ test "an entry with no fallback is posted from the board, and gains none" with s
     saved = ann.put("{path}/board", board_of([(1, quay_plan)]))
     wet = ann.get("{path}/board?rain=1")
     expect saved.json_at("problems") == "[]"
-    expect gist(wet, "days.0") == "3 6 for 7190" and problems_in(wet) == `1 14 "outdoors_in_rain"`
+    expect gist(wet, "days.0") == "3 6 for 7190"
+      and columns(wet, "problems", ["day", "scene", "error"]) == `1 14 "outdoors_in_rain"`
 
     quote = post_from_board(ann, path, 1)
     expect quote.status() == 200 and quote.json_at("if_rain") == wet.json_at("days.0")
@@ -1110,7 +1054,7 @@ test "when it really rains on a plan with no fallback, the night shoots its indo
     with scenarios {
   with_server(() => {
     ann = sign_up("ann")
-    path = start_low_water(ann, 100)
+    path = start_with_rain(ann, low_water(), 100)
     quote = post_plan(ann, path, 1, quay_plan)
     kill()
     start([])
@@ -1260,7 +1204,7 @@ test "a board's query is obeyed or refused, and no part of it is ignored" (seed:
 test "a restoration that's listed twice is reported once" with scenarios {
   with_server(() => {
     ann = sign_up("ann")
-    path = start_low_water(ann, each(0, 100))
+    path = start_with_rain(ann, low_water(), each(0, 100))
     for at, plan in [`{"scenes":[]}`, `{"scenes":[17]}`] {
       expect post_plan(ann, path, at + 1, plan).status() == 200
       wait(day)
@@ -1284,11 +1228,6 @@ test "a restoration that's listed twice is reported once" with scenarios {
       expect reply.int_at("{at}.costs.restoration") == 2500
     }
   })
-}
-
-// Each refusal's day, field and code.
-fn refusals_in(reply: Reply) -> Text {
-  ["day", "field", "error"].map(name => column(reply, "refusals", name)).join(" ").trim()
 }
 
 const night_then_early_fallback = `
@@ -1329,8 +1268,9 @@ test "either sheet can have a day refused in either weather, until that day is p
       "{path}/board",
       `{"days":[{"day":1,"plan":` + quay_plan + `,"fallback":{"scenes":[3,14]}}]}`,
     )
-    expect gist(outdoors, "days.0") == "14 3 6 for 8170" and problems_in(outdoors) == ""
-    expect refusals_in(outdoors) == `1 "fallback" "outdoors_in_rain"`
+    expect gist(outdoors, "days.0") == "14 3 6 for 8170" and outdoors.json_at("problems") == "[]"
+    expect columns(outdoors, "refusals", ["day", "field", "error"])
+      == `1 "fallback" "outdoors_in_rain"`
 
     for query in ["", "?rain=1"] {
       expect ann.put("{path}/board{query}", board_of([(1, quay_plan)])).json_at("refusals") == "[]"
@@ -1340,7 +1280,8 @@ test "either sheet can have a day refused in either weather, until that day is p
       "{path}/board?rain=1",
       `{"days":[{"day":1,"plan":{"scenes":[2,3]},"fallback":{"scenes":[3]}}]}`,
     )
-    expect problems_in(away) == "" and refusals_in(away) == `1 "plan" "actor_away"`
+    expect away.json_at("problems") == "[]"
+      and columns(away, "refusals", ["day", "field", "error"]) == `1 "plan" "actor_away"`
     expect post_plan(ann, path, 1, `{"scenes":[3]}`).status() == 200
     expect ann.get("{path}/board?rain=1").json_at("refusals") == "[]"
     expect ann.get(path).json_at("board.refusals") == "[]"
@@ -1391,7 +1332,7 @@ test "posting a whole board gets just the refusals that it listed at the start" 
     script.season.rain_percent = if rng.chance(0.5) { 100 } else { 0 }
     rain = List.filled_by(script.season.rain_percent / 5, at => "{at + 1}").join(",")
     ann = log_in("commission")
-    path = start_production(ann, ann.post("/scripts", json.encode(script)).text_at("id"))
+    path = start_production(ann, publish(script))
     saved = ann.put("{path}/board?rain={rain}", invent_board_json(edit rng, script))
     expect ann.get(path).json_at("board.refusals") == ann.get("{path}/board").json_at("refusals")
 

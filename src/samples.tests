@@ -2,7 +2,7 @@
 import json
 import ./clock_time { ClockTime }
 import ./diary { CallSheet, Diary }
-import ./script { Label, SceneNumber, Script }
+import ./script { Label, Percent, SceneNumber, Script }
 
 // On day 1 the sun is up from 07:00 to 18:00. The barn burns in scene 4, and Bo shaves in scene 5.
 pub const short_json = `
@@ -45,6 +45,12 @@ const low_water_json: Str = embed "low_water.json"
 
 pub fn low_water() -> Script {
   json.try_decode<Script>(low_water_json) else panic("that is a script")
+}
+
+// The script in a season with this chance of rain on average. At 0 or 100, every day has just that.
+pub fn with_rain(take script: Script, percent: Percent) -> Script {
+  script.season.rain_percent = percent
+  script
 }
 
 pub fn at(time: Str) -> Int { (ClockTime.read(time) else panic("that's a time")).minute }
