@@ -13,8 +13,9 @@ import ./board_report { WrittenEntry }
 import ./invented
 import ./samples { low_water, short }
 import ./server_tests/helpers {
-  column, columns, gist, log_in, publish, sign_up, start_production, start_with_rain, time_until,
-  with_day_seconds, with_server,
+  board_of, column, columns, day_off, entry, first_board, play, post_field_day, post_from_board,
+  post_plan, quay_plan, gist, log_in, publish, sign_up, start_production, start_with_rain,
+  time_until, with_day_seconds, with_server,
 }
 import ./script { Script }
 import ./written_sheet { WrittenSheet }
@@ -64,21 +65,19 @@ test "a trainee starts a production, reads its first briefing and abandons it" w
   })
 }
 
-const field_day = `{"plan":{"call":"09:00","scenes":[3]},"fallback":{"scenes":[1,5]}}`
-
 test "a posted schedule is quoted for either weather, and can be replaced or withdrawn"
     with scenarios {
   with_server(() => {
     ann = sign_up("ann")
     path = start_with_rain(ann, short(), 40)
-    quote = ann.put("{path}/days/1/schedule", field_day)
+    quote = post_field_day(ann, path, 1)
     expect quote.text_at("shoots_at").starts_with("2027-03-02T02:00:00")
     expect quote.text_at("if_dry.wrap") == "14:00" and quote.int_at("if_dry.costs.total") == 1070
     expect quote.text_at("if_rain.wrap") == "11:00" and quote.int_at("if_rain.costs.total") == 1110
     expect quote.json_at("if_rain.changes.0.strands") == "[2,3]"
     expect ann.get(path).json_at("tomorrow.posted") == quote.body
 
-    expect ann.put("{path}/days/1/schedule", `{"plan":{"scenes":[2]}}`).status() == 200
+    expect post_plan(ann, path, 1, `{"scenes":[2]}`).status() == 200
     expect ann.get(path).int_at("tomorrow.posted.if_rain.scenes.0.scene") == 2
 
     expect ann.delete("{path}/days/1/schedule").status() == 204
@@ -91,19 +90,19 @@ test "a schedule that can't be shot is refused with the reason, and the last one
   with_server(() => {
     ann = sign_up("ann")
     path = start_with_rain(ann, short(), 40)
-    quote = ann.put("{path}/days/1/schedule", field_day)
-    (schedule, status, code, field) = each(
-      (`{"plan":{"scenes":[3,99]}}`, 422, "no_such_scene", "plan"),
-      (`{"plan":{"scenes":[1]},"fallback":{"scenes":[3]}}`, 422, "outdoors_in_rain", "fallback"),
-      (`{"plan":{"scenes":[5,2]}}`, 422, "needs_restoring", "plan"),
-      (`{"plan":{"scenes":[1]},"fallback":{"scenes":[7]}}`, 422, "actor_away", "fallback"),
-      (`{"plan":{"call":"03:59","scenes":[1]}}`, 400, "bad_request", "plan.call"),
+    quote = post_field_day(ann, path, 1)
+    (plan, fallback, status, code, field): (Str, Str?, Int, Str, Str) = each(
+      (`{"scenes":[3,99]}`, none, 422, "no_such_scene", "plan"),
+      (`{"scenes":[1]}`, `{"scenes":[3]}`, 422, "outdoors_in_rain", "fallback"),
+      (`{"scenes":[5,2]}`, none, 422, "needs_restoring", "plan"),
+      (`{"scenes":[1]}`, `{"scenes":[7]}`, 422, "actor_away", "fallback"),
+      (`{"call":"03:59","scenes":[1]}`, none, 400, "bad_request", "plan.call"),
     )
 
-    refused = ann.put("{path}/days/1/schedule", schedule)
+    refused = post_plan(ann, path, 1, plan, fallback)
     expect (refused.status(), refused.text_at("error"), refused.text_at("field"))
       == (status, code, field)
-    expect ann.put("{path}/days/2/schedule", field_day).text_at("error") == "not_tomorrow"
+    expect post_field_day(ann, path, 2).text_at("error") == "not_tomorrow"
     expect ann.get(path).json_at("tomorrow.posted") == quote.body
   })
 }
@@ -113,7 +112,7 @@ test "the night shoots the plan or the fallback, just as it was quoted" with sce
     (rain_percent, outcome) = each((0, "if_dry"), (100, "if_rain"))
     ann = sign_up("ann")
     path = start_with_rain(ann, short(), rain_percent)
-    quote = ann.put("{path}/days/1/schedule", field_day)
+    quote = post_field_day(ann, path, 1)
     wait(16h)
     expect ann.get(path).int_at("days_shot") == 0
 
@@ -123,7 +122,7 @@ test "the night shoots the plan or the fallback, just as it was quoted" with sce
     expect briefing.int_at("spent") == quote.int_at("{outcome}.costs.total")
     expect briefing.int_at("tomorrow.outlook.2.day") == 4
     expect ann.get("{path}/days").json_at("days.0") == quote.json_at(outcome)
-    expect ann.put("{path}/days/1/schedule", field_day).text_at("error") == "not_tomorrow"
+    expect post_field_day(ann, path, 1).text_at("error") == "not_tomorrow"
   })
 }
 
@@ -132,8 +131,7 @@ test "the operator sets when night falls" with scenarios {
     each(("NIGHT_HOUR=22", "2027-03-01T22:00"), ("DAY_SECONDS=600", "2027-03-01T09:10"))
   scenarios.run(main, settings: [setting], () => {
     ann = sign_up("ann")
-    quote =
-      ann.put("{start_production(ann, "low-water")}/days/1/schedule", `{"plan":{"scenes":[]}}`)
+    quote = post_plan(ann, start_production(ann, "low-water"), 1, day_off)
     expect quote.text_at("shoots_at").starts_with(expected)
   })
 }
@@ -142,29 +140,19 @@ test "a production waits for a trainee who has nothing posted" with scenarios {
   with_server(() => {
     ann = sign_up("ann")
     path = start_with_rain(ann, short(), 0)
-    _ = ann.put("{path}/days/1/schedule", field_day)
+    _ = post_field_day(ann, path, 1)
     wait(day * 3)
-    _ = ann.put("{path}/days/2/schedule", `{"plan":{"scenes":[1]}}`)
+    _ = post_plan(ann, path, 2, `{"scenes":[1]}`)
     _ = ann.delete("{path}/days/2/schedule")
     wait(day * 3)
     expect ann.get(path).int_at("days_shot") == 1
   })
 }
 
-// Posts each plan in turn, with a day off as its fallback, and waits for it to be shot.
-fn play(trainee: TestClient, path: Str, plans: [Str]) {
-  for plan in plans {
-    tomorrow = trainee.get(path).int_at("tomorrow.day")
-    schedule = `{"fallback":{"scenes":[]},"plan":` + plan + "}"
-    expect trainee.put("{path}/days/{tomorrow}/schedule", schedule).status() == 200
-    wait(day)
-  }
-}
-
 const whole_short = [
   `{"call":"08:00","scenes":[1,2,3,8]}`,
   `{"call":"17:00","scenes":[5,4]}`,
-  `{"scenes":[]}`,
+  day_off,
   `{"call":"05:30","scenes":[6,7]}`,
 ]
 
@@ -182,8 +170,8 @@ test "a trainee is told which rule a later day would break" with scenarios {
     )
 
     play(ann, path, [`{"call":"20:00","scenes":[1]}`])
-    for _ in 0..days_off { play(ann, path, [`{"scenes":[]}`]) }
-    refused = ann.put("{path}/days/{days_off + 2}/schedule", `{"plan":` + plan + "}")
+    for _ in 0..days_off { play(ann, path, [day_off]) }
+    refused = post_plan(ann, path, days_off + 2, plan)
     expect refused.status() == 422 and refused.text_at("error") == code
     expect refused.text_at("message").contains(detail)
   })
@@ -210,8 +198,8 @@ test "a withdrawal that comes after its night leaves the next day's schedule alo
   with_server(() => {
     ann = sign_up("ann")
     path = start_with_rain(ann, short(), 0)
-    play(ann, path, [`{"scenes":[]}`])
-    quote = ann.put("{path}/days/2/schedule", field_day)
+    play(ann, path, [day_off])
+    quote = post_field_day(ann, path, 2)
     expect ann.delete("{path}/days/1/schedule").text_at("error") == "not_tomorrow"
     expect ann.get(path).json_at("tomorrow.posted") == quote.body
   })
@@ -221,7 +209,7 @@ test "a trainee is warned of scenes that are running out of dates" with scenario
   with_server(() => {
     ann = sign_up("ann")
     path = start_with_rain(ann, short(), 0)
-    play(ann, path, List.filled(3, `{"scenes":[]}`))
+    play(ann, path, List.filled(3, day_off))
     expect ann.get(path).json_at("warnings.0")
       == `{"scene":7,"warning":"last_date","dates":[5],"is_outdoors":false,"waits_for":[4,5],"restore":[]}`
     expect ann.get(path).int_at("warnings.size") == 2
@@ -235,7 +223,7 @@ test "each morning's forecast is set beside the one before" with scenarios {
     path = start_with_rain(ann, short(), 40)
     var previous = ann.get(path).int_at("forecast.total")
     for _ in 0..4 {
-      play(ann, path, [`{"scenes":[]}`])
+      play(ann, path, [day_off])
       briefing = ann.get(path)
       expect briefing.int_at("previous_forecast_total") == previous
       previous = briefing.int_at("forecast.total")
@@ -249,7 +237,7 @@ test "the briefing's forecast allows for the rain in its outlook" with scenarios
   with_server(() => {
     ann = sign_up("ann")
     (dry, wet) = (start_with_rain(ann, short(), 0), start_with_rain(ann, short(), 100))
-    for path in [dry, wet] { play(ann, path, List.filled(2, `{"scenes":[]}`)) }
+    for path in [dry, wet] { play(ann, path, List.filled(2, day_off)) }
     expect ann.get(dry).json_at("forecast.unshot_scenes") == "[]"
     expect ann.get(wet).json_at("forecast.unshot_scenes") == "[6]"
   })
@@ -268,7 +256,7 @@ test "a production wraps with its last scene, and takes no more schedules" with 
     expect briefing.int_at("spent") == 4 * 1110 + 1 + 70 * 2 + 2 * 50
     expect briefing.int_at("forecast.total") == briefing.int_at("spent")
     expect ann.get("{path}/cast").text_at("cast.0.chart") == "WWHW"
-    expect ann.put("{path}/days/5/schedule", field_day).text_at("error") == "ended"
+    expect post_field_day(ann, path, 5).text_at("error") == "ended"
   })
 }
 
@@ -276,8 +264,8 @@ test "a production that's out of days says that it has ended" with scenarios {
   with_server(() => {
     ann = sign_up("ann")
     path = start_with_rain(ann, short(), 0)
-    play(ann, path, List.filled(20, `{"scenes":[]}`))
-    refused = ann.put("{path}/days/21/schedule", field_day)
+    play(ann, path, List.filled(20, day_off))
+    refused = post_field_day(ann, path, 21)
     expect refused.status() == 409 and refused.text_at("error") == "ended"
   })
 }
@@ -298,10 +286,11 @@ test "only tomorrow's schedule can be changed, and any other day gets the reason
           "not_tomorrow"
         }
 
-        for (method, body) in [("DELETE", ""), ("PUT", `{"plan":{"scenes":[]}}`)] {
-          reply = ann.call(method, "{path}/days/{asked}/schedule", body)
+        withdrawn = ann.delete("{path}/days/{asked}/schedule")
+        posted = post_plan(ann, path, asked, day_off)
+        for (reply, status) in [(withdrawn, 204), (posted, 200)] {
           if expected == "accepted" {
-            expect reply.status() == if method == "PUT" { 200 } else { 204 }
+            expect reply.status() == status
           } else {
             expect reply.status() == 409 and reply.text_at("error") == expected
           }
@@ -317,7 +306,7 @@ test "whatever fails in the night, a posted day is shot exactly once" with scena
   with_server(() => {
     ann = sign_up("ann")
     path = start_with_rain(ann, short(), 0)
-    quote = ann.put("{path}/days/1/schedule", field_day)
+    quote = post_field_day(ann, path, 1)
     wait(time_until(quote) - 1s)
     simulate(() => wait(2s))
     wait(5m)
@@ -329,13 +318,10 @@ test "schedules that race each other and the night leave one day, as it was quot
   with_day_seconds(10, () => {
     ann = sign_up("ann")
     path = start_with_rain(ann, short(), 0)
-    first = ann.put("{path}/days/1/schedule", field_day)
+    first = post_field_day(ann, path, 1)
     wait(time_until(first) - each(1s, 0s))
-    rivals = [`{"plan":{"scenes":[1]}}`, `{"plan":{"scenes":[2]}}`]
-    replies = simulate(
-      only: [],
-      () => tasks.map_index(2, i => ann.put("{path}/days/1/schedule", rivals[i])),
-    )
+    rivals = [`{"scenes":[1]}`, `{"scenes":[2]}`]
+    replies = simulate(only: [], () => tasks.map_index(2, i => post_plan(ann, path, 1, rivals[i])))
     wait(25s)
 
     expect replies.all(reply => reply.status() == 200 or reply.text_at("error") == "not_tomorrow")
@@ -350,7 +336,7 @@ test "a withdrawal that races the night stops the day just if it's accepted" wit
   with_day_seconds(10, () => {
     ann = sign_up("ann")
     path = start_with_rain(ann, short(), 0)
-    quote = ann.put("{path}/days/1/schedule", field_day)
+    quote = post_field_day(ann, path, 1)
     wait(time_until(quote) - each(1s, 0s))
     reply = simulate(only: [], () => ann.delete("{path}/days/1/schedule"))
     wait(25s)
@@ -369,16 +355,19 @@ test "a schedule can't be replaced or withdrawn after its night, even if the sho
   with_server(() => {
     ann = sign_up("ann")
     path = start_with_rain(ann, short(), 0)
-    quote = ann.put("{path}/days/1/schedule", field_day)
-    expect ann.put("{path}/board", `{"days":[]}`).status() == 200
+    quote = post_field_day(ann, path, 1)
+    expect ann.put("{path}/board", board_of([])).status() == 200
     set_disk_fault(:full)
     wait(time_until(quote) + 10m)
     set_disk_fault(:ok)
     expect ann.get(path).int_at("days_shot") == 0
 
-    (method, tail, body) =
-      each(("PUT", "", field_day), ("DELETE", "", ""), ("POST", "/from-board", ""))
-    late = ann.call(method, "{path}/days/1/schedule{tail}", body)
+    late = match each(0..3) {
+      0 => post_field_day(ann, path, 1)
+      1 => ann.delete("{path}/days/1/schedule")
+      else => post_from_board(ann, path, 1)
+    }
+
     expect late.status() == 409 and late.text_at("error") == "not_tomorrow"
     wait(5m)
     expect ann.get("{path}/days").json_at("days") == "[{quote.json_at("if_dry")}]"
@@ -389,7 +378,7 @@ test "a night that's missed while the server is down is shot when it's back" wit
   with_server(() => {
     ann = sign_up("ann")
     path = start_with_rain(ann, short(), 0)
-    _ = ann.put("{path}/days/1/schedule", field_day)
+    _ = post_field_day(ann, path, 1)
     power_loss()
     wait(day * 3)
     start([])
@@ -435,15 +424,15 @@ test "neither another trainee nor the commission can reach a production" with sc
   with_server(() => {
     ann = sign_up("ann")
     path = start_with_rain(ann, short(), 0)
-    saved = ann.put("{path}/board", board_of([(1, `{"scenes":[1]}`)]))
+    saved = ann.put("{path}/board", board_of([entry(1, `{"scenes":[1]}`)]))
     for other in [sign_up("bo"), log_in("commission")] {
       for part in ["", "/days", "/cast", "/scenes", "/board"] {
         expect other.get("{path}{part}").status() == 404
       }
 
-      expect other.put("{path}/days/1/schedule", field_day).status() == 404
+      expect post_field_day(other, path, 1).status() == 404
       expect other.delete("{path}/days/1/schedule").status() == 404
-      expect other.put("{path}/board", `{"days":[]}`).status() == 404
+      expect other.put("{path}/board", board_of([])).status() == 404
       expect other.delete("{path}/board").status() == 404
       expect post_from_board(other, path, 1).status() == 404
       expect other.delete(path).status() == 404
@@ -458,10 +447,9 @@ fn set_up_customer(name: Str) -> Customer {
   (owner, spare, commission) = (sign_up(name), log_in(name), log_in("commission"))
   path = start_production(owner, commission.post("/scripts", samples.short_json).text_at("id"))
   restoring = `{"scenes":[5,2],"restore":["shave"]}`
-  schedule = `{"plan":` + restoring + `,"fallback":` + restoring + "}"
-  expect owner.put("{path}/days/1/schedule", schedule).status() == 200
+  expect post_plan(owner, path, 1, restoring, restoring).status() == 200
   drafted = `{"scenes":[1],"restore":[` + json.quote(name) + "]}"
-  board = `{"days":[{"day":1,"plan":` + drafted + `,"fallback":` + drafted + "}]}"
+  board = board_of([entry(1, drafted, drafted)])
   expect owner.put("{path}/board?rain=1", board).status() == 200
   expect owner.get("{path}/board?rain=1").status() == 200
   Customer {
@@ -491,7 +479,7 @@ fn set_up_after_a_night(name: Str) -> Customer {
     .replace(`"shave"`, json.quote("{name} shave"))
   path = start_production(owner, commission.post("/scripts", script).text_at("id"))
   play(owner, path, [`{"scenes":[5]}`])
-  expect owner.put("{path}/board?rain=2", board_of([(2, `{"scenes":[1]}`)])).status() == 200
+  expect owner.put("{path}/board?rain=2", board_of([entry(2, `{"scenes":[1]}`)])).status() == 200
   expect owner.get("{path}/board?rain=2").status() == 200
   Customer { people: [owner] }
 }
@@ -523,8 +511,9 @@ test "nobody else can tell that Ann has a production" with scenarios {
     )
 
     // The test can't make up these requests by itself.
-    _ = bo.put("/productions/{started.text_at("id")}/board", `{"days":[]}`)
-    _ = bo.put("/productions/{started.text_at("id")}/days/1/schedule", `{"plan":{"scenes":[]}}`)
+    path = "/productions/{started.text_at("id")}"
+    _ = bo.put("{path}/board", board_of([]))
+    _ = post_plan(bo, path, 1, day_off)
   })
 }
 
@@ -537,12 +526,12 @@ test "nobody else can tell what Ann has posted, or what she's shot" with scenari
     _ = worlds.secretly_either(
       owner: ann,
       outsiders: [bo],
-      () => ann.put("{path}/days/1/schedule", `{"plan":{"scenes":[3]}}`),
-      () => ann.put("{path}/days/1/schedule", `{"plan":{"scenes":[]}}`),
+      () => post_plan(ann, path, 1, `{"scenes":[3]}`),
+      () => post_plan(ann, path, 1, day_off),
     )
 
     wait(day * nights)
-    _ = bo.put("{path}/board", `{"days":[]}`)
+    _ = bo.put("{path}/board", board_of([]))
   })
 }
 
@@ -553,8 +542,8 @@ test "nobody else can tell what's on Ann's board" with scenarios {
     (anns, bos) = (start_production(ann, "low-water"), start_production(bo, "low-water"))
     _ = worlds.secretly(owner: ann, outsiders: [bo], () => ann.put("{anns}/board", first_board))
     for path in [anns, bos] {
-      _ = bo.put("{path}/board", `{"days":[]}`)
-      _ = bo.put("{path}/days/1/schedule", `{"plan":{"scenes":[]}}`)
+      _ = bo.put("{path}/board", board_of([]))
+      _ = post_plan(bo, path, 1, day_off)
     }
   })
 }
@@ -588,28 +577,14 @@ test "deleting an account deletes its productions, and the night goes on for oth
   with_server(() => {
     (ann, bo) = (sign_up("ann"), sign_up("bo"))
     (anns, bos) = (start_with_rain(ann, short(), 0), start_with_rain(bo, short(), 0))
-    expect ann.put("{anns}/days/1/schedule", field_day).status() == 200
-    expect bo.put("{bos}/days/1/schedule", field_day).status() == 200
+    expect post_field_day(ann, anns, 1).status() == 200
+    expect post_field_day(bo, bos, 1).status() == 200
     expect stored_rows("productions").size == 2
 
     expect ann.delete("/me").status() == 204
     wait(day)
     expect stored_rows("productions").size == 1 and bo.get(bos).int_at("days_shot") == 1
   })
-}
-
-const first_board = `
-  {"days":[
-    {"day":4,"plan":{"scenes":[10,16]}},
-    {"day":1,"plan":{"call":"09:00","scenes":[14,3,6]},"fallback":{"scenes":[3,6,10]}},
-    {"day":2,"plan":{"scenes":[4,9]}}
-  ]}
-  `
-
-// A board with these days and plans, and no fallbacks.
-fn board_of(plans: [(Int, Str)]) -> Text {
-  entries = plans.map(((number, plan)) => `{"day":` + "{number}" + `,"plan":` + plan + "}")
-  `{"days":[` + entries.join(",") + "]}"
 }
 
 test "a board prices idle days ahead, and is only a draft" with scenarios {
@@ -652,7 +627,7 @@ test "a board is read by day, fit to send back, and a new one replaces it" with 
       == `{"day":2,"plan":{"call":"08:00","scenes":[4,9],"restore":[]}}`
     expect ann.put("{path}/board", `{"days":` + saved.json_at("board") + "}").body == saved.body
 
-    emptied = ann.put("{path}/board", `{"days":[]}`)
+    emptied = ann.put("{path}/board", board_of([]))
     expect emptied.json_at("board") == "[]" and emptied.int_at("outcome.total") == 1_555_000
     expect ann.get("{path}/board").body == emptied.body
   })
@@ -680,9 +655,9 @@ test "a board lists every problem, in the words that posting would get" with sce
     ann = sign_up("ann")
     path = start_production(ann, "low-water")
     saved = ann.put("{path}/board", board_of([
-      (1, `{"call":"19:00","scenes":[12]}`),
-      (2, `{"scenes":[3,6]}`),
-      (3, `{"scenes":[7,3,37,6]}`),
+      entry(1, `{"call":"19:00","scenes":[12]}`),
+      entry(2, `{"scenes":[3,6]}`),
+      entry(3, `{"scenes":[7,3,37,6]}`),
     ]))
 
     expect saved.status() == 200 and saved.text_at("days.0.wrap") == "23:31"
@@ -694,10 +669,9 @@ test "a board lists every problem, in the words that posting would get" with sce
     expect saved.int_at("outcome.total") == 1_441_280
     expect ann.get(path).json_at("board.problems") == saved.json_at("problems")
 
-    night = `{"plan":{"call":"19:00","scenes":[12]}}`
-    expect ann.put("{path}/days/1/schedule", night).status() == 200
+    expect post_plan(ann, path, 1, `{"call":"19:00","scenes":[12]}`).status() == 200
     wait(day)
-    expect ann.put("{path}/days/2/schedule", `{"plan":{"scenes":[3]}}`).text_at("message")
+    expect post_plan(ann, path, 2, `{"scenes":[3]}`).text_at("message")
       == saved.text_at("problems.0.message")
   })
 }
@@ -706,16 +680,16 @@ test "a board adds no restoration, and a posted day takes the place of its entry
   with_server(() => {
     ann = sign_up("ann")
     path = start_production(ann, "low-water")
-    shave: (Int, Str) = (1, `{"scenes":[17]}`)
-    bare = ann.put("{path}/board", board_of([shave, (2, `{"scenes":[4,28]}`)]))
+    shave = entry(1, `{"scenes":[17]}`)
+    bare = ann.put("{path}/board", board_of([shave, entry(2, `{"scenes":[4,28]}`)]))
     expect column(bare, "problems", "error") == `"needs_restoring"`
     expect bare.int_at("problems.0.scene") == 4 and gist(bare, "days.1") == "28 for 6990"
 
     restored =
-      ann.put("{path}/board", board_of([shave, (2, `{"scenes":[4,28],"restore":["shave"]}`)]))
+      ann.put("{path}/board", board_of([shave, entry(2, `{"scenes":[4,28],"restore":["shave"]}`)]))
     expect restored.json_at("problems") == "[]" and gist(restored, "days.1") == "4 28 for 11040"
 
-    expect ann.put("{path}/days/1/schedule", `{"plan":{"scenes":[3]}}`).status() == 200
+    expect post_plan(ann, path, 1, `{"scenes":[3]}`).status() == 200
     read = ann.get("{path}/board")
     expect gist(read, "days.0") == "3 for 6490" and gist(read, "days.1") == "4 for 7810"
     expect read.json_at("days.1.restored") == "[]" and read.json_at("board.0.plan.scenes") == "[17]"
@@ -732,22 +706,22 @@ test "a refusal keeps the old board, and so does a restart" with scenarios {
     expect post_from_board(ann, path, 1).status() == 404
 
     saved = ann.put("{path}/board", first_board)
-    off: Str = `{"scenes":[]}`
     for days in [[0], [21], [2, 2], [3, -1], List.filled_by(21, at => at % 20 + 1)] {
-      refused = ann.put("{path}/board", board_of(days.map(number => (number, off))))
+      refused = ann.put("{path}/board", board_of(days.map(number => entry(number, day_off))))
       expect refused.status() == 422 and refused.text_at("error") == "bad_day"
     }
 
     for rain in ["0", "21", "3,-1"] {
       for refused in [
         ann.get("{path}/board?rain={rain}"),
-        ann.put("{path}/board?rain={rain}", `{"days":[]}`),
+        ann.put("{path}/board?rain={rain}", board_of([])),
       ] {
         expect refused.status() == 422 and refused.text_at("error") == "bad_day"
       }
     }
 
-    expect ann.put("{path}/board", board_of([(1, `{"call":"03:00","scenes":[3]}`)])).status() == 400
+    expect ann.put("{path}/board", board_of([entry(1, `{"call":"03:00","scenes":[3]}`)])).status()
+      == 400
     expect ann.get("{path}/board?rain=3,x").status() == 400
     expect ann.get("{path}/board").body == saved.body
     power_loss()
@@ -763,21 +737,18 @@ test "the briefing shows what last night's rain has cost the board" with scenari
   with_server(() => {
     ann = sign_up("ann")
     path = start_with_rain(ann, short(), 100)
-    plans: [(Int, Str)] = [(1, `{"call":"17:00","scenes":[5,4]}`), (3, `{"scenes":[7]}`)]
-    expect ann.put("{path}/board", board_of(plans)).status() == 200
+    changes = `{"call":"17:00","scenes":[5,4]}`
+    board = board_of([entry(1, changes), entry(3, `{"scenes":[7]}`)])
+    expect ann.put("{path}/board", board).status() == 200
     expect ann.get(path).json_at("board.unshot_scenes") == "[1,2,3,6,8]"
     expect ann.get(path).json_at("board.problems") == "[]"
 
-    play(ann, path, [plans[0].1])
+    play(ann, path, [changes])
     briefing = ann.get(path)
     expect briefing.json_at("board.unshot_scenes") == "[1,2,3,4,5,6,7,8]"
     expect column(briefing, "board.problems", "error") == `"not_changed_yet"`
     expect briefing.int_at("board.total") == 20 * 1000 + 45 * 500
   })
-}
-
-fn post_from_board(trainee: TestClient, path: Str, number: Int) -> Reply {
-  trainee.post("{path}/days/{number}/schedule/from-board", "")
 }
 
 test "a day that's posted from the board is shot as projected, in either weather" with scenarios {
@@ -804,9 +775,9 @@ test "posting from the board drops what's shot or not needed, and skips nothing 
     ann = sign_up("ann")
     path = start_production(ann, "low-water")
     _ = ann.put("{path}/board", board_of([
-      (1, `{"scenes":[3,6]}`),
-      (2, `{"scenes":[6,4],"restore":["fire"]}`),
-      (3, `{"scenes":[3,9,7]}`),
+      entry(1, `{"scenes":[3,6]}`),
+      entry(2, `{"scenes":[6,4],"restore":["fire"]}`),
+      entry(3, `{"scenes":[3,9,7]}`),
     ]))
 
     for number in [2, 0, 21] {
@@ -823,7 +794,7 @@ test "posting from the board drops what's shot or not needed, and skips nothing 
 
     refused = post_from_board(ann, path, 3)
     expect refused.status() == 422 and refused.text_at("error") == "actor_away"
-    expect refused.body == ann.put("{path}/days/3/schedule", `{"plan":{"scenes":[9,7]}}`).body
+    expect refused.body == post_plan(ann, path, 3, `{"scenes":[9,7]}`).body
     expect refused.text_at("message").starts_with("Scene 7")
       and not ann.get(path).contains("posted")
   })
@@ -834,22 +805,27 @@ test "an entry is quoted or refused just as its tidied sheets would be by hand" 
     ann = sign_up("ann")
     path = start_with_rain(ann, short(), 0)
     play(ann, path, [`{"scenes":[5]}`])
-    (drafted, by_hand, status) = each(
+    (drafted, plan, fallback, status): (Text, Str, Str?, Int) = each(
       (
-        `"plan":{"scenes":[1,5,3,1],"restore":["fire","shave"]},"fallback":{"scenes":[5,1,1],"restore":["shave"]}`,
-        `"plan":{"scenes":[1,3],"restore":["shave"]},"fallback":{"scenes":[1]}`,
+        entry(
+          2,
+          `{"scenes":[1,5,3,1],"restore":["fire","shave"]}`,
+          `{"scenes":[5,1,1],"restore":["shave"]}`,
+        ),
+        `{"scenes":[1,3],"restore":["shave"]}`,
+        `{"scenes":[1]}`,
         200,
       ),
-      (`"plan":{"scenes":[5],"restore":["shave"]}`, `"plan":{"scenes":[]}`, 200),
-      (`"plan":{"scenes":[99,1],"restore":["wig"]}`, `"plan":{"scenes":[99,1]}`, 422),
-      (`"plan":{"scenes":[2]}`, `"plan":{"scenes":[2]}`, 422),
-      (`"plan":{"scenes":[8]}`, `"plan":{"scenes":[8]}`, 200),
+      (entry(2, `{"scenes":[5],"restore":["shave"]}`), day_off, none, 200),
+      (entry(2, `{"scenes":[99,1],"restore":["wig"]}`), `{"scenes":[99,1]}`, none, 422),
+      (entry(2, `{"scenes":[2]}`), `{"scenes":[2]}`, none, 422),
+      (entry(2, `{"scenes":[8]}`), `{"scenes":[8]}`, none, 200),
     )
 
-    expect ann.put("{path}/board", `{"days":[{"day":2,` + drafted + "}]}").status() == 200
+    expect ann.put("{path}/board", board_of([drafted])).status() == 200
     reply = post_from_board(ann, path, 2)
     expect reply.status() == status
-    expect reply.body == ann.put("{path}/days/2/schedule", "\{{by_hand}}").body
+    expect reply.body == post_plan(ann, path, 2, plan, fallback).body
   })
 }
 
@@ -857,9 +833,9 @@ test "changing the board leaves what was posted from it alone" with scenarios {
   with_server(() => {
     ann = sign_up("ann")
     path = start_with_rain(ann, short(), 0)
-    _ = ann.put("{path}/board", board_of([(1, `{"scenes":[1]}`)]))
+    _ = ann.put("{path}/board", board_of([entry(1, `{"scenes":[1]}`)]))
     quote = post_from_board(ann, path, 1)
-    changed = ann.put("{path}/board", board_of([(1, `{"scenes":[2]}`)]))
+    changed = ann.put("{path}/board", board_of([entry(1, `{"scenes":[2]}`)]))
     expect changed.json_at("days.0") == quote.json_at("if_dry")
     expect ann.delete("{path}/board").status() == 204
     expect ann.get(path).json_at("tomorrow.posted") == quote.body
@@ -886,7 +862,11 @@ test "a projection ends with the last scene, and is then the final account" with
   with_server(() => {
     ann = sign_up("ann")
     path = start_production(ann, log_in("commission").post("/scripts", two_scenes).text_at("id"))
-    board = board_of([(1, `{"scenes":[1]}`), (3, `{"scenes":[2]}`), (5, `{"scenes":[99]}`)])
+    board = board_of([
+      entry(1, `{"scenes":[1]}`),
+      entry(3, `{"scenes":[2]}`),
+      entry(5, `{"scenes":[99]}`),
+    ])
     saved = ann.put("{path}/board", board)
     expect column(saved, "days", "costs.total") == "1200 1000 1400"
     expect saved.json_at("problems") == "[]" and saved.int_at("cast.0.paid_days") == 3
@@ -919,14 +899,14 @@ test "a save, a posting from the board and the night may race, and none is lost"
   with_day_seconds(10, () => {
     ann = sign_up("ann")
     path = start_with_rain(ann, short(), 0)
-    _ = ann.put("{path}/board", board_of([(1, `{"scenes":[1]}`)]))
-    first = ann.put("{path}/days/1/schedule", field_day)
+    _ = ann.put("{path}/board", board_of([entry(1, `{"scenes":[1]}`)]))
+    first = post_field_day(ann, path, 1)
     wait(time_until(first) - each(1s, 0s))
     replies = simulate(only: [], () => tasks.map_index(2, i => {
       if i == 0 {
         post_from_board(ann, path, 1)
       } else {
-        ann.put("{path}/board", board_of([(2, `{"scenes":[2]}`)]))
+        ann.put("{path}/board", board_of([entry(2, `{"scenes":[2]}`)]))
       }
     }))
 
@@ -938,20 +918,6 @@ test "a save, a posting from the board and the night may race, and none is lost"
     expect ann.get("{path}/days").json_at("days") == "[{quote.json_at("if_dry")}]"
     expect ann.get("{path}/board").json_at("board") == saved.json_at("board")
   })
-}
-
-const quay_plan = `{"call":"09:00","scenes":[14,3,6]}`
-
-// Posts a plan, with this JSON as its fallback or else with that field left out.
-fn post_plan(
-  trainee: TestClient,
-  path: Str,
-  number: Int,
-  plan: Str,
-  fallback: Str? = none,
-) -> Reply {
-  rest: Text = if fallback is some(sheet) { `,"fallback":` + sheet } else { "" }
-  trainee.put("{path}/days/{number}/schedule", `{"plan":` + plan + rest + "}")
 }
 
 test "with no fallback, the indoor scenes go ahead in rain" with scenarios {
@@ -996,7 +962,7 @@ test "with no fallback, rain keeps just the restorations that the indoor scenes 
   with_server(() => {
     ann = sign_up("ann")
     path = start_production(ann, "low-water")
-    for at, plan in [`{"scenes":[]}`, `{"scenes":[17]}`] {
+    for at, plan in [day_off, `{"scenes":[17]}`] {
       expect post_plan(ann, path, at + 1, plan).status() == 200
       wait(day)
     }
@@ -1018,7 +984,7 @@ test "a written fallback is taken as it is, and a plan has to fit a dry day" wit
     path = start_production(ann, "low-water")
     expect gist(post_plan(ann, path, 1, quay_plan, `{"scenes":[3,6,10]}`), "if_rain")
       == "3 6 10 for 8110"
-    expect gist(post_plan(ann, path, 1, quay_plan, `{"scenes":[]}`), "if_rain") == "for 5000"
+    expect gist(post_plan(ann, path, 1, quay_plan, day_off), "if_rain") == "for 5000"
 
     for (refused, code, field) in [
       (post_plan(ann, path, 1, quay_plan, `{"scenes":[3,14]}`), "outdoors_in_rain", "fallback"),
@@ -1034,7 +1000,7 @@ test "an entry with no fallback is posted from the board, and gains none" with s
   with_server(() => {
     ann = sign_up("ann")
     path = start_production(ann, "low-water")
-    saved = ann.put("{path}/board", board_of([(1, quay_plan)]))
+    saved = ann.put("{path}/board", board_of([entry(1, quay_plan)]))
     wet = ann.get("{path}/board?rain=1")
     expect saved.json_at("problems") == "[]"
     expect gist(wet, "days.0") == "3 6 for 7190"
@@ -1143,14 +1109,14 @@ test "a mistyped ?rain= is refused, and saves nothing" with scenarios {
   with_server(() => {
     ann = sign_up("ann")
     path = start_production(ann, "low-water")
-    saved = ann.put("{path}/board", board_of([(1, quay_plan)]))
+    saved = ann.put("{path}/board", board_of([entry(1, quay_plan)]))
     expect gist(ann.get("{path}/board?rain=1"), "days.0") == "3 6 for 7190"
     expect gist(ann.get("{path}/board?rain="), "days.0") == "14 3 6 for 8170"
     for (query, name) in [("Rain=1", "Rain"), ("rain=1&x=1", "x"), ("rain[]=1", "rain[]")] {
       expect is_unknown_name(ann.get("{path}/board?{query}"), name)
     }
 
-    refused = ann.put("{path}/board?rian=1", `{"days":[]}`)
+    refused = ann.put("{path}/board?rian=1", board_of([]))
     expect is_unknown_name(refused, "rian") and ann.get("{path}/board").body == saved.body
     expect refused.body == ann.put("{path}/board", `{"days":[],"rian":1}`).body
   })
@@ -1192,7 +1158,7 @@ test "a board's query is obeyed or refused, and no part of it is ignored" (seed:
         "rain=x&{spelled}=1",
       ]
       target = "{path}/board?{queries[rng.below(queries.size)]}"
-      for reply in [ann.get(target), ann.put(target, `{"days":[]}`)] {
+      for reply in [ann.get(target), ann.put(target, board_of([]))] {
         expect is_unknown_name(reply, name.utf8_lossy())
       }
     }
@@ -1205,13 +1171,13 @@ test "a restoration that's listed twice is reported once" with scenarios {
   with_server(() => {
     ann = sign_up("ann")
     path = start_with_rain(ann, low_water(), each(0, 100))
-    for at, plan in [`{"scenes":[]}`, `{"scenes":[17]}`] {
+    for at, plan in [day_off, `{"scenes":[17]}`] {
       expect post_plan(ann, path, at + 1, plan).status() == 200
       wait(day)
     }
 
     twice = `{"scenes":[8,4],"restore":["shave","shave"]}`
-    saved = ann.put("{path}/board", board_of([(3, twice)]))
+    saved = ann.put("{path}/board", board_of([entry(3, twice)]))
     expect saved.json_at("board.0.plan.restore") == `["shave","shave"]`
     quote = post_plan(ann, path, 3, twice)
     expect gist(quote, "if_dry") == "8 4 for 11330" and gist(quote, "if_rain") == "4 for 10310"
@@ -1230,20 +1196,16 @@ test "a restoration that's listed twice is reported once" with scenarios {
   })
 }
 
-const night_then_early_fallback = `
-  {"days":[
-    {"day":1,"plan":{"call":"19:00","scenes":[12]}},
-    {"day":2,"plan":{"call":"12:00","scenes":[14]},"fallback":{"scenes":[3]}}
-  ]}
-  `
-
 test "the board and the briefing say that a fallback leaves too little rest" with scenarios {
   with_server(() => {
     ann = sign_up("ann")
     path = start_production(ann, "low-water")
     refusals = `[{"day":2,"field":"fallback","error":"too_little_rest",`
       + `"message":"The unit needs 12 hours' rest, which lasts until 11:31."}]`
-    saved = ann.put("{path}/board", night_then_early_fallback)
+    saved = ann.put("{path}/board", board_of([
+      entry(1, `{"call":"19:00","scenes":[12]}`),
+      entry(2, `{"call":"12:00","scenes":[14]}`, `{"scenes":[3]}`),
+    ]))
     expect saved.json_at("problems") == "[]" and saved.json_at("refusals") == refusals
     expect ann.get(path).json_at("board.refusals") == refusals
 
@@ -1264,24 +1226,20 @@ test "either sheet can have a day refused in either weather, until that day is p
   with_server(() => {
     ann = sign_up("ann")
     path = start_production(ann, "low-water")
-    outdoors = ann.put(
-      "{path}/board",
-      `{"days":[{"day":1,"plan":` + quay_plan + `,"fallback":{"scenes":[3,14]}}]}`,
-    )
+    outdoors = ann.put("{path}/board", board_of([entry(1, quay_plan, `{"scenes":[3,14]}`)]))
     expect gist(outdoors, "days.0") == "14 3 6 for 8170" and outdoors.json_at("problems") == "[]"
     expect columns(outdoors, "refusals", ["day", "field", "error"])
       == `1 "fallback" "outdoors_in_rain"`
 
     for query in ["", "?rain=1"] {
-      expect ann.put("{path}/board{query}", board_of([(1, quay_plan)])).json_at("refusals") == "[]"
+      expect ann.put("{path}/board{query}", board_of([entry(1, quay_plan)])).json_at("refusals")
+        == "[]"
     }
 
-    away = ann.put(
-      "{path}/board?rain=1",
-      `{"days":[{"day":1,"plan":{"scenes":[2,3]},"fallback":{"scenes":[3]}}]}`,
-    )
+    away =
+      ann.put("{path}/board?rain=1", board_of([entry(1, `{"scenes":[2,3]}`, `{"scenes":[3]}`)]))
     expect away.json_at("problems") == "[]"
-      and columns(away, "refusals", ["day", "field", "error"]) == `1 "plan" "actor_away"`
+    expect columns(away, "refusals", ["day", "field", "error"]) == `1 "plan" "actor_away"`
     expect post_plan(ann, path, 1, `{"scenes":[3]}`).status() == 200
     expect ann.get("{path}/board?rain=1").json_at("refusals") == "[]"
     expect ann.get(path).json_at("board.refusals") == "[]"
@@ -1305,18 +1263,14 @@ fn invent_board_json(edit rng: random.Rng, script: Script) -> Text {
   `{"days":` + json.encode(entries) + "}"
 }
 
-// The schedule that brings a reported day in its own weather, and a day off in the other.
-fn schedule_for(reply: Reply, path: Str) -> Text {
+// The plan and the fallback that bring a reported day in its weather, and a day off in the other.
+fn sheets_for(reply: Reply, path: Str) -> (Text, Text) {
   scenes = column(reply, "{path}.scenes", "scene").replace(" ", ",")
   call: Text = if scenes.is_empty() { "08:00" } else { reply.text_at("{path}.call") }
   sheet = """
     \{"call":"{call}","scenes":[{scenes}],"restore":{reply.json_at("{path}.restored")}}
     """
-  if reply.text_at("{path}.weather") == "dry" {
-    `{"fallback":{"scenes":[]},"plan":` + sheet + "}"
-  } else {
-    `{"plan":{"scenes":[]},"fallback":` + sheet + "}"
-  }
+  if reply.text_at("{path}.weather") == "dry" { (sheet, day_off) } else { (day_off, sheet) }
 }
 
 test "posting a whole board gets just the refusals that it listed at the start" (seed: u32)
@@ -1347,9 +1301,8 @@ test "posting a whole board gets just the refusals that it listed at the start" 
         }
 
         refusals.push(refusal.finish())
-        expect ann.put("{path}/days/{number}/schedule", schedule_for(saved, "days.{number - 1}"))
-            .status()
-          == 200
+        (plan, fallback) = sheets_for(saved, "days.{number - 1}")
+        expect post_plan(ann, path, number, plan, fallback).status() == 200
       }
 
       wait(11s)
