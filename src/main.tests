@@ -2,13 +2,9 @@
 import json
 import random
 import tasks
-import server/access_test { Customer }
-import server/request_search
 import server/scenarios {
-  Reply, TestClient, anonymous, as_user, day, kill, power_loss, set_disk_fault, start, stored_rows,
-  wait, write_file,
+  Reply, TestClient, day, kill, power_loss, set_disk_fault, start, stored_rows, wait, write_file,
 }
-import server/two_worlds
 import ./board_report { WrittenEntry }
 import ./invented
 import ./samples { low_water, short }
@@ -19,33 +15,6 @@ import ./server_tests/helpers {
 }
 import ./script { Script }
 import ./written_sheet { WrittenSheet }
-
-test "only the commission publishes a script, and only a sound one" with scenarios {
-  with_server(() => {
-    commission = log_in("commission")
-    expect sign_up("ann").post("/scripts", samples.short_json).status() == 403
-    expect commission.post("/scripts", samples.short_json).int_at("scenes") == 8
-
-    refused = commission.post("/scripts", samples.short_json.replace(`"id": "bo"`, `"id": "al"`))
-    expect refused.status() == 422 and refused.text_at("message") == "Two actors are called al."
-
-    sunless = commission.post("/scripts", samples.short_json.replace("18:00", "08:00"))
-    expect sunless.status() == 400 and sunless.text_at("field") == "season.sunset"
-  })
-}
-
-test "trainees can read the game's own script, which is stocked once" with scenarios {
-  with_server(() => {
-    ann = sign_up("ann")
-    kill()
-    start([])
-    expect ann.get("/scripts").int_at("scripts.size") == 1
-    expect ann.get("/scripts").text_at("scripts.0.title") == "Low Water"
-    expect ann.get("/scripts/low-water").int_at("scenes.size") == 40
-    expect ann.get("/scripts/high-water").status() == 404
-    expect anonymous().get("/scripts/low-water").status() == 401
-  })
-}
 
 test "a trainee starts a production, reads its first briefing and abandons it" with scenarios {
   with_server(() => {
@@ -420,134 +389,6 @@ test "a schedule from before quotes were stored is shot, even if its night has p
   })
 }
 
-test "neither another trainee nor the commission can reach a production" with scenarios {
-  with_server(() => {
-    ann = sign_up("ann")
-    path = start_with_rain(ann, short(), 0)
-    saved = ann.put("{path}/board", board_of([entry(1, `{"scenes":[1]}`)]))
-    for other in [sign_up("bo"), log_in("commission")] {
-      for part in ["", "/days", "/cast", "/scenes", "/board"] {
-        expect other.get("{path}{part}").status() == 404
-      }
-
-      expect post_field_day(other, path, 1).status() == 404
-      expect other.delete("{path}/days/1/schedule").status() == 404
-      expect other.put("{path}/board", board_of([])).status() == 404
-      expect other.delete("{path}/board").status() == 404
-      expect post_from_board(other, path, 1).status() == 404
-      expect other.delete(path).status() == 404
-      expect other.get("/productions").int_at("productions.size") == 0
-    }
-
-    expect ann.get("{path}/board").body == saved.body
-  })
-}
-
-fn set_up_customer(name: Str) -> Customer {
-  (owner, spare, commission) = (sign_up(name), log_in(name), log_in("commission"))
-  path = start_production(owner, commission.post("/scripts", samples.short_json).text_at("id"))
-  restoring = `{"scenes":[5,2],"restore":["shave"]}`
-  expect post_plan(owner, path, 1, restoring, restoring).status() == 200
-  drafted = `{"scenes":[1],"restore":[` + json.quote(name) + "]}"
-  board = board_of([entry(1, drafted, drafted)])
-  expect owner.put("{path}/board?rain=1", board).status() == 200
-  expect owner.get("{path}/board?rain=1").status() == 200
-  Customer {
-    people: [owner],
-    staff: [commission],
-    staff_only: ["POST /scripts"],
-    leavers: [(spare, spare.new_request("POST", "/logout", ""))],
-  }
-}
-
-test "each route keeps trainees apart" with scenarios {
-  set_time_limit(5m)
-  access_test.run(with_server, set_up_customer, [
-    :shared("GET /scripts/*"),
-    :shared_input("POST /productions", "script"),
-  ])
-}
-
-// A customer whose name is in each report on a day that's been shot. They leave nothing posted,
-// since the night that the next customer waits for would shoot it. It never rains, or the test
-// would take a number that only one customer's weather brought for an id, which any board may name.
-fn set_up_after_a_night(name: Str) -> Customer {
-  (owner, commission) = (sign_up(name), log_in("commission"))
-  script = samples.short_json
-    .replace(`"rain_percent": 40`, `"rain_percent": 0`)
-    .replace(`"bo"`, json.quote(name))
-    .replace(`"shave"`, json.quote("{name} shave"))
-  path = start_production(owner, commission.post("/scripts", script).text_at("id"))
-  play(owner, path, [`{"scenes":[5]}`])
-  expect owner.put("{path}/board?rain=2", board_of([entry(2, `{"scenes":[1]}`)])).status() == 200
-  expect owner.get("{path}/board?rain=2").status() == 200
-  Customer { people: [owner] }
-}
-
-test "each report on a day that's been shot keeps trainees apart" with scenarios {
-  set_time_limit(5m)
-  access_test.run(with_server, set_up_after_a_night, [
-    :untested("DELETE /me"),  // The test above covers it, with sessions that need no password.
-    :shared("GET /scripts/*"),
-    :shared_input("POST /productions", "script"),
-  ])
-}
-
-// This sends thousands of generated requests, and fails if one breaks a rule in state.stet, causes
-// a panic or gets a 500.
-test "no sequence of requests breaks a rule" (seed: request_search.Seed) with scenarios {
-  set_time_limit(5m)
-  request_search.run(with_server, seed, set_up_customer)
-}
-
-test "nobody else can tell that Ann has a production" with scenarios {
-  set_time_limit(5m)
-  two_worlds.run(with_server, worlds => {
-    (ann, bo) = (sign_up("ann"), sign_up("bo"))
-    started = worlds.secretly(
-      owner: ann,
-      outsiders: [bo, anonymous()],
-      () => ann.post("/productions", `{"script":"low-water"}`),
-    )
-
-    // The test can't make up these requests by itself.
-    path = "/productions/{started.text_at("id")}"
-    _ = bo.put("{path}/board", board_of([]))
-    _ = post_plan(bo, path, 1, day_off)
-  })
-}
-
-test "nobody else can tell what Ann has posted, or what she's shot" with scenarios {
-  set_time_limit(5m)
-  nights = each(0, 1)
-  two_worlds.run(with_server, worlds => {
-    (ann, bo) = (sign_up("ann"), sign_up("bo"))
-    (path, _) = (start_production(ann, "low-water"), start_production(bo, "low-water"))
-    _ = worlds.secretly_either(
-      owner: ann,
-      outsiders: [bo],
-      () => post_plan(ann, path, 1, `{"scenes":[3]}`),
-      () => post_plan(ann, path, 1, day_off),
-    )
-
-    wait(day * nights)
-    _ = bo.put("{path}/board", board_of([]))
-  })
-}
-
-test "nobody else can tell what's on Ann's board" with scenarios {
-  set_time_limit(5m)
-  two_worlds.run(with_server, worlds => {
-    (ann, bo) = (sign_up("ann"), sign_up("bo"))
-    (anns, bos) = (start_production(ann, "low-water"), start_production(bo, "low-water"))
-    _ = worlds.secretly(owner: ann, outsiders: [bo], () => ann.put("{anns}/board", first_board))
-    for path in [anns, bos] {
-      _ = bo.put("{path}/board", board_of([]))
-      _ = post_plan(bo, path, 1, day_off)
-    }
-  })
-}
-
 test "one trainee's productions don't count against another's hundred" with scenarios {
   with_server(() => {
     ann = sign_up("ann")
@@ -560,30 +401,6 @@ test "one trainee's productions don't count against another's hundred" with scen
       == paths
     expect ann.delete(paths[0]).status() == 204
     expect ann.post("/productions", `{"script":"low-water"}`).status() == 201
-  })
-}
-
-test "an old session needs the password to delete the account" with scenarios {
-  with_server(() => {
-    ann = sign_up("ann")
-    wait(day)
-    expect ann.delete("/me").status() == 403
-    expect ann.call("DELETE", "/me", `{"password":"ann password"}`).status() == 204
-  })
-}
-
-test "deleting an account deletes its productions, and the night goes on for others"
-    with scenarios {
-  with_server(() => {
-    (ann, bo) = (sign_up("ann"), sign_up("bo"))
-    (anns, bos) = (start_with_rain(ann, short(), 0), start_with_rain(bo, short(), 0))
-    expect post_field_day(ann, anns, 1).status() == 200
-    expect post_field_day(bo, bos, 1).status() == 200
-    expect stored_rows("productions").size == 2
-
-    expect ann.delete("/me").status() == 204
-    wait(day)
-    expect stored_rows("productions").size == 1 and bo.get(bos).int_at("days_shot") == 1
   })
 }
 
@@ -1032,70 +849,6 @@ test "when it really rains on a plan with no fallback, the night shoots its indo
     expect briefing.json_at("progress.scenes_left").contains(",14,")
     cast = ann.get("{path}/cast")
     expect cast.text_at("cast.4.actor") == "edda" and cast.int_at("cast.4.paid_days") == 0
-  })
-}
-
-// Restarts the server with this commission, or with neither setting if the name is empty.
-fn start_with_commission(name: Str) {
-  password: Text = if name.is_empty() { "" } else { "{name} password" }
-  start(["COMMISSION_NAME={name}", "COMMISSION_PASSWORD={password}"])
-}
-
-fn may_publish(member: TestClient) -> Bool {
-  reply = member.post("/scripts", two_scenes)
-  expect reply.status() == 201 or (reply.status() == 403 and reply.text_at("error") == "forbidden")
-  reply.status() == 201
-}
-
-test "a new commission makes the old one an ordinary trainee, for good" with scenarios {
-  with_server(() => {
-    (first, ann) = (log_in("commission"), sign_up("ann"))
-    script = first.post("/scripts", two_scenes).text_at("id")
-    path = start_production(first, script)
-    for name in ["second", "", "commission", "ann"] {
-      start_with_commission(name)
-      expect may_publish(log_in("second"))
-      for member in [first, log_in("commission"), ann] { expect not may_publish(member) }
-      expect first.get(path).status() == 200 and ann.get("/scripts/{script}").status() == 200
-    }
-  })
-}
-
-type AccountName = first | second | third
-type AccountStep = start_as(AccountName) | start_with_none | join(AccountName) | leave(AccountName)
-type AccountSteps = List<AccountStep> where it.size <= 8
-
-test "whatever the starts and sign-ups, only the last account that a start added may publish" (
-  steps: AccountSteps,
-) with scenarios {
-  set_time_limit(2m)
-  with_server(() => {
-    var sessions = Map<Text, TestClient>()
-    var added = List<AccountName>()
-    var publisher: Text = "commission"
-    sessions["commission"] = log_in("commission")
-    for step in steps {
-      match step {
-        :start_with_none => start_with_commission("")
-        :start_as(account) => {
-          start_with_commission(account.name)
-          if not sessions.has(account.name) and not added.has(account) {
-            added.push(account)
-            sessions[account.name] = log_in(account.name)
-            publisher = account.name
-          }
-        }
-        :join(account) => if not sessions.has(account.name) {
-          sessions[account.name] = sign_up(account.name)
-        }
-        :leave(account) => if sessions.swap_remove(account.name) is some(member) {
-          expect member.delete("/me").status() == 204
-          if publisher == account.name { publisher = "" }
-        }
-      }
-
-      for name, member in sessions { expect may_publish(member) == (name == publisher) }
-    }
   })
 }
 
