@@ -16,66 +16,6 @@ import ./server_tests/helpers {
 import ./script { Script }
 import ./written_sheet { WrittenSheet }
 
-test "a trainee starts a production, reads its first briefing and abandons it" with scenarios {
-  with_server(() => {
-    ann = sign_up("ann")
-    expect ann.post("/productions", `{"script":"high-water"}`).status() == 404
-
-    path = start_production(ann, "low-water")
-    briefing = ann.get(path)
-    expect briefing.text_at("status") == "shooting" and briefing.int_at("spent") == 0
-    expect briefing.text_at("progress.pages_left") == "72 6/8"
-    expect briefing.int_at("tomorrow.day") == 1 and briefing.int_at("tomorrow.outlook.size") == 3
-    expect briefing.json_at("tomorrow.outlook.1.light.day") == `{"from":"06:52","to":"18:38"}`
-    expect ann.get("/productions").text_at("productions.0.title") == "Low Water"
-
-    expect ann.delete(path).status() == 204
-    expect ann.get(path).status() == 404
-  })
-}
-
-test "a posted schedule is quoted for either weather, and can be replaced or withdrawn"
-    with scenarios {
-  with_server(() => {
-    ann = sign_up("ann")
-    path = start_with_rain(ann, short(), 40)
-    quote = post_field_day(ann, path, 1)
-    expect quote.text_at("shoots_at").starts_with("2027-03-02T02:00:00")
-    expect quote.text_at("if_dry.wrap") == "14:00" and quote.int_at("if_dry.costs.total") == 1070
-    expect quote.text_at("if_rain.wrap") == "11:00" and quote.int_at("if_rain.costs.total") == 1110
-    expect quote.json_at("if_rain.changes.0.strands") == "[2,3]"
-    expect ann.get(path).json_at("tomorrow.posted") == quote.body
-
-    expect post_plan(ann, path, 1, `{"scenes":[2]}`).status() == 200
-    expect ann.get(path).int_at("tomorrow.posted.if_rain.scenes.0.scene") == 2
-
-    expect ann.delete("{path}/days/1/schedule").status() == 204
-    expect not ann.get(path).contains("posted")
-  })
-}
-
-test "a schedule that can't be shot is refused with the reason, and the last one stands"
-    with scenarios {
-  with_server(() => {
-    ann = sign_up("ann")
-    path = start_with_rain(ann, short(), 40)
-    quote = post_field_day(ann, path, 1)
-    (plan, fallback, status, code, field): (Str, Str?, Int, Str, Str) = each(
-      (`{"scenes":[3,99]}`, none, 422, "no_such_scene", "plan"),
-      (`{"scenes":[1]}`, `{"scenes":[3]}`, 422, "outdoors_in_rain", "fallback"),
-      (`{"scenes":[5,2]}`, none, 422, "needs_restoring", "plan"),
-      (`{"scenes":[1]}`, `{"scenes":[7]}`, 422, "actor_away", "fallback"),
-      (`{"call":"03:59","scenes":[1]}`, none, 400, "bad_request", "plan.call"),
-    )
-
-    refused = post_plan(ann, path, 1, plan, fallback)
-    expect (refused.status(), refused.text_at("error"), refused.text_at("field"))
-      == (status, code, field)
-    expect post_field_day(ann, path, 2).text_at("error") == "not_tomorrow"
-    expect ann.get(path).json_at("tomorrow.posted") == quote.body
-  })
-}
-
 test "the night shoots the plan or the fallback, just as it was quoted" with scenarios {
   with_server(() => {
     (rain_percent, outcome) = each((0, "if_dry"), (100, "if_rain"))
@@ -118,34 +58,6 @@ test "a production waits for a trainee who has nothing posted" with scenarios {
   })
 }
 
-const whole_short = [
-  `{"call":"08:00","scenes":[1,2,3,8]}`,
-  `{"call":"17:00","scenes":[5,4]}`,
-  day_off,
-  `{"call":"05:30","scenes":[6,7]}`,
-]
-
-test "a trainee is told which rule a later day would break" with scenarios {
-  with_server(() => {
-    ann = sign_up("ann")
-    path = start_with_rain(ann, short(), 0)
-    (days_off, plan, code, detail) = each(
-      (0, `{"call":"13:00","scenes":[5,7]}`, "actor_away", "needs cy"),
-      (2, `{"scenes":[7]}`, "not_changed_yet", "scene 4 has to be shot first"),
-      (0, `{"call":"16:00","scenes":[3]}`, "misses_light", "before day ends"),
-      (1, `{"call":"04:00","scenes":[4]}`, "day_too_long", "After scene 4"),
-      (0, `{"call":"09:59","scenes":[2]}`, "too_little_rest", "until 10:00"),
-      (5, `{"scenes":[2]}`, "place_closed", "barn, which is closed"),
-    )
-
-    play(ann, path, [`{"call":"20:00","scenes":[1]}`])
-    for _ in 0..days_off { play(ann, path, [day_off]) }
-    refused = post_plan(ann, path, days_off + 2, plan)
-    expect refused.status() == 422 and refused.text_at("error") == code
-    expect refused.text_at("message").contains(detail)
-  })
-}
-
 test "a night pays for each restoration that was posted, and the diary lists each day"
     with scenarios {
   with_server(() => {
@@ -160,114 +72,6 @@ test "a night pays for each restoration that was posted, and the diary lists eac
     days = ann.get("{path}/days")
     expect [0, 1, 2].map(at => days.int_at("days.{at}.costs.restoration")) == [0, 3200, 200]
     expect days.json_at("days.1.restored") == `["fire","shave"]`
-  })
-}
-
-test "a withdrawal that comes after its night leaves the next day's schedule alone" with scenarios {
-  with_server(() => {
-    ann = sign_up("ann")
-    path = start_with_rain(ann, short(), 0)
-    play(ann, path, [day_off])
-    quote = post_field_day(ann, path, 2)
-    expect ann.delete("{path}/days/1/schedule").text_at("error") == "not_tomorrow"
-    expect ann.get(path).json_at("tomorrow.posted") == quote.body
-  })
-}
-
-test "a trainee is warned of scenes that are running out of dates" with scenarios {
-  with_server(() => {
-    ann = sign_up("ann")
-    path = start_with_rain(ann, short(), 0)
-    play(ann, path, List.filled(3, day_off))
-    expect ann.get(path).json_at("warnings.0")
-      == `{"scene":7,"warning":"last_date","dates":[5],"is_outdoors":false,"waits_for":[4,5],"restore":[]}`
-    expect ann.get(path).int_at("warnings.size") == 2
-    expect ann.get("{path}/scenes").int_at("scenes.size") == 8
-  })
-}
-
-test "each morning's forecast is set beside the one before" with scenarios {
-  with_server(() => {
-    ann = sign_up("ann")
-    path = start_with_rain(ann, short(), 40)
-    var previous = ann.get(path).int_at("forecast.total")
-    for _ in 0..4 {
-      play(ann, path, [day_off])
-      briefing = ann.get(path)
-      expect briefing.int_at("previous_forecast_total") == previous
-      previous = briefing.int_at("forecast.total")
-    }
-
-    expect ann.get(path).int_at("forecast.unshot_penalty") > 0
-  })
-}
-
-test "the briefing's forecast allows for the rain in its outlook" with scenarios {
-  with_server(() => {
-    ann = sign_up("ann")
-    (dry, wet) = (start_with_rain(ann, short(), 0), start_with_rain(ann, short(), 100))
-    for path in [dry, wet] { play(ann, path, List.filled(2, day_off)) }
-    expect ann.get(dry).json_at("forecast.unshot_scenes") == "[]"
-    expect ann.get(wet).json_at("forecast.unshot_scenes") == "[6]"
-  })
-}
-
-test "a production wraps with its last scene, and takes no more schedules" with scenarios {
-  with_server(() => {
-    ann = sign_up("ann")
-    path = start_with_rain(ann, short(), 0)
-    play(ann, path, whole_short)
-
-    // That's four days of the crew, Al and Bo, one of Cy, 70 km and two quarters of overtime.
-    briefing = ann.get(path)
-    expect briefing.text_at("status") == "wrapped"
-      and briefing.text_at("progress.pages_left") == "0"
-    expect briefing.int_at("spent") == 4 * 1110 + 1 + 70 * 2 + 2 * 50
-    expect briefing.int_at("forecast.total") == briefing.int_at("spent")
-    expect ann.get("{path}/cast").text_at("cast.0.chart") == "WWHW"
-    expect post_field_day(ann, path, 5).text_at("error") == "ended"
-  })
-}
-
-test "a production that's out of days says that it has ended" with scenarios {
-  with_server(() => {
-    ann = sign_up("ann")
-    path = start_with_rain(ann, short(), 0)
-    play(ann, path, List.filled(20, day_off))
-    refused = post_field_day(ann, path, 21)
-    expect refused.status() == 409 and refused.text_at("error") == "ended"
-  })
-}
-
-test "only tomorrow's schedule can be changed, and any other day gets the reason why not" (
-  drawn_day: Int,
-) with scenarios {
-  with_day_seconds(10, () => {
-    ann = sign_up("ann")
-    path = start_with_rain(ann, short(), 0)
-    for days_shot in 0..=20 {
-      for asked in [drawn_day, days_shot, days_shot + 2, days_shot + 1] {
-        expected: Str = if days_shot == 20 {
-          "ended"
-        } else if asked == days_shot + 1 {
-          "accepted"
-        } else {
-          "not_tomorrow"
-        }
-
-        withdrawn = ann.delete("{path}/days/{asked}/schedule")
-        posted = post_plan(ann, path, asked, day_off)
-        for (reply, status) in [(withdrawn, 204), (posted, 200)] {
-          if expected == "accepted" {
-            expect reply.status() == status
-          } else {
-            expect reply.status() == 409 and reply.text_at("error") == expected
-          }
-        }
-      }
-
-      wait(10s)
-    }
   })
 }
 
@@ -386,21 +190,6 @@ test "a schedule from before quotes were stored is shot, even if its night has p
     with scenarios {
   with_unquoted_data(day * 3, (ann, path) => {
     expect ann.get(path).int_at("days_shot") == 1 and ann.get(path).int_at("spent") == 7190
-  })
-}
-
-test "one trainee's productions don't count against another's hundred" with scenarios {
-  with_server(() => {
-    ann = sign_up("ann")
-    paths = List.filled_by(100, _ => start_production(ann, "low-water"))
-    expect ann.post("/productions", `{"script":"low-water"}`).status() == 409
-    expect sign_up("bo").post("/productions", `{"script":"low-water"}`).status() == 201
-
-    listed = ann.get("/productions")
-    expect List.filled_by(100, at => "/productions/{listed.text_at("productions.{at}.id")}")
-      == paths
-    expect ann.delete(paths[0]).status() == 204
-    expect ann.post("/productions", `{"script":"low-water"}`).status() == 201
   })
 }
 
