@@ -1,15 +1,13 @@
 import ./diary { CallSheet, day_off }
-import ./production { Schedule }
-import ./samples { at, sheet, short }
-import ./script { Season }
+import ./playing { after_night, with_posted }
+import ./samples { at, sheet, short, with_rain }
 
 // A production of Short in a season without rain, once these plans have been shot.
 fn after_plans(plans: [CallSheet]) -> Production {
-  script = Script { ..short(), season: Season { ..short().season, rain_percent: 0 } }
+  script = with_rain(short(), 0)
   var game = Production("short", script)
   for plan in plans {
-    game.post(script, Schedule { plan, fallback: day_off, shoots_at: Moment.epoch() })
-    game.shoot_posted_day(script)
+    game = after_night(with_posted(game, plan, day_off, script: script), script)
   }
 
   game
@@ -26,8 +24,7 @@ test "each morning shows the chances of rain for the next three days, and they n
       expect line.rain_percent == seen.get_or_insert(line.day, line.rain_percent)
     }
 
-    game.post(short(), Schedule { plan: day_off, fallback: none, shoots_at: Moment.epoch() })
-    game.shoot_posted_day(short())
+    game = after_night(with_posted(game, day_off))
   }
 
   expect Set.of(seen.values()).size > 3
@@ -53,13 +50,8 @@ test "a production with scenes left after twenty days is out of days" {
 }
 
 test "the briefing has the quote that was given, even if the day would no longer fit" {
-  var game = after_plans([]), slower = short()
-  game.post(short(), Schedule {
-    plan: sheet("08:00", [1, 2]),
-    fallback: none,
-    shoots_at: Moment.epoch(),
-  })
-
+  game = with_posted(after_plans([]), sheet("08:00", [1, 2]))
+  var slower = short()
   for edit scene in slower.scenes { scene.minutes = 720 }
   quote = Briefing.of("id", slower, game).tomorrow?.posted
   expect quote == Quote.of(short(), game) and quote?.if_dry.wrap == ClockTime(at("13:20"))

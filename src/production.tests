@@ -3,6 +3,7 @@ import ./day_report
 import ./diary { day_off }
 import ./invented { invent_draft, invent_script }
 import ./model { Model }
+import ./playing { after_night, sheet_like, with_posted }
 import ./samples { diary_after, sheet, short }
 import ./script { Scene }
 
@@ -11,17 +12,12 @@ fn after_days_off(count: Size, rain_chances: List<Percent>) -> Production {
   Production { script_id: "short", diary: diary_after(List.filled(count, day_off)), rain_chances }
 }
 
-fn Production.spend_day(edit self, plan: CallSheet, fallback: CallSheet? = none) {
-  @post(short(), Schedule { plan, fallback, shoots_at: Moment.epoch() })
-  @shoot_posted_day(short())
-}
-
 test "each night's weather follows that day's chance of rain" {
   chances = List.filled_by(3, _ => Percent(each(0, 100)))
   var game = after_days_off(0, chances)
   for day in 1..=3 {
     expect game.rain_chance(day) == chances[day - 1]
-    game.spend_day(day_off)
+    game = after_night(with_posted(game, day_off))
   }
 
   expect game.diary.days.map(day => day.weather is :rain) == chances.map(chance => chance == 100)
@@ -41,8 +37,8 @@ test "a third of days have the same chance of rain as the day before" {
 
 test "a later day's weather decides between its plan and its fallback" {
   (chances, shot): (List<Percent>, Int) = each(([100, 100, 0, 100, 100], 3), ([0, 0, 100, 0, 0], 1))
-  var game = after_days_off(2, chances)
-  game.spend_day(sheet("09:00", [3]), sheet("08:00", [1]))
+  game =
+    after_night(with_posted(after_days_off(2, chances), sheet("09:00", [3]), sheet("08:00", [1])))
   expect game.diary.shot_scenes() == [shot] and game.posted is none
 }
 
@@ -78,25 +74,17 @@ fn changed_short(change: Int) -> Script {
 
 test "a posted day is shot as it was quoted, even if the rules have changed since" {
   (chance, sky): (Percent, Weather) = each((0, :dry), (100, :rain))
-  var game = after_days_off(0, List.filled(3, chance))
-  schedule = Schedule {
-    plan: sheet("08:00", [1, 3]),
-    fallback: sheet("08:00", [1, 2]),
-    shoots_at: Moment.epoch(),
-  }
-
-  game.post(short(), schedule)
-  quoted = Diary().rehearse(short(), schedule.sheet_for(short(), Diary(), sky), sky)
+  (plan, fallback) = (sheet("08:00", [1, 3]), sheet("08:00", [1, 2]))
+  game = with_posted(after_days_off(0, List.filled(3, chance)), plan, fallback)
+  quoted = Diary().rehearse(short(), if sky is :dry { plan } else { fallback }, sky)
   changed = changed_short(each(0..4))
   expect game.posted_day(changed, sky) == quoted
-  game.shoot_posted_day(changed)
-  expect game.diary.days == [quoted]
+  expect after_night(game, changed).diary.days == [quoted]
 }
 
 test "a day that was quoted with a restoration twice is shot and reported so" {
-  var game = after_days_off(0, [0, 0, 0])
   plan = sheet("08:00", [5, 2], ["shave", "shave"])
-  game.post(short(), Schedule { plan, fallback: none, shoots_at: Moment.epoch() })
+  var game = with_posted(after_days_off(0, [0, 0, 0]), plan)
   if edit game.quoted is some(days) { days.if_dry.restored = plan.restore }
   game.shoot_posted_day(short())
   expect day_report.DayReport.at(short(), game.diary.days, 0).restored == ["shave", "shave"]
@@ -104,8 +92,7 @@ test "a day that was quoted with a restoration twice is shot and reported so" {
 
 // What rain would bring on day 1, if this plan were posted with no fallback.
 fn rained_on(script: Script, plan: CallSheet) -> Day {
-  var game = Production("id", script)
-  game.post(script, Schedule { plan, fallback: none, shoots_at: Moment.epoch() })
+  game = with_posted(Production("id", script), plan, script: script)
   game.posted_day(script, :rain) else panic("it has just been posted")
 }
 
@@ -157,13 +144,12 @@ test "with no fallback, a plan that fits a dry day is accepted, and rain keeps a
     for _ in 0..30 {
       draft = invent_draft(edit rng, script)
       for plan in [draft, model.what_fits(script, draft, false).0] {
-        schedule = Schedule { plan, fallback: none, shoots_at: Moment.epoch() }
         if model.after(script, plan, false) is none {
-          expect game.post(script, schedule) fails Rejected { weather: :dry, .. }
+          expect with_posted(game, plan, script: script) fails Rejected { weather: :dry, .. }
           continue
         }
 
-        game.post(script, schedule)
+        game = with_posted(game, plan, script: script)
         wet = game.posted_day(script, :rain) else panic("it has just been posted")
         (kept, _) = model.what_fits(script, plan, true)
         expect wet.scenes == kept.scenes and Set.of(wet.restored) == Set.of(kept.restore)
@@ -174,12 +160,7 @@ test "with no fallback, a plan that fits a dry day is accepted, and rain keeps a
 
     game.shoot_posted_day(script)
     day = game.diary.days[game.diary.days.size - 1]
-    shot = CallSheet {
-      call: day.work?.call else day_off.call,
-      scenes: day.scenes,
-      restore: day.restored,
-    }
-
-    model = model.after(script, shot, day.weather is :rain) else panic("the night keeps the rules")
+    model = model.after(script, sheet_like(day), day.weather is :rain)
+      else panic("the night keeps the rules")
   }
 }

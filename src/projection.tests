@@ -1,10 +1,9 @@
 import random { Rng }
 import ./board { Entry }
-import ./diary { Day }
 import ./invented { invent_board, invent_draft, invent_script }
 import ./model { Model }
 import ./payroll
-import ./production { Schedule }
+import ./playing { sheet_like, with_posted }
 import ./samples { sheet, short }
 import ./script { Label }
 
@@ -56,13 +55,8 @@ test "a restoration goes with the scene that needed it, even on the day of the c
 }
 
 test "a posted day is projected as it was quoted, even if the rules have changed since" {
-  var game = Production("short", short()), dearer = short()
-  game.post(short(), Schedule {
-    plan: sheet("08:00", [1]),
-    fallback: none,
-    shoots_at: Moment.epoch(),
-  })
-
+  game = with_posted(Production("short", short()), sheet("08:00", [1]))
+  var dearer = short()
   dearer.rates.crew_day = 2000
   days = Projection.of(dearer, game, board_of([sheet("08:00", [2])]), []).ended.days
   expect days[0].scenes == [1] and days[0].costs.crew == 1000 and days[1].costs.crew == 2000
@@ -77,13 +71,8 @@ test "a posted plan's rained-off scenes are problems, unless it has a fallback" 
 
   var script = short()
   script.changes[1].scene = 3  // Bo shaves in the field, so scene 5 waits for that.
-  var game = Production("short", script)
-  game.post(script, Schedule {
-    plan: sheet("08:00", [3, 5, 1]),
-    fallback,
-    shoots_at: Moment.epoch(),
-  })
-
+  plan = sheet("08:00", [3, 5, 1])
+  game = with_posted(Production("short", script), plan, fallback, script: script)
   expect Projection.of(script, game, board_of([]), wet_days).problems() == problems
 
   // Scene 1 was quoted, so it's no problem even if it would no longer fit.
@@ -110,18 +99,6 @@ test "a projection keeps, skips and charges just what a plain model does" (seed:
   }
 }
 
-// Posts a day as a trainee would from reading it, with a day off for the other weather.
-fn Production.post_by_hand(edit self, script: Script, day: Day) {
-  same = CallSheet {
-    call: day.work?.call else day_off.call,
-    scenes: day.scenes,
-    restore: day.restored,
-  }
-
-  (plan, fallback) = if day.weather is :dry { (same, day_off) } else { (day_off, same) }
-  @post(script, Schedule { plan, fallback, shoots_at: Moment.epoch() })
-}
-
 test "posting a projection's days, in its weather, gives just those days" (seed: u32) {
   var rng = random.new(seed), script = invent_script(edit rng)
   script.season.rain_percent = if rng.chance(0.5) { 100 } else { 0 }
@@ -133,7 +110,9 @@ test "posting a projection's days, in its weather, gives just those days" (seed:
   // No posting and no night moves the projection, either.
   for day in ended.days {
     expect game.diary.tomorrow(script) is not none
-    game.post_by_hand(script, day)
+    same = sheet_like(day)
+    (plan, fallback) = if day.weather is :dry { (same, day_off) } else { (day_off, same) }
+    game = with_posted(game, plan, fallback, script: script)
     expect Projection.of(script, game, board, wet_days).ended == ended
     game.shoot_posted_day(script)
     expect Projection.of(script, game, board, wet_days).ended == ended
@@ -169,7 +148,7 @@ test "posting an entry with no fallback changes neither the projected days nor t
     plan = keep_what_fits(script, game.diary, draft, :dry, edit ignored)
     board = Board { entries: Map.of_pairs([(day, Entry { plan, fallback: none })]) }
     (dry, wet) = (Projection.of(script, game, board, []), Projection.of(script, game, board, [day]))
-    game.post(script, Schedule { plan, fallback: none, shoots_at: Moment.epoch() })
+    game = with_posted(game, plan, script: script)
     expect Projection.of(script, game, board, []) == dry
     expect Projection.of(script, game, board, [day]) == wet
     game.shoot_posted_day(script)

@@ -1,10 +1,9 @@
 // These tests break each rule in `State.rules` on purpose. The routes never do, so nothing else
 // would notice if a rule were weakened or removed.
 import ../board { Board }
-import ../production { Schedule }
-import ../samples { sheet, short }
-import ../script { Change, Percent, Rates, Season }
-import ../diary { CallSheet }
+import ../playing { after_night, with_posted }
+import ../samples { sheet, short, with_rain }
+import ../script { Rates }
 
 // Returns whether the rules let `user_id` make this edit, starting from a State in which Ann has
 // one production.
@@ -55,21 +54,10 @@ test "a removed member's productions are deleted, and nobody else's are" {
   expect state.productions.size() == 1 and state.productions.has(("bo", "0"))
 }
 
-// Ann's production, once a schedule for this scene has been posted for that time.
-fn with_posted(
-  take game: Production,
-  scene: Int,
-  shoots_at: Moment = Moment.epoch(),
-) -> Production {
-  game.post(short(), Schedule { plan: sheet("08:00", [scene]), fallback: none, shoots_at })
-  game
-}
+const in_house = sheet("08:00", [1])
+const in_barn = sheet("08:00", [2])
 
-fn after_night(take game: Production) -> Production {
-  game.shoot_posted_day(short())
-  game
-}
-
+// Returns whether the rules let Ann make this change to her production.
 fn may_become(was: Production, game: Production) -> Bool {
   var before = State {}, tx = saved_state.fake_tx("ann", Moment.epoch())
   before.scripts.insert("short", short())
@@ -82,49 +70,51 @@ fn may_become(was: Production, game: Production) -> Bool {
 
 test "a day is shot once, as posted, and never rewritten" {
   fresh = Production("short", short())
-  posted = with_posted(fresh, 1)
+  posted = with_posted(fresh, in_house)
   shot = after_night(posted)
   expect may_become(fresh, posted) and may_become(posted, shot)
 
-  other_day = after_night(with_posted(fresh, 2))
+  other_day = after_night(with_posted(fresh, in_barn))
   expect not may_become(fresh, shot) and not may_become(posted, other_day)
   expect not may_become(shot, fresh) and not may_become(shot, other_day)
-  expect not may_become(posted, with_posted(shot, 2))
-  expect not may_become(posted, after_night(with_posted(shot, 2)))
-  expect not may_become(with_posted(fresh, 1, Moment.epoch() + 1ms), shot)
+  expect not may_become(posted, with_posted(shot, in_barn))
+  expect not may_become(posted, after_night(with_posted(shot, in_barn)))
+  expect not may_become(with_posted(fresh, in_house, shoots_at: Moment.epoch() + 1ms), shot)
   expect not may_become(fresh, Production("other", short()))
-  expect not may_become(with_rain("short", 0), with_rain("other", 0))
+  expect not may_become(
+    Production("short", with_rain(short(), 0)),
+    Production("other", with_rain(short(), 0)),
+  )
 }
 
 test "a schedule whose night has come can only be shot" {
   (shoots_at, may_change) = each((Moment.epoch(), false), (Moment.epoch() + 1ms, true))
   fresh = Production("short", short())
-  posted = with_posted(fresh, 1, shoots_at)
-  changed = each(fresh, with_posted(fresh, 2, shoots_at), with_posted(fresh, 1, shoots_at + 24h))
+  posted = with_posted(fresh, in_house, shoots_at: shoots_at)
+  changed = each(
+    fresh,
+    with_posted(fresh, in_barn, shoots_at: shoots_at),
+    with_posted(fresh, in_house, shoots_at: shoots_at + 24h),
+  )
   expect may_become(posted, posted) and may_become(posted, changed) == may_change
-}
-
-fn with_plan(take game: Production, plan: CallSheet, fallback: CallSheet? = none) -> Production {
-  game.post(short(), Schedule { plan, fallback, shoots_at: Moment.epoch() })
-  game
 }
 
 test "a day is shot at the call that was posted" {
   fresh = Production("short", short())
-  (early, late) = (with_plan(fresh, sheet("08:00", [1])), with_plan(fresh, sheet("08:01", [1])))
+  (early, late) = (with_posted(fresh, sheet("08:00", [1])), with_posted(fresh, sheet("08:01", [1])))
   expect may_become(late, after_night(late)) and not may_become(early, after_night(late))
 }
 
 test "a day has the restorations that were posted" {
-  changed = after_night(with_plan(Production("short", short()), sheet("17:00", [5, 4])))
-  posted = with_plan(changed, sheet("12:00", [2], ["fire", "shave"]))
-  relisted = with_plan(changed, sheet("12:00", [2], ["shave", "fire"]))
+  changed = after_night(with_posted(Production("short", short()), sheet("17:00", [5, 4])))
+  posted = with_posted(changed, sheet("12:00", [2], ["fire", "shave"]))
+  relisted = with_posted(changed, sheet("12:00", [2], ["shave", "fire"]))
   expect may_become(posted, after_night(posted)) and not may_become(posted, after_night(relisted))
 }
 
 test "a day is shot at the price that was quoted" {
   plan = sheet("08:00", [5, 2], ["shave"])
-  posted = with_plan(Production("short", short()), plan)
+  posted = with_posted(Production("short", short()), plan)
   var repriced = short()
   match each(0..4) {
     0 => repriced.rates.crew_day += 1
@@ -134,8 +124,7 @@ test "a day is shot at the price that was quoted" {
   }
 
   // This is the same schedule, as a release with other prices would have quoted it.
-  var other = copy posted
-  other.post(repriced, Schedule { plan, fallback: none, shoots_at: Moment.epoch() })
+  other = with_posted(posted, plan, script: repriced)
   expect may_become(posted, after_night(posted)) and not may_become(posted, after_night(other))
   expect may_become(other, after_night(other)) and not may_become(other, after_night(posted))
   expect not may_become(posted, other) and not may_become(other, posted)
@@ -143,35 +132,27 @@ test "a day is shot at the price that was quoted" {
 
 test "a schedule is stored with its true quote" {
   fresh = Production("short", short())
-  (at_the_house, at_the_barn) = (sheet("08:00", [1]), sheet("08:00", [2]))
-  (plan, fallback) = each((at_the_house, at_the_barn), (at_the_barn, at_the_house))
-  schedule = Schedule { plan, fallback, shoots_at: Moment.epoch() + 1h }
-  var posted = copy fresh, misquoted = copy fresh
-  posted.post(short(), schedule)
-  misquoted.post(Script { ..short(), rates: Rates { ..short().rates, km: 3 } }, schedule)
+  (plan, fallback) = each((in_house, in_barn), (in_barn, in_house))
+  shoots_at = Moment.epoch() + 1h
+  dearer = Script { ..short(), rates: Rates { ..short().rates, km: 3 } }
+  posted = with_posted(fresh, plan, fallback, shoots_at)
+  misquoted = with_posted(fresh, plan, fallback, shoots_at, dearer)
   expect may_become(fresh, posted) and not may_become(fresh, misquoted)
 
   // A quote from an earlier release stands, until the trainee posts again.
   expect may_become(misquoted, misquoted) and may_become(misquoted, posted)
 }
 
-// A production of Short whose first three days have this chance of rain, which is 0 or 100.
-fn with_rain(script_id: Str, percent: Percent) -> Production {
-  Production(script_id, Script {
-    ..short(),
-    season: Season { ..short().season, rain_percent: percent },
-  })
-}
-
 test "a wet day shoots the fallback, and a dry one the plan" {
-  (fresh, one, two) = (with_rain("short", each(0, 100)), sheet("08:00", [1]), sheet("08:00", [2]))
-  posted = with_plan(fresh, one, two)
+  fresh = Production("short", with_rain(short(), each(0, 100)))
+  posted = with_posted(fresh, in_house, in_barn)
   expect may_become(posted, after_night(posted))
-  expect not may_become(posted, after_night(with_plan(fresh, two, one)))
+  expect not may_become(posted, after_night(with_posted(fresh, in_barn, in_house)))
 }
 
 test "a chance of rain that's been seen is never redrawn" {
-  (dry, wet) = (with_posted(with_rain("short", 0), 1), with_posted(with_rain("short", 100), 1))
+  dry = with_posted(Production("short", with_rain(short(), 0)), in_house)
+  wet = with_posted(Production("short", with_rain(short(), 100)), in_house)
   expect may_become(wet, after_night(wet))
   expect not may_become(wet, dry) and not may_become(wet, after_night(dry))
 }
@@ -180,7 +161,7 @@ test "a production starts on day 1 of a published script" {
   fresh = Production("short", short())
   (game, is_fair) = each(
     (fresh, true),
-    (after_night(with_posted(fresh, 1)), false),
+    (after_night(with_posted(fresh, in_house)), false),
     (Production("other", short()), false),
   )
 
@@ -195,7 +176,8 @@ fn with_board(take game: Production) -> Production {
 
 test "changing a board shoots and posts nothing" {
   fresh = Production("short", short())
-  (later, due) = (with_posted(fresh, 1, Moment.epoch() + 1h), with_posted(fresh, 1))
+  later = with_posted(fresh, in_house, shoots_at: Moment.epoch() + 1h)
+  due = with_posted(fresh, in_house)
   (was, game) = each((fresh, later), (later, fresh), (due, after_night(due)))
   expect may_become(was, with_board(was)) and may_become(with_board(was), was)
   expect may_become(with_board(was), with_board(game))
