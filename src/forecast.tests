@@ -1,10 +1,9 @@
 import random
-import ./clock_time { ClockTime }
 import ./diary { CallSheet, day_off }
 import ./invented { invent_open_script, invent_script, invent_sheet }
 import ./model { Model }
-import ./samples { diary_after, low_water, sheet, short }
-import ./script { Actor, Change, Days, Light, Place, Rates, Scene, SceneNumber, Season }
+import ./samples { days_after, diary_after, low_water, sheet, short, small_script }
+import ./script { Actor, Change, Light, Place, Scene, SceneNumber }
 import ./stripboard
 import ./timetable
 
@@ -62,42 +61,6 @@ test "a forecast is never below what's been spent and what has to be" (seed: u32
     if strip.dates.is_empty() { expect forecast.unshot_scenes.has(strip.scene) }
   }
 }
-
-// Scenes of an hour and a page, in one indoor place at the base. Each of `events` changes it.
-fn small_script(lights: [Light], events: [SceneNumber], closed: Days = []) -> Script {
-  Script {
-    title: "Small",
-    logline: "A hall is wrecked.",
-    budget: 10_000,
-    rates: Rates { crew_day: 1000, overtime_quarter_hour: 0, km: 0, unshot_eighth: 2500 },
-    season: Season {
-      sunrise: ClockTime(7 * 60),
-      sunset: ClockTime(18 * 60),
-      drift_minutes: 0,
-      rain_percent: 0,
-    },
-    actors: [],
-    places: [Place { id: "hall", name: "Hall", is_indoors: true, east_km: 0, north_km: 0, closed }],
-    changes: events.map(scene => Change {
-      id: "wreck {scene}",
-      scene,
-      subject: :place("hall"),
-      what: "It's wrecked.",
-      restore_cost: 14_000,
-    }),
-    scenes: List.filled_by(lights.size, at => Scene {
-      number: at + 1,
-      place: "hall",
-      light: lights[at],
-      cast: [],
-      eighths: 8,
-      minutes: 60,
-      action: "Something happens.",
-    }),
-  }
-}
-
-fn days_after(last: DayNumber) -> Days { List.filled_by(20 - last, at => DayNumber(last + at + 1)) }
 
 fn opening(script: Script) -> Forecast { Forecast.of(script, Diary(), []) }
 

@@ -1,8 +1,10 @@
-// A small script with round numbers, for tests to share.
+// Scripts and call sheets for tests to share. Short has eight scenes and round numbers.
 import json
 import ./clock_time { ClockTime }
 import ./diary { CallSheet, Diary }
-import ./script { Label, Percent, SceneNumber, Script }
+import ./script {
+  Change, DayNumber, Days, Label, Light, Percent, Place, Rates, Scene, SceneNumber, Script, Season,
+}
 
 // On day 1 the sun is up from 07:00 to 18:00. The barn burns in scene 4, and Bo shaves in scene 5.
 pub const short_json = `
@@ -45,6 +47,44 @@ const low_water_json: Str = embed "low_water.json"
 
 pub fn low_water() -> Script {
   json.try_decode<Script>(low_water_json) else panic("that is a script")
+}
+
+// Scenes of an hour and a page, in one indoor place at the base. Each of `events` changes it.
+pub fn small_script(lights: [Light], events: [SceneNumber], closed: Days = []) -> Script {
+  Script {
+    title: "Small",
+    logline: "A hall is wrecked.",
+    budget: 10_000,
+    rates: Rates { crew_day: 1000, overtime_quarter_hour: 0, km: 0, unshot_eighth: 2500 },
+    season: Season {
+      sunrise: ClockTime(7 * 60),
+      sunset: ClockTime(18 * 60),
+      drift_minutes: 0,
+      rain_percent: 0,
+    },
+    actors: [],
+    places: [Place { id: "hall", name: "Hall", is_indoors: true, east_km: 0, north_km: 0, closed }],
+    changes: events.map(scene => Change {
+      id: "wreck {scene}",
+      scene,
+      subject: :place("hall"),
+      what: "It's wrecked.",
+      restore_cost: 14_000,
+    }),
+    scenes: List.filled_by(lights.size, at => Scene {
+      number: at + 1,
+      place: "hall",
+      light: lights[at],
+      cast: [],
+      eighths: 8,
+      minutes: 60,
+      action: "Something happens.",
+    }),
+  }
+}
+
+pub fn days_after(last: DayNumber) -> Days {
+  List.filled_by(20 - last, at => DayNumber(last + at + 1))
 }
 
 // The script in a season with this chance of rain on average. At 0 or 100, every day has just that.

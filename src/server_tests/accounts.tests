@@ -1,5 +1,5 @@
 // Leaving, and which account is the commission's.
-import server/scenarios { TestClient, day, start, stored_rows, wait }
+import server/scenarios { TestClient, anonymous, day, start, stored_rows, wait }
 import ../samples { short }
 import ./helpers { log_in, post_field_day, sign_up, start_production, start_with_rain, with_server }
 
@@ -50,6 +50,14 @@ test "a new commission makes the old one an ordinary trainee, for good" with sce
       for member in [first, log_in("commission"), ann] { expect not may_publish(member) }
       expect first.get(path).status() == 200 and ann.get("/scripts/{script}").status() == 200
     }
+  })
+}
+
+test "the same commission name with a new password changes nothing" with scenarios {
+  with_server(() => {
+    start(["COMMISSION_PASSWORD=another password"])
+    refused = anonymous().post("/login", "name=commission&password=another+password", :form)
+    expect refused.status() == 401 and may_publish(log_in("commission"))
   })
 }
 

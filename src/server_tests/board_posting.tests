@@ -182,6 +182,26 @@ test "either sheet can have a day refused in either weather, until that day is p
   })
 }
 
+test "if both sheets are wrong, the refusal is the plan's, and the problem is the weather's"
+    with scenarios {
+  with_server(() => {
+    ann = sign_up("ann")
+    path = start_production(ann, "low-water")
+    (plan, fallback) = (`{"scenes":[2,3]}`, `{"scenes":[14]}`)
+    refused = post_plan(ann, path, 1, plan, fallback)
+    expect (refused.status(), refused.text_at("error"), refused.text_at("field"))
+      == (422, "actor_away", "plan")
+
+    dry = ann.put("{path}/board", board_of([entry(1, plan, fallback)]))
+    wet = ann.get("{path}/board?rain=1")
+    for (read, problems) in [(dry, `1 2 "actor_away"`), (wet, `1 14 "outdoors_in_rain"`)] {
+      expect columns(read, "refusals", ["day", "field", "error"]) == `1 "plan" "actor_away"`
+      expect read.text_at("refusals.0.message") == refused.text_at("message")
+      expect columns(read, "problems", ["day", "scene", "error"]) == problems
+    }
+  })
+}
+
 // A drawn board as it's sent. Most sheets are cut short, so that many of its days can be posted.
 fn invent_board_json(edit rng: random.Rng, script: Script) -> Text {
   entries = invented.invent_board(edit rng, script).entries.map((number, entry) => {

@@ -289,3 +289,21 @@ test "a board's query is obeyed or refused, and no part of it is ignored" (seed:
     expect ann.get("{path}/board").body == saved.body
   })
 }
+
+test "a query's names are checked first, then the board, and then the days of rain" with scenarios {
+  with_server(() => {
+    ann = sign_up("ann")
+    path = start_production(ann, "low-water")
+    expect post_from_board(ann, path, 2).status() == 404
+    expect ann.get("{path}/board?rain=21").status() == 404
+    expect is_unknown_name(ann.get("{path}/board?Rain=1"), "Rain")
+
+    for (board, field) in [(board_of([entry(0, day_off)]), "days"), (board_of([]), "rain")] {
+      refused = ann.put("{path}/board?rain=21", board)
+      expect (refused.status(), refused.text_at("error"), refused.text_at("field"))
+        == (422, "bad_day", field)
+    }
+
+    expect ann.get("{path}/board").status() == 404
+  })
+}

@@ -1,7 +1,9 @@
 // The morning's warnings and forecast.
 import server/scenarios
-import ../samples { short }
-import ./helpers { day_off, play, sign_up, start_with_rain, with_server }
+import ../samples { days_after, short, small_script }
+import ./helpers {
+  columns, day_off, publish, start_production, play, sign_up, start_with_rain, with_server,
+}
 
 test "a trainee is warned of scenes that are running out of dates" with scenarios {
   with_server(() => {
@@ -12,6 +14,21 @@ test "a trainee is warned of scenes that are running out of dates" with scenario
       == `{"scene":7,"warning":"last_date","dates":[5],"is_outdoors":false,"waits_for":[4,5],"restore":[]}`
     expect ann.get(path).int_at("warnings.size") == 2
     expect ann.get("{path}/scenes").int_at("scenes.size") == 8
+  })
+}
+
+test "a scene that waits for a change may be offered a date that won't fit" with scenarios {
+  with_server(() => {
+    ann = sign_up("ann")
+    path = start_production(ann, publish(small_script([:night, :dawn], [1], days_after(2))))
+    before = ann.get(path)
+    expect before.int_at("warnings.0.scene") == 2 and before.json_at("warnings.0.dates") == "[2]"
+    expect before.text_at("warnings.0.warning") == "last_date"
+
+    play(ann, path, [`{"call":"18:45","scenes":[1]}`])
+    after = ann.get(path)
+    expect after.text_at("tomorrow.earliest_call") == "07:45"
+    expect columns(after, "warnings", ["scene", "warning"]) == `2 "no_dates_left"`
   })
 }
 
@@ -38,5 +55,20 @@ test "the briefing's forecast allows for the rain in its outlook" with scenarios
     for path in [dry, wet] { play(ann, path, List.filled(2, day_off)) }
     expect ann.get(dry).json_at("forecast.unshot_scenes") == "[]"
     expect ann.get(wet).json_at("forecast.unshot_scenes") == "[6]"
+  })
+}
+
+test "a production that has lost a scene is forecast to pay the crew until day 20" with scenarios {
+  with_server(() => {
+    ann = sign_up("ann")
+    path = start_production(ann, publish(small_script([:any, :any], [], days_after(1))))
+    play(ann, path, [`{"scenes":[1]}`])
+    briefing = ann.get(path)
+    expect briefing.text_at("status") == "shooting" and briefing.int_at("spent") == 1000
+    expect columns(briefing, "warnings", ["scene", "warning"]) == `2 "no_dates_left"`
+    expect briefing.int_at("forecast.total") == 40_000
+      and briefing.int_at("forecast.last_day") == 20
+    expect briefing.int_at("forecast.shooting.crew") == 20_000
+    expect briefing.int_at("forecast.unshot_penalty") == 20_000
   })
 }

@@ -98,6 +98,22 @@ test "the operator sets when night falls" with scenarios {
   })
 }
 
+test "a posted day keeps its night when days get shorter, until it's posted again" with scenarios {
+  scenarios.run(main.main, () => {
+    ann = sign_up("ann")
+    path = start_production(ann, "low-water")
+    quote = post_plan(ann, path, 1, `{"scenes":[3]}`)
+    start(["DAY_SECONDS=1"])
+    wait(3s)
+    expect ann.get(path).int_at("days_shot") == 0
+    expect ann.get(path).text_at("tomorrow.posted.shoots_at") == quote.text_at("shoots_at")
+
+    expect post_plan(ann, path, 1, `{"scenes":[3]}`).status() == 200
+    wait(3s)
+    expect ann.get(path).int_at("days_shot") == 1 and ann.get(path).int_at("spent") == 6490
+  })
+}
+
 test "a night that's missed while the server is down is shot when it's back" with scenarios {
   with_server(() => {
     ann = sign_up("ann")

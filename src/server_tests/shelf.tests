@@ -1,7 +1,7 @@
 // Publishing and reading scripts.
 import server/scenarios { anonymous, kill, start }
 import ../samples
-import ./helpers { log_in, sign_up, with_server }
+import ./helpers { column, log_in, sign_up, with_server }
 
 test "only the commission publishes a script, and only a sound one" with scenarios {
   with_server(() => {
@@ -27,5 +27,20 @@ test "trainees can read the game's own script, which is stocked once" with scena
     expect ann.get("/scripts/low-water").int_at("scenes.size") == 40
     expect ann.get("/scripts/high-water").status() == 404
     expect anonymous().get("/scripts/low-water").status() == 401
+  })
+}
+
+test "the shelf has fifty scripts to a page" with scenarios {
+  with_server(() => {
+    commission = log_in("commission")
+    published =
+      List.filled_by(50, _ => commission.post("/scripts", samples.short_json).json_at("id"))
+    first = commission.get("/scripts")
+    expect first.int_at("scripts.size") == 50
+
+    second = commission.get("/scripts?from={first.text_at("next").percent_encode()}")
+    expect second.int_at("scripts.size") == 1 and not second.body.contains(`"next"`)
+    listed = [first, second].map(page => column(page, "scripts", "id")).join(" ")
+    expect published.all(id => listed.contains(id)) and listed.contains(`"low-water"`)
   })
 }
