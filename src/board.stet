@@ -1,6 +1,5 @@
 // A trainee's draft of the days that are left. Nothing on it has been checked against the rules.
-import ./continuity
-import ./diary { CallSheet, Diary, SceneList, Weather, day_off, each_once }
+import ./diary { CallSheet, Diary, Weather, day_off }
 import ./script { DayNumber, SceneNumber, Script }
 
 pub data Entry { plan: CallSheet, fallback: CallSheet? }
@@ -28,7 +27,7 @@ fn tidied(script: Script, diary: Diary, sheet: CallSheet) -> CallSheet {
     if not shot.has(number) { scenes.push_unique(number) }
   }
 
-  cut_to(script, diary, sheet, scenes)
+  sheet.cut_to(script, diary, scenes)
 }
 
 // An entry stays once its day has been shot, but nothing reads it again.
@@ -36,15 +35,4 @@ pub data Board { entries: Map<DayNumber, Entry> }
 
 pub fn Board.entry_or_day_off(self, day: DayNumber) -> Entry {
   @entries.get(day) else Entry { plan: day_off, fallback: none }
-}
-
-// The sheet with just these scenes, and one each of its restorations that they'd need tomorrow.
-pub fn cut_to(script: Script, diary: Diary, sheet: CallSheet, take scenes: SceneList) -> CallSheet {
-  in_script = scenes.filter(number => number <= script.scenes.size)
-  needed = continuity.restorations(script, diary.shot_scenes(), in_script)
-  CallSheet {
-    call: sheet.call,
-    scenes,
-    restore: each_once(sheet.restore.filter(id => needed.has(id))),
-  }
 }

@@ -22,6 +22,13 @@ pub data CallSheet { call: Call, scenes: SceneList, restore: ChangeList = [] }
 
 pub const day_off = CallSheet { call: first_call, scenes: [] }
 
+// The sheet with just these scenes, and one each of its restorations that they'd need tomorrow.
+pub fn CallSheet.cut_to(self, script: Script, diary: Diary, take scenes: SceneList) -> CallSheet {
+  in_script = scenes.filter(number => number <= script.scenes.size)
+  needed = continuity.restorations(script, diary.shot_scenes(), in_script)
+  CallSheet { call: @call, scenes, restore: each_once(@restore.filter(id => needed.has(id))) }
+}
+
 pub data Day {
   weather: Weather,
   scenes: SceneList,

@@ -1,11 +1,11 @@
 // One trainee's game.
 import server/store
-import ./board { Board, cut_to }
-import ./continuity
+import ./board { Board }
 import ./diary { CallSheet, Day, Diary, Weather, each_once }
 import ./forecast { Forecast }
+import ./rain
 import ./refusal { Refusal }
-import ./script { DayNumber, Percent, SceneNumber, Script, shooting_days }
+import ./script { DayNumber, Percent, Script, shooting_days }
 import ./weather
 
 // If it rains, the unit shoots the fallback, or with none, what it can of the plan indoors.
@@ -14,55 +14,11 @@ pub data Schedule { plan: CallSheet, fallback: CallSheet?, shoots_at: Moment }
 // For the day after `diary`. Ask for rain only once the plan's scenes are known to be the script's.
 pub fn Schedule.sheet_for(self, script: Script, diary: Diary, sky: Weather) -> CallSheet {
   claim if sky is :dry { result == @plan }
-  claim if sky is :rain { result == (@fallback else indoor_part(script, diary, @plan)) }
-
-  if sky is :dry { @plan } else { @fallback else indoor_part(script, diary, @plan) }
-}
-
-// The plan without its outdoor scenes. A story event that's rained off takes with it the scenes
-// that wait for it, since they'd have the wrong look.
-fn indoor_part(script: Script, diary: Diary, plan: CallSheet) -> CallSheet {
-  claim result.call == plan.call
-  claim every number in result.scenes { plan.scenes.has(number) }
-  claim every id in result.restore { plan.restore.has(id) }
-
-  // An indoor scene is only left out if it waits for a story event that hasn't been shot.
-  claim every at, number in plan.scenes {
-    result.scenes.has(number) or is_rained_off(script, diary, plan, at, result.scenes)
+  claim if sky is :rain {
+    result == (@fallback else rain.indoor_part(script, diary, @plan))
   }
 
-  var shot = diary.shot_scenes(), scenes = List<SceneNumber>()
-  for at, number in plan.scenes {
-    invariant shot == diary.shot_scenes() + scenes
-    invariant every i in 0..at {
-      scenes.has(plan.scenes[i]) or is_rained_off(script, diary, plan, i, scenes)
-    }
-
-    scene = script.scene(number)
-    if script.place(scene.place).is_indoors and continuity.awaited(script, shot, scene).is_empty() {
-      scenes.push(number)
-      shot.push(number)
-    }
-  }
-
-  cut_to(script, diary, plan, scenes)
-}
-
-// Whether the plan's scene at this position is outdoors, or waits for a story event that's neither
-// in the diary nor `kept` before it.
-spec fn is_rained_off(
-  script: Script,
-  diary: Diary,
-  plan: CallSheet,
-  at: Int,
-  kept: [SceneNumber],
-) -> Bool {
-  scene = script.scene(plan.scenes[at])
-  not script.place(scene.place).is_indoors or any change in script.changes {
-    continuity.needs_new_look(scene, change)
-      and not diary.shot_scenes().has(change.scene)
-      and (not kept.has(change.scene) or plan.scenes[at..].has(change.scene))
-  }
+  if sky is :dry { @plan } else { @fallback else rain.indoor_part(script, diary, @plan) }
 }
 
 // For a schedule that has been accepted for the day after `diary`.

@@ -1,6 +1,6 @@
 // Plays a board out on a copy of the diary. It only chooses each day's scenes, and the diary then
 // works the day out as it does for a posted schedule.
-import ./board { Board, Entry, cut_to }
+import ./board { Board, Entry }
 import ./diary { CallSheet, Day, Diary, Weather, day_off }
 import ./production { Production, QuotedDays, Rejected, Schedule }
 import ./refusal { Refusal }
@@ -207,7 +207,7 @@ fn keep_what_fits(
   var kept = day_off
   for scene in drafted.scenes {
     if shot.has(scene) or kept.scenes.has(scene) { continue }
-    fuller = cut_to(script, diary, drafted, copy kept.scenes + [scene])
+    fuller = drafted.cut_to(script, diary, copy kept.scenes + [scene])
     _ = diary.rehearse(script, fuller, sky) catch refusal {
       skips.push(Skip { day: diary.days.size + 1, scene, refusal })
       continue
