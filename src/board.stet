@@ -1,20 +1,22 @@
 // A trainee's draft of the days that are left. Nothing on it has been checked against the rules.
-import ./diary { CallSheet, Diary, Weather, day_off }
+import ./diary { CallSheet, Diary, day_off }
+import ./schedule { Schedule }
 import ./script { DayNumber, SceneNumber, Script }
 
-pub data Entry { plan: CallSheet, fallback: CallSheet? }
+// An entry stays once its day has been shot, but nothing reads it again.
+pub data Board { entries: Map<DayNumber, Schedule> }
 
-pub fn Entry.sheet_for(self, sky: Weather) -> CallSheet {
-  claim result == if sky is :dry { @plan } else { @fallback else @plan }
-
-  if sky is :rain and @fallback is some(fallback) { fallback } else { @plan }
+pub fn Board.entry_or_day_off(self, day: DayNumber) -> Schedule {
+  @entries.get(day) else Schedule { plan: day_off, fallback: none }
 }
 
-// The entry as it's posted for tomorrow. It keeps any scene that can't be shot, to be refused.
-pub fn Entry.ready_to_post(self, script: Script, diary: Diary) -> Entry {
-  Entry {
-    plan: tidied(script, diary, @plan),
-    fallback: @fallback.map(sheet => tidied(script, diary, sheet)),
+// The entry for the day after `diary`, as it's posted. It keeps any scene that can't be shot, to be
+// refused.
+pub fn Board.ready_to_post(self, script: Script, diary: Diary) -> Schedule {
+  entry = @entry_or_day_off(diary.days.size + 1)
+  Schedule {
+    plan: tidied(script, diary, entry.plan),
+    fallback: entry.fallback.map(sheet => tidied(script, diary, sheet)),
   }
 }
 
@@ -28,11 +30,4 @@ fn tidied(script: Script, diary: Diary, sheet: CallSheet) -> CallSheet {
   }
 
   sheet.cut_to(script, diary, scenes)
-}
-
-// An entry stays once its day has been shot, but nothing reads it again.
-pub data Board { entries: Map<DayNumber, Entry> }
-
-pub fn Board.entry_or_day_off(self, day: DayNumber) -> Entry {
-  @entries.get(day) else Entry { plan: day_off, fallback: none }
 }

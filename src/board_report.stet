@@ -1,27 +1,28 @@
 // A board and its projection, as a trainee reads them.
 import format
 import json { Json }
-import ./board { Board, Entry }
+import ./board { Board }
 import ./cast_report { CastReport }
 import ./day_report { DayReport }
 import ./forecast { Forecast }
 import ./production { Production }
 import ./projection { Projection, RefusedDay, Skip }
+import ./schedule { Schedule }
 import ./script { DayNumber, SceneNumber, Script }
 import ./written_sheet { WrittenSheet }
 
 // `day` is any Int, so that one that's out of range gets `bad_day` and not a 400.
 pub data WrittenEntry is Json { day: Int, plan: WrittenSheet, fallback: WrittenSheet? }
 
-fn WrittenEntry.of(day: DayNumber, entry: Entry) -> WrittenEntry {
+fn WrittenEntry.of(day: DayNumber, entry: Schedule) -> WrittenEntry {
   claim result.day == day and result.entry() == entry
 
   fallback = entry.fallback.map(sheet => WrittenSheet.of(sheet))
   WrittenEntry { day, plan: WrittenSheet.of(entry.plan), fallback }
 }
 
-pub fn WrittenEntry.entry(self) -> Entry {
-  Entry { plan: @plan.call_sheet(), fallback: @fallback.map(sheet => sheet.call_sheet()) }
+pub fn WrittenEntry.entry(self) -> Schedule {
+  Schedule { plan: @plan.call_sheet(), fallback: @fallback.map(sheet => sheet.call_sheet()) }
 }
 
 data ProblemLine { day: DayNumber, scene: SceneNumber, error: Text, message: Text }

@@ -5,10 +5,11 @@ import url
 import server/http { Request, Response, SignedIn }
 import server/verbs { Verbs }
 import ./stored/access
-import ./board { Board, Entry }
+import ./board { Board }
 import ./board_report { BoardReport, WrittenEntry }
 import ./problem
 import ./production { Production }
+import ./schedule { Schedule }
 import ./script { DayNumber, Script, shooting_days }
 import ./stored/state { database }
 
@@ -96,7 +97,7 @@ fn save(
   wet_days = wet_days_in(request, supposed)
   database.write(request, caller, (state, tx) => {
     viewer = access.writer_for(tx)
-    var game = access.production(state, viewer, id), entries = Map<DayNumber, Entry>()
+    var game = access.production(state, viewer, id), entries = Map<DayNumber, Schedule>()
     script = state.script_of(game)
     if game.diary.tomorrow(script) is none {
       fail error.conflict("this production has ended", code: "ended")

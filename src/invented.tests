@@ -1,8 +1,9 @@
 // Random scripts and call sheets, small and crowded so that the rules get in each other's way.
 import random { Rng }
-import ./board { Board, Entry }
+import ./board { Board }
 import ./clock_time { ClockTime }
 import ./diary { CallSheet }
+import ./schedule { Schedule }
 import ./script {
   Actor, Change, DayNumber, Days, Label, Light, Place, Rates, Scene, SceneNumber, Script, Season,
   Subject,
@@ -103,11 +104,11 @@ pub fn invent_sheet(edit rng: Rng, script: Script) -> CallSheet {
 
 // Its sheets are longer than most days allow, and ask for more restorations than they need.
 pub fn invent_board(edit rng: Rng, script: Script) -> Board {
-  var entries = Map<DayNumber, Entry>()
+  var entries = Map<DayNumber, Schedule>()
   for _ in 0..rng.below(40) {
     plan = invent_draft(edit rng, script)
     fallback = if rng.chance(0.5) { some(invent_draft(edit rng, script)) } else { none }
-    entries[rng.between(1, 20)] = Entry { plan, fallback }
+    entries[rng.between(1, 20)] = Schedule { plan, fallback }
   }
 
   Board { entries }

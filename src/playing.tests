@@ -1,7 +1,8 @@
 // Plays a production without a server, for tests to share. The script is Short unless it's given.
 import ./diary { CallSheet, Day, day_off }
-import ./production { Production, Schedule }
+import ./production { Production }
 import ./samples { short }
+import ./schedule { Schedule }
 import ./script { Script }
 
 // The production once this schedule has been posted. Fails as posting does.
@@ -12,7 +13,7 @@ pub fn with_posted(
   shoots_at: Moment = Moment.epoch(),
   script: Script = short(),
 ) -> Production {
-  game.post(script, Schedule { plan, fallback, shoots_at })
+  game.post(script, Schedule { plan, fallback }, shoots_at)
   game
 }
 

@@ -3,57 +3,26 @@ import server/store
 import ./board { Board }
 import ./diary { CallSheet, Day, Diary, Weather, each_once }
 import ./forecast { Forecast }
-import ./rain
-import ./refusal { Refusal }
+import ./schedule { QuotedDays, Schedule }
 import ./script { DayNumber, Percent, Script, shooting_days }
 import ./weather
 
-// If it rains, the unit shoots the fallback, or with none, what it can of the plan indoors.
-pub data Schedule { plan: CallSheet, fallback: CallSheet?, shoots_at: Moment }
+// A schedule with its night. Its fields are laid out as they've always been stored.
+pub data Posted { plan: CallSheet, fallback: CallSheet?, shoots_at: Moment }
 
-// For the day after `diary`. Ask for rain only once the plan's scenes are known to be the script's.
-pub fn Schedule.sheet_for(self, script: Script, diary: Diary, sky: Weather) -> CallSheet {
-  claim if sky is :dry { result == @plan }
-  claim if sky is :rain {
-    result == (@fallback else rain.indoor_part(script, diary, @plan))
-  }
-
-  if sky is :dry { @plan } else { @fallback else rain.indoor_part(script, diary, @plan) }
-}
+pub fn Posted.schedule(self) -> Schedule { Schedule { plan: @plan, fallback: @fallback } }
 
 // For a schedule that has been accepted for the day after `diary`.
-pub fn Schedule.outcome(self, script: Script, diary: Diary, sky: Weather) -> Day {
-  sheet = @sheet_for(script, diary, sky)
+pub fn Posted.outcome(self, script: Script, diary: Diary, sky: Weather) -> Day {
+  sheet = @schedule().sheet_to_shoot(script, diary, sky)
   diary.rehearse(script, sheet, sky) catch _ { panic("a posted schedule can be shot") }
-}
-
-// The day that a schedule was quoted for each weather.
-pub data QuotedDays { if_dry: Day, if_rain: Day }
-  where if_dry.weather is :dry and if_rain.weather is :rain
-
-pub data Rejected { weather: Weather, refusal: Refusal }
-
-// The sheet that's at fault, as a trainee names it.
-pub fn Rejected.field(self) -> Text {
-  if @weather is :dry { "plan" } else { "fallback" }
-}
-
-// What posting the schedule for the day after `diary` would bring, or why it would be Rejected.
-pub fn Schedule.quote(self, script: Script, diary: Diary) -> QuotedDays {
-  QuotedDays { if_dry: @quote_for(script, diary, :dry), if_rain: @quote_for(script, diary, :rain) }
-}
-
-fn Schedule.quote_for(self, script: Script, diary: Diary, sky: Weather) -> Day {
-  diary.rehearse(script, @sheet_for(script, diary, sky), sky) catch refusal {
-    fail Rejected { weather: sky, refusal }
-  }
 }
 
 pub type Production {
   pub readonly script_id: Text,
   pub readonly diary: Diary,
-  pub readonly posted: Schedule? = none,  // for tomorrow
-  rain_chances: List<Percent>,            // from day 1, as far as the trainee can see
+  pub readonly posted: Posted? = none,  // for tomorrow
+  rain_chances: List<Percent>,          // from day 1, as far as the trainee can see
 
   // What was quoted for `posted`. It's stored so that no release can reprice or strand that day.
   // Only a schedule that was posted before quotes were stored is without one.
@@ -104,33 +73,34 @@ pub fn Production.posted_day(self, script: Script, sky: Weather) -> Day? {
     identical(result, some(if sky is :dry { days.if_dry } else { days.if_rain }))
   }
 
-  claim if @quoted is none and @posted is some(schedule) {
-    identical(result, some(schedule.outcome(script, @diary, sky)))
+  claim if @quoted is none and @posted is some(posted) {
+    identical(result, some(posted.outcome(script, @diary, sky)))
   }
 
-  days = @quoted else return @posted.map(schedule => schedule.outcome(script, @diary, sky))
+  days = @quoted else return @posted.map(posted => posted.outcome(script, @diary, sky))
   if sky is :dry { days.if_dry } else { days.if_rain }
 }
 
 // When the night's job has to attend to this production. A missing quote is stored at once, before
 // another release can change it.
 pub fn Production.due_at(self) -> Moment? {
-  @posted.map(schedule => if @quoted is none { Moment.epoch() } else { schedule.shoots_at })
+  @posted.map(posted => if @quoted is none { Moment.epoch() } else { posted.shoots_at })
 }
 
 // Accepts a schedule only if it can be shot in either weather, so the night has nothing to refuse.
-pub fn Production.post(edit self, script: Script, schedule: Schedule) {
+pub fn Production.post(edit self, script: Script, schedule: Schedule, shoots_at: Moment) {
   require @diary.days.size < shooting_days
   claim succeeds
     == ((old @diary).rehearse(script, schedule.plan, :dry) succeeds
       and (old @diary).rehearse(
         script,
-        schedule.sheet_for(script, old @diary, :rain),
+        schedule.sheet_to_shoot(script, old @diary, :rain),
         :rain,
       ) succeeds)
 
   claim if succeeds {
-    identical(self, Production { ..old self, posted: schedule, quoted: @quoted })
+    posted = Posted { plan: schedule.plan, fallback: schedule.fallback, shoots_at }
+    identical(self, Production { ..old self, posted, quoted: @quoted })
   }
 
   claim if succeeds {
@@ -138,7 +108,7 @@ pub fn Production.post(edit self, script: Script, schedule: Schedule) {
       and identical(days.if_dry, @diary.rehearse(script, schedule.plan, :dry))
       and identical(
         days.if_rain,
-        @diary.rehearse(script, schedule.sheet_for(script, @diary, :rain), :rain),
+        @diary.rehearse(script, schedule.sheet_to_shoot(script, @diary, :rain), :rain),
       )
   }
 
@@ -167,7 +137,7 @@ pub fn Production.post(edit self, script: Script, schedule: Schedule) {
   }
 
   days = schedule.quote(script, @diary)
-  @posted = schedule
+  @posted = Posted { plan: schedule.plan, fallback: schedule.fallback, shoots_at }
   @quoted = days
 }
 

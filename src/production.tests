@@ -5,6 +5,7 @@ import ./invented { invent_draft, invent_script }
 import ./model { Model }
 import ./playing { after_night, sheet_like, with_posted }
 import ./samples { diary_after, sheet, short }
+import ./schedule { Rejected }
 import ./script { Scene }
 
 // A production of Short that has taken this many days off, and has seen these chances of rain.

@@ -1,9 +1,10 @@
 // Plays a board out on a copy of the diary. It only chooses each day's scenes, and the diary then
 // works the day out as it does for a posted schedule.
-import ./board { Board, Entry }
+import ./board { Board }
 import ./diary { CallSheet, Day, Diary, Weather, day_off }
-import ./production { Production, QuotedDays, Rejected, Schedule }
+import ./production { Production }
 import ./refusal { Refusal }
+import ./schedule { QuotedDays, Rejected }
 import ./script { DayNumber, SceneNumber, Script, shooting_days }
 
 pub data Skip { day: DayNumber, scene: SceneNumber, refusal: Refusal }
@@ -79,7 +80,7 @@ pub fn Projection.of(
     }
 
     sky = sky_on(day, wet_days)
-    drafted = board.entry_or_day_off(day).sheet_for(sky)
+    drafted = board.entry_or_day_off(day).sheet_to_try(sky)
     kept = keep_what_fits(script, diary, drafted, sky, edit skips)
     diary.shoot(script, kept, sky) catch _ { panic("what's kept has been rehearsed") }
 
@@ -133,11 +134,9 @@ pub fn Projection.refusals(
   refused
 }
 
-// Quotes the board's entry for the day after `morning`. When its night falls makes no difference.
+// Quotes the board's entry for the day after `morning`.
 fn quote_from(board: Board, script: Script, morning: Diary) -> QuotedDays {
-  Entry { plan, fallback } =
-    board.entry_or_day_off(morning.days.size + 1).ready_to_post(script, morning)
-  Schedule { plan, fallback, shoots_at: Moment.epoch() }.quote(script, morning)
+  board.ready_to_post(script, morning).quote(script, morning)
 }
 
 // The sheet that a trainee would post, from reading the day.
@@ -171,8 +170,8 @@ fn rained_off(script: Script, game: Production, quoted: Day) -> List<Skip> {
   require game.diary.days.size < shooting_days
 
   var skips = List<Skip>()
-  if quoted.weather is :rain and game.posted is some(schedule) and schedule.fallback is none {
-    _ = keep_what_fits(script, game.diary, schedule.plan, :rain, edit skips)
+  if quoted.weather is :rain and game.posted is some(posted) and posted.fallback is none {
+    _ = keep_what_fits(script, game.diary, posted.plan, :rain, edit skips)
   }
 
   skips.filter(skip => not quoted.scenes.has(skip.scene))

@@ -1,10 +1,10 @@
 import random { Rng }
-import ./board { Entry }
 import ./invented { invent_board, invent_draft, invent_script }
 import ./model { Model }
 import ./payroll
 import ./playing { sheet_like, with_posted }
 import ./samples { sheet, short }
+import ./schedule { Schedule }
 import ./script { Label }
 
 // A board with these plans from day 1, and no fallbacks.
@@ -13,7 +13,7 @@ fn board_of(plans: [CallSheet]) -> Board {
     entries: Map.of_pairs(
       List.filled_by(
         plans.size,
-        at => (DayNumber(at + 1), Entry { plan: plans[at], fallback: none }),
+        at => (DayNumber(at + 1), Schedule { plan: plans[at], fallback: none }),
       )
     ),
   }
@@ -128,7 +128,7 @@ test "a day with no problems is posted from the board just as it was projected" 
   projected = Projection.of(script, Production("id", script), board, wet_days)
   for at, day in projected.ended.days {
     morning = projected.ended.as_of(at)
-    posted = board.entry_or_day_off(at + 1).ready_to_post(script, morning).sheet_for(day.weather)
+    posted = board.ready_to_post(script, morning).sheet_to_try(day.weather)
     if projected.skips.any(skip => skip.day == at + 1) {
       expect morning.rehearse(script, posted, day.weather) fails _
     } else {
@@ -146,7 +146,7 @@ test "posting an entry with no fallback changes neither the projected days nor t
   while game.diary.tomorrow(script) is some(day) {
     draft = invent_draft(edit rng, script)
     plan = keep_what_fits(script, game.diary, draft, :dry, edit ignored)
-    board = Board { entries: Map.of_pairs([(day, Entry { plan, fallback: none })]) }
+    board = Board { entries: Map.of_pairs([(day, Schedule { plan, fallback: none })]) }
     (dry, wet) = (Projection.of(script, game, board, []), Projection.of(script, game, board, [day]))
     game = with_posted(game, plan, script: script)
     expect Projection.of(script, game, board, []) == dry

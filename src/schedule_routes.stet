@@ -6,11 +6,11 @@ import settings
 import server/http { Request, Response, SignedIn }
 import server/verbs { Verbs }
 import ./stored/access
-import ./board { Entry }
 import ./briefing { Quote }
 import ./nights { Nights }
 import ./problem
-import ./production { Production, Schedule }
+import ./production { Production }
+import ./schedule { Schedule }
 import ./script { Script }
 import ./stored/state { database }
 import ./written_sheet { WrittenSheet }
@@ -31,7 +31,7 @@ fn check_is_tomorrow(script: Script, game: Production, day: Int, now: Moment) {
   }
 
   // The night's job may be running late.
-  if game.posted is some(schedule) and schedule.shoots_at <= now {
+  if game.posted is some(posted) and posted.shoots_at <= now {
     fail error.conflict("day {day} is being shot", code: "not_tomorrow")
   }
 }
@@ -39,7 +39,10 @@ fn check_is_tomorrow(script: Script, game: Production, day: Int, now: Moment) {
 fn post(caller: SignedIn<Text>, request: Request, id: Str, day: Int, new: NewSchedule) -> Response {
   post_chosen(caller, request, id, (script, game, now) => {
     check_is_tomorrow(script, game, day, now)
-    Entry { plan: new.plan.call_sheet(), fallback: new.fallback.map(sheet => sheet.call_sheet()) }
+    Schedule {
+      plan: new.plan.call_sheet(),
+      fallback: new.fallback.map(sheet => sheet.call_sheet()),
+    }
   })
 }
 
@@ -47,25 +50,24 @@ fn post_from_board(caller: SignedIn<Text>, request: Request, id: Str, day: Int) 
   post_chosen(caller, request, id, (script, game, now) => {
     board = game.board else fail error.not_found("this production has no board")
     check_is_tomorrow(script, game, day, now)
-    board.entry_or_day_off(day).ready_to_post(script, game.diary)
+    board.ready_to_post(script, game.diary)
   })
 }
 
-// Posts the sheets that `choose` gives, and replies with their quote or the reason why not.
+// Posts the schedule that `choose` gives, and replies with its quote or the reason why not.
 fn post_chosen(
   caller: SignedIn<Text>,
   request: Request,
   id: Str,
-  choose: pure fn(Script, Production, Moment) -> Entry fails error.Error,
+  choose: pure fn(Script, Production, Moment) -> Schedule fails error.Error,
 ) -> Response {
   nights = settings.Given<Nights>.get()
   database.write(request, caller, (state, tx) => {
     viewer = access.writer_for(tx)
     var game = access.production(state, viewer, id)
     script = state.script_of(game)
-    Entry { plan, fallback } = choose(script, game, tx.now)
-    schedule = Schedule { plan, fallback, shoots_at: nights.first_after(tx.now) }
-    game.post(script, schedule) catch rejected {
+    schedule = choose(script, game, tx.now)
+    game.post(script, schedule, nights.first_after(tx.now)) catch rejected {
       return problem.respond(rejected.refusal.code(), rejected.refusal.message(), rejected.field())
     }
 

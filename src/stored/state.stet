@@ -45,22 +45,22 @@ fn follows_schedule(state: State, was: Production, game: Production, now: Moment
   if game.script_id != was.script_id { return false }
   if game.diary.days == was.diary.days { return true }
 
-  schedule = was.posted else return false
+  posted = was.posted else return false
   day = game.diary.days.last() else return false
   quoted = was.posted_day(state.script_of(was), day.weather) else return false
-  schedule.shoots_at <= now and game.posted is none and game.diary.days == was.diary.days + [quoted]
+  posted.shoots_at <= now and game.posted is none and game.diary.days == was.diary.days + [quoted]
 }
 
 // Whether the schedule and its quote are as they were, or the quote is what the rules now make of
 // it.
 fn is_quoted_truly(state: State, was: Production, game: Production) -> Bool {
-  schedule = game.posted else return true
-  if was.posted == schedule and game.quoted == was.quoted { return true }
+  posted = game.posted else return true
+  if was.posted == posted and game.quoted == was.quoted { return true }
 
   days = game.quoted else return false
   script = state.script_of(was)
-  dry = game.diary.rehearse(script, schedule.plan, :dry) catch _ { return false }
-  wet_sheet = schedule.sheet_for(script, game.diary, :rain)
+  dry = game.diary.rehearse(script, posted.plan, :dry) catch _ { return false }
+  wet_sheet = posted.schedule().sheet_to_shoot(script, game.diary, :rain)
   wet = game.diary.rehearse(script, wet_sheet, :rain) catch _ { return false }
   days.if_dry == dry and days.if_rain == wet
 }
@@ -68,9 +68,9 @@ fn is_quoted_truly(state: State, was: Production, game: Production) -> Bool {
 // Whether a schedule whose night has come is still there with its quote, unless its day has now
 // been shot.
 fn keeps_due_schedule(was: Production, game: Production, now: Moment) -> Bool {
-  schedule = was.posted else return true
-  stands = game.posted == schedule and (was.quoted is none or game.quoted == was.quoted)
-  now < schedule.shoots_at or stands or game.diary.days.size > was.diary.days.size
+  posted = was.posted else return true
+  stands = game.posted == posted and (was.quoted is none or game.quoted == was.quoted)
+  now < posted.shoots_at or stands or game.diary.days.size > was.diary.days.size
 }
 
 // Whether a change to the board has left the rest of the production alone.
