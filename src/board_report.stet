@@ -9,20 +9,16 @@ import ./production { Production }
 import ./projection { Projection, RefusedDay, Skip }
 import ./schedule { Schedule }
 import ./script { DayNumber, SceneNumber, Script }
-import ./written_sheet { WrittenSheet }
+import ./written_sheet { WrittenSheet, schedule_of }
 
 // `day` is any Int, so that one that's out of range gets `bad_day` and not a 400.
 pub data WrittenEntry is Json { day: Int, plan: WrittenSheet, fallback: WrittenSheet? }
 
 fn WrittenEntry.of(day: DayNumber, entry: Schedule) -> WrittenEntry {
-  claim result.day == day and result.entry() == entry
+  claim result.day == day and schedule_of(result.plan, result.fallback) == entry
 
   fallback = entry.fallback.map(sheet => WrittenSheet.of(sheet))
   WrittenEntry { day, plan: WrittenSheet.of(entry.plan), fallback }
-}
-
-pub fn WrittenEntry.entry(self) -> Schedule {
-  Schedule { plan: @plan.call_sheet(), fallback: @fallback.map(sheet => sheet.call_sheet()) }
 }
 
 data ProblemLine { day: DayNumber, scene: SceneNumber, error: Text, message: Text }

@@ -12,6 +12,7 @@ import ./production { Production }
 import ./schedule { Schedule }
 import ./script { DayNumber, Script, shooting_days }
 import ./stored/state { database }
+import ./written_sheet { schedule_of }
 
 pub fn add_routes(edit router: http.Router<Text>) {
   router.read("GET /productions/:id/board", show)
@@ -110,7 +111,7 @@ fn save(
         return problem.respond("bad_day", "Day {day} is listed twice.", "days")
       }
 
-      entries[day] = written.entry()
+      entries[day] = schedule_of(written.plan, written.fallback)
     }
 
     game.set_board(Board { entries })

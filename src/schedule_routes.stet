@@ -13,7 +13,7 @@ import ./production { Production }
 import ./schedule { Schedule }
 import ./script { Script }
 import ./stored/state { database }
-import ./written_sheet { WrittenSheet }
+import ./written_sheet { WrittenSheet, schedule_of }
 
 pub fn add_routes(edit router: http.Router<Text>) {
   router.write("PUT /productions/:id/days/:day/schedule", post)
@@ -39,10 +39,7 @@ fn check_is_tomorrow(script: Script, game: Production, day: Int, now: Moment) {
 fn post(caller: SignedIn<Text>, request: Request, id: Str, day: Int, new: NewSchedule) -> Response {
   post_chosen(caller, request, id, (script, game, now) => {
     check_is_tomorrow(script, game, day, now)
-    Schedule {
-      plan: new.plan.call_sheet(),
-      fallback: new.fallback.map(sheet => sheet.call_sheet()),
-    }
+    schedule_of(new.plan, new.fallback)
   })
 }
 

@@ -2,6 +2,7 @@
 import json { Json }
 import ./clock_time { ClockTime, minutes_per_day }
 import ./diary { CallSheet, ChangeList, SceneList }
+import ./schedule { Schedule }
 import ./timetable { first_call }
 
 pub type CallTime = ClockTime
@@ -21,4 +22,8 @@ pub fn WrittenSheet.of(sheet: CallSheet) -> WrittenSheet {
 
 pub fn WrittenSheet.call_sheet(self) -> CallSheet {
   CallSheet { call: @call.minute, scenes: @scenes, restore: @restore }
+}
+
+pub fn schedule_of(plan: WrittenSheet, fallback: WrittenSheet?) -> Schedule {
+  Schedule { plan: plan.call_sheet(), fallback: fallback.map(sheet => sheet.call_sheet()) }
 }
