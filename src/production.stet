@@ -1,4 +1,6 @@
 // One trainee's game.
+part unquoted
+
 import server/store
 import ./board { Board }
 import ./diary { CallSheet, Day, Diary, Weather, each_once }
@@ -12,12 +14,6 @@ pub data Posted { plan: CallSheet, fallback: CallSheet?, shoots_at: Moment }
 
 pub fn Posted.schedule(self) -> Schedule { Schedule { plan: @plan, fallback: @fallback } }
 
-// For a schedule that has been accepted for the day after `diary`.
-pub fn Posted.outcome(self, script: Script, diary: Diary, sky: Weather) -> Day {
-  sheet = @schedule().sheet_to_shoot(script, diary, sky)
-  diary.rehearse(script, sheet, sky) catch _ { panic("a posted schedule can be shot") }
-}
-
 pub type Production {
   pub readonly script_id: Text,
   pub readonly diary: Diary,
@@ -25,7 +21,7 @@ pub type Production {
   rain_chances: List<Percent>,          // from day 1, as far as the trainee can see
 
   // What was quoted for `posted`. It's stored so that no release can reprice or strand that day.
-  // Only a schedule that was posted before quotes were stored is without one.
+  // unquoted.stet says when it can be missing.
   pub readonly quoted: QuotedDays? = none,
   pub readonly board: Board? = none,
 }
@@ -74,17 +70,16 @@ pub fn Production.posted_day(self, script: Script, sky: Weather) -> Day? {
   }
 
   claim if @quoted is none and @posted is some(posted) {
-    identical(result, some(posted.outcome(script, @diary, sky)))
+    identical(result, some(posted.unquoted_day(script, @diary, sky)))
   }
 
-  days = @quoted else return @posted.map(posted => posted.outcome(script, @diary, sky))
+  days = @quoted else return @posted.map(posted => posted.unquoted_day(script, @diary, sky))
   if sky is :dry { days.if_dry } else { days.if_rain }
 }
 
-// When the night's job has to attend to this production. A missing quote is stored at once, before
-// another release can change it.
+// When the night's job has to attend to this production.
 pub fn Production.due_at(self) -> Moment? {
-  @posted.map(posted => if @quoted is none { Moment.epoch() } else { posted.shoots_at })
+  if @is_unquoted() { unquoted_due_at } else { @posted?.shoots_at }
 }
 
 // Accepts a schedule only if it can be shot in either weather, so the night has nothing to refuse.

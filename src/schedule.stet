@@ -41,7 +41,7 @@ pub fn Schedule.quote(self, script: Script, diary: Diary) -> QuotedDays {
   QuotedDays { if_dry: @quote_for(script, diary, :dry), if_rain: @quote_for(script, diary, :rain) }
 }
 
-fn Schedule.quote_for(self, script: Script, diary: Diary, sky: Weather) -> Day {
+pub fn Schedule.quote_for(self, script: Script, diary: Diary, sky: Weather) -> Day {
   diary.rehearse(script, @sheet_to_shoot(script, diary, sky), sky) catch refusal {
     fail Rejected { weather: sky, refusal }
   }

@@ -20,13 +20,10 @@ fn shoot(edit state: State, edit tx: Tx, operator: Operator, trainee: Str, id: S
   viewer = access.writer_for(tx)
   var game = access.production(state, viewer, id)
   script = state.script_of(game)
-  posted = game.posted else panic("the job is only given a production that has a schedule")
-  if game.quoted is none {
-    // Posting it again stores its quote, and the job is then given it again when its night comes.
-    game.post(script, posted.schedule(), posted.shoots_at) catch _ {
-      panic("a posted schedule can be shot")
-    }
+  if game.is_unquoted() {
+    game.store_missing_quote(script)
   } else {
+    posted = game.posted else panic("the job is only given a production that has a schedule")
     if tx.now < posted.shoots_at { panic("the job is only given a day whose night has come") }
     game.shoot_posted_day(script)
   }
