@@ -5,7 +5,8 @@ import ./diary { Diary }
 import ./planner { Habits }
 import ./script { DayNumber, Percent, SceneNumber, Script }
 
-// The planner tries days of each of these lengths, and the forecast is its cheapest plan.
+// `better_plan` chooses one of two plans for each of these lengths, and not always the cheaper. The
+// forecast is the cheapest of the three that it chooses.
 const day_lengths = [10 * 60, 11 * 60, 12 * 60]
 
 // Once a production has ended, this is its final account.

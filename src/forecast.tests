@@ -22,7 +22,7 @@ test "burning the barn too soon puts its restoration in the forecast" {
   expect hasty.total > careful.total
 }
 
-test "the forecast is the cheapest of the planner's days of ten, eleven and twelve hours" {
+test "days of ten, eleven and twelve hours are tried, and in Low Water the cheapest plan wins" {
   totals = [600, 660, 720].flat_map(usual_minutes => [false, true].map(cuts_it_fine => {
     habits = Habits { usual_minutes, cuts_it_fine }
     account(low_water(), planner.finish(low_water(), Diary(), [], habits)).total

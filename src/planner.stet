@@ -57,6 +57,19 @@ fn Dates.count_after(self, day: DayNumber, number: SceneNumber) -> Size {
   @useful[number].count(date => date > day)
 }
 
+// One day, as it's filled. `shot` and `to_shoot` count the sheet's scenes as shot.
+type DayPlan {
+  script: read Script,
+  diary: read Diary,
+  day: DayNumber,
+  weather: Weather,
+  dates: read Dates,
+  habits: Habits,
+  sheet: CallSheet = day_off,
+  shot: List<SceneNumber>,
+  to_shoot: List<SceneNumber>,
+}
+
 fn plan_day(
   script: Script,
   diary: Diary,
@@ -65,55 +78,110 @@ fn plan_day(
   dates: Dates,
   habits: Habits,
 ) -> CallSheet {
-  candidates = diary.scenes_left(script)
-    .filter(number => diaries.obstacle(script, script.scene(number), day, weather) is none)
-    .map(number => (dates.count_after(day, number), number))
-    .sorted()
+  (shot, to_shoot) = (diary.shot_scenes(), diary.scenes_left(script))
+  available =
+    to_shoot.filter(number => diaries.obstacle(script, script.scene(number), day, weather) is none)
+  most_pressing_first = available.map(number => (dates.count_after(day, number), number)).sorted()
 
   // The second pass goes through the story, for events that the first held back for scenes that it
   // then picked, and for the scenes that wait for an event.
-  var shot = diary.shot_scenes()
-  retried = candidates
-    .filter(((_, number)) => makes_change(script, number) or awaits_change(script, shot, number))
-    .sorted_by(((_, number)) => number)
+  events_and_sequels =
+    available.filter(number => makes_change(script, number) or awaits_change(script, shot, number))
 
-  var sheet = day_off, to_shoot = diary.scenes_left(script)
-  for (later_dates, number) in candidates + retried {
-    if not to_shoot.has(number) or awaits_change(script, shot, number) { continue }
-    can_wait = later_dates > 0
-    strands = to_shoot.any(other => {
-      is_stranded_by(script, other, number) and dates.dry[other].any(date => date >= day)
-    })
+  var plan = DayPlan { script, diary, day, weather, dates, habits, shot, to_shoot }
+  for (_, number) in most_pressing_first { plan.consider(number) }
+  for number in events_and_sequels { plan.consider(number) }
+  plan.sheet
+}
 
-    if can_wait and strands { continue }
-    limit = if can_wait and not sheet.scenes.is_empty() {
-      habits.usual_minutes
-    } else {
-      longest_minutes
-    }
-
-    picked = copy sheet.scenes + [number]
-    if picked.sum(other => Int(script.scene(other).minutes)) > limit { continue }
-
-    // An event is only shot and undone in one day if neither it nor this scene can wait.
-    orders = running_orders(script, picked, tries_story: habits.cuts_it_fine or not can_wait)
-    fuller = best_fit(script, diary, day, weather, orders, limit, may_undo: change => {
-      sheet.restore.has(change.id) or (not can_wait and dates.count_after(day, change.scene) == 0)
-    }) else continue
-
-    costs_a_last_date = to_shoot.any(other => {
-      other != number
-        and dates.useful[other].last() == day + 1
-        and leaves_time_for(script, day, sheet, other)
-        and not leaves_time_for(script, day, fuller, other)
-    })
-
-    if can_wait and costs_a_last_date { continue }
-    sheet = fuller
-    shot.push(number)
-    to_shoot.retain(other => other != number)
+// Adds the scene to the day, if the director would.
+fn DayPlan.consider(edit self, number: SceneNumber) {
+  if not @to_shoot.has(number) or awaits_change(@script, @shot, number) { return }
+  fuller = if @can_wait(number) {
+    @with_unhurried_scene(number)
+  } else {
+    @with_urgent_scene(number)
   }
 
+  @sheet = fuller else return
+  @shot.push(number)
+  @to_shoot.retain(other => other != number)
+}
+
+fn DayPlan.can_wait(self, number: SceneNumber) -> Bool { @dates.count_after(@day, number) > 0 }
+
+// A scene that can't wait goes in if it fits the longest day, even in story order. An event is only
+// shot and undone in one day if it can't wait either.
+fn DayPlan.with_urgent_scene(self, number: SceneNumber) -> CallSheet? {
+  @best_fit(number, longest_minutes, tries_story: true, may_undo: change => {
+    @already_restores(change) or not @can_wait(change.scene)
+  })
+}
+
+// A scene that can wait goes in only if that does no harm. It may run past the usual hours only if
+// it's the day's first.
+fn DayPlan.with_unhurried_scene(self, number: SceneNumber) -> CallSheet? {
+  if @would_strand_a_scene(number) { return none }
+  limit = if @sheet.scenes.is_empty() { longest_minutes } else { @habits.usual_minutes }
+  fuller = try @best_fit(number, limit, tries_story: @habits.cuts_it_fine, may_undo: change => {
+    @already_restores(change)
+  })
+
+  if @would_cost_a_last_date(fuller) { none } else { fuller }
+}
+
+fn DayPlan.already_restores(self, change: Change) -> Bool { @sheet.restore.has(change.id) }
+
+// Whether this scene changes a look that's needed by another, which still has a dry date.
+fn DayPlan.would_strand_a_scene(self, event: SceneNumber) -> Bool {
+  @to_shoot.any(other => {
+    is_stranded_by(@script, other, event) and @dates.dry[other].any(date => date >= @day)
+  })
+}
+
+// Whether the fuller sheet wraps too late for a scene whose last date is the next day.
+fn DayPlan.would_cost_a_last_date(self, fuller: CallSheet) -> Bool {
+  @to_shoot.any(other => {
+    @dates.useful[other].last() == @day + 1
+      and not fuller.scenes.has(other)
+      and leaves_time_for(@script, @day, @sheet, other)
+      and not leaves_time_for(@script, @day, fuller, other)
+  })
+}
+
+// The sheet with this scene too, in the first order that fits `limit` minutes and undoes none of
+// its own events. Failing that, it's the first that fits and undoes only those that it may.
+fn DayPlan.best_fit(
+  self,
+  number: SceneNumber,
+  limit: Int,
+  tries_story: Bool,
+  may_undo: fn(Change) -> Bool,
+) -> CallSheet? {
+  picked = copy @sheet.scenes + [number]
+  if picked.sum(other => Int(@script.scene(other).minutes)) > limit { return none }
+
+  var last_resort: CallSheet? = none
+  for scenes in running_orders(@script, picked, tries_story) {
+    sheet = @fit(scenes, limit) else continue
+    undone =
+      @script.changes.filter(change => scenes.has(change.scene) and sheet.restore.has(change.id))
+    if undone.is_empty() { return sheet }
+    if last_resort is none and undone.all(may_undo) { last_resort = sheet }
+  }
+
+  last_resort
+}
+
+// Returns a call sheet for these scenes, or none if they don't fit in a day of `limit` minutes.
+fn DayPlan.fit(self, scenes: [SceneNumber], limit: Int) -> CallSheet? {
+  call = try timetable.call_for(@script, @day, scenes, @diary.earliest_call_on(@day))
+  hours = timetable.lay_out(@script, @day, call, scenes) catch _ { return none }
+  if hours.wrap - call > limit { return none }
+
+  restore = continuity.restorations(@script, @diary.shot_scenes(), scenes)
+  sheet = CallSheet { call, scenes, restore }
+  _ = @diary.rehearse(@script, sheet, @weather) catch _ { return none }
   sheet
 }
 
@@ -195,46 +263,4 @@ fn in_turns(script: Script, turns: Map<SceneNumber, Int>) -> List<SceneNumber> {
     changes_before = script.changes.count(change => change.scene < number)
     (turns[number], changes_before, makes_change(script, number), script.scene(number).place)
   })
-}
-
-// The first order that fits and undoes none of its own events. Failing that, it's the first that
-// fits and undoes only those that it may.
-fn best_fit(
-  script: Script,
-  diary: Diary,
-  day: DayNumber,
-  weather: Weather,
-  orders: [List<SceneNumber>],
-  limit: Int,
-  may_undo: fn(Change) -> Bool,
-) -> CallSheet? {
-  var last_resort: CallSheet? = none
-  for scenes in orders {
-    sheet = fit(script, diary, day, weather, scenes, limit) else continue
-    undone =
-      script.changes.filter(change => scenes.has(change.scene) and sheet.restore.has(change.id))
-    if undone.is_empty() { return sheet }
-    if last_resort is none and undone.all(may_undo) { last_resort = sheet }
-  }
-
-  last_resort
-}
-
-// Returns a call sheet for these scenes, or none if they don't fit in a day of `limit` minutes.
-fn fit(
-  script: Script,
-  diary: Diary,
-  day: DayNumber,
-  weather: Weather,
-  scenes: [SceneNumber],
-  limit: Int,
-) -> CallSheet? {
-  call = try timetable.call_for(script, day, scenes, diary.earliest_call_on(day))
-  hours = timetable.lay_out(script, day, call, scenes) catch _ { return none }
-  if hours.wrap - call > limit { return none }
-
-  restore = continuity.restorations(script, diary.shot_scenes(), scenes)
-  sheet = CallSheet { call, scenes, restore }
-  _ = diary.rehearse(script, sheet, weather) catch _ { return none }
-  sheet
 }
