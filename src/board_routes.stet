@@ -7,7 +7,7 @@ import server/verbs { Verbs }
 import ./stored/access
 import ./board { Board }
 import ./board_report { BoardReport, WrittenEntry }
-import ./problem
+import ./errors
 import ./production { Production }
 import ./schedule { Schedule }
 import ./script { DayNumber, Script, shooting_days }
@@ -57,7 +57,7 @@ fn wet_days_in(request: Request, supposed: http.Later<Supposed>) -> List<Int> {
 
 // Replies with the projection of the production's board.
 fn project(script: Script, game: Production, wet_days: [Int]) -> Response {
-  board = game.board else fail error.not_found("this production has no board")
+  board = game.board else fail errors.no_board()
   if wet_days.first_where(day => not game.diary.is_to_come(script, day)) is some(day) {
     return not_to_come(day, "rain")
   }
@@ -66,7 +66,7 @@ fn project(script: Script, game: Production, wet_days: [Int]) -> Response {
 }
 
 fn not_to_come(day: Int, field: Str) -> Response {
-  problem.respond("bad_day", "Day {day} isn't one of the days that are left.", field)
+  errors.against_rules("bad_day", "Day {day} isn't one of the days that are left.", field)
 }
 
 fn show(
@@ -100,15 +100,13 @@ fn save(
     viewer = access.writer_for(tx)
     var game = access.production(state, viewer, id), entries = Map<DayNumber, Schedule>()
     script = state.script_of(game)
-    if game.diary.tomorrow(script) is none {
-      fail error.conflict("this production has ended", code: "ended")
-    }
+    if game.diary.tomorrow(script) is none { fail errors.ended() }
 
     for written in new.days {
       day = written.day
       if not game.diary.is_to_come(script, day) { return not_to_come(day, "days") }
       if entries.has(day) {
-        return problem.respond("bad_day", "Day {day} is listed twice.", "days")
+        return errors.against_rules("bad_day", "Day {day} is listed twice.", "days")
       }
 
       entries[day] = schedule_of(written.plan, written.fallback)

@@ -7,8 +7,8 @@ import server/http { Request, Response, SignedIn }
 import server/verbs { Verbs }
 import ./stored/access
 import ./briefing { Quote }
+import ./errors
 import ./nights { Nights }
-import ./problem
 import ./production { Production }
 import ./schedule { Schedule }
 import ./script { Script }
@@ -24,8 +24,7 @@ pub fn add_routes(edit router: http.Router<Text>) {
 data NewSchedule is Json { plan: WrittenSheet, fallback: WrittenSheet? }
 
 fn check_is_tomorrow(script: Script, game: Production, day: Int, now: Moment) {
-  tomorrow =
-    game.diary.tomorrow(script) else fail error.conflict("this production has ended", code: "ended")
+  tomorrow = game.diary.tomorrow(script) else fail errors.ended()
   if day != tomorrow {
     fail error.conflict("tomorrow is day {tomorrow}", code: "not_tomorrow")
   }
@@ -45,7 +44,7 @@ fn post(caller: SignedIn<Text>, request: Request, id: Str, day: Int, new: NewSch
 
 fn post_from_board(caller: SignedIn<Text>, request: Request, id: Str, day: Int) -> Response {
   post_chosen(caller, request, id, (script, game, now) => {
-    board = game.board else fail error.not_found("this production has no board")
+    board = game.board else fail errors.no_board()
     check_is_tomorrow(script, game, day, now)
     board.ready_to_post(script, game.diary)
   })
@@ -65,7 +64,8 @@ fn post_chosen(
     script = state.script_of(game)
     schedule = choose(script, game, tx.now)
     game.post(script, schedule, nights.first_after(tx.now)) catch rejected {
-      return problem.respond(rejected.refusal.code(), rejected.refusal.message(), rejected.field())
+      refusal = rejected.refusal
+      return errors.against_rules(refusal.code(), refusal.message(), rejected.field())
     }
 
     quote = Quote.of(script, game) else panic("a schedule has just been posted")

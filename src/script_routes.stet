@@ -4,7 +4,7 @@ import json { Json }
 import server/http { Created, Reply, Request, Response, SignedIn, Staff }
 import server/rules
 import server/verbs { Verbs }
-import ./problem
+import ./errors
 import ./script { Script }
 import ./stored/state { database }
 
@@ -56,7 +56,7 @@ fn show(_: SignedIn<Text>, request: Request, id: Str) -> Script {
 }
 
 fn publish(caller: Staff<Text>, request: Request, script: Script) -> Response {
-  if script.flaw() is some(flaw) { return problem.respond("bad_script", flaw) }
+  if script.flaw() is some(flaw) { return errors.against_rules("bad_script", flaw) }
   database.write(request, caller, (state, tx) => {
     id = tx.new_id()
     state.scripts.insert(id, script)
