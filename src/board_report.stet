@@ -4,9 +4,10 @@ import json { Json }
 import ./board { Board }
 import ./cast_report { CastReport }
 import ./day_report { DayReport }
+import ./diary { Diary }
 import ./forecast { Forecast }
 import ./production { Production }
-import ./projection { Projection, RefusedDay, Skip }
+import ./projection { Problem, Projection, RefusedDay }
 import ./schedule { Schedule }
 import ./script { DayNumber, SceneNumber, Script }
 import ./written_sheet { WrittenSheet, schedule_of }
@@ -23,11 +24,11 @@ fn WrittenEntry.of(day: DayNumber, entry: Schedule) -> WrittenEntry {
 
 data ProblemLine { day: DayNumber, scene: SceneNumber, error: Text, message: Text }
 
-fn ProblemLine.of(skip: Skip) -> ProblemLine {
-  refusal = skip.refusal
+fn ProblemLine.of(problem: Problem) -> ProblemLine {
+  refusal = problem.refusal
   ProblemLine {
-    day: skip.day,
-    scene: skip.scene,
+    day: problem.day,
+    scene: problem.scene,
     error: refusal.code(),
     message: refusal.message(),
   }
@@ -45,6 +46,22 @@ fn RefusalLine.of(refused: RefusedDay) -> RefusalLine {
   }
 }
 
+// What both the board's report and the briefing say of a projection.
+data Findings {
+  ended: Diary,
+  problems: List<ProblemLine>,
+  refusals: List<RefusalLine>,
+  outcome: Forecast,
+}
+
+fn Findings.of(script: Script, game: Production, board: Board, wet_days: [Int]) -> Findings {
+  projection = Projection.of(script, game, board, wet_days)
+  problems = projection.problems.map(problem => ProblemLine.of(problem))
+  refusals = projection.refusals(script, game, board).map(day => RefusalLine.of(day))
+  outcome = forecast.account(script, projection.ended)
+  Findings { ended: projection.ended, problems, refusals, outcome }
+}
+
 pub data BoardReport is Json {
   board: List<WrittenEntry>,
   days: List<DayReport>,
@@ -60,8 +77,7 @@ pub fn BoardReport.of(
   board: Board,
   wet_days: [Int],
 ) -> BoardReport {
-  projection = Projection.of(script, game, board, wet_days)
-  Projection { ended, skips } = projection
+  Findings { ended, problems, refusals, outcome } = Findings.of(script, game, board, wet_days)
   days_shot = game.diary.days.size
   BoardReport {
     board: board.entries
@@ -75,10 +91,10 @@ pub fn BoardReport.of(
       ended.days.size - days_shot,
       at => DayReport.at(script, ended.days, days_shot + at),
     ),
-    problems: skips.map(skip => ProblemLine.of(skip)),
-    refusals: projection.refusals(script, game, board).map(day => RefusalLine.of(day)),
+    problems,
+    refusals,
     cast: format.Flat(CastReport.of(script, ended)),
-    outcome: forecast.account(script, ended),
+    outcome,
   }
 }
 
@@ -91,13 +107,6 @@ pub data BoardSummary is Json {
 }
 
 pub fn BoardSummary.of(script: Script, game: Production, board: Board) -> BoardSummary {
-  projection = Projection.of(script, game, board, [])
-  Projection { ended, skips } = projection
-  outcome = forecast.account(script, ended)
-  BoardSummary {
-    total: outcome.total,
-    problems: skips.map(skip => ProblemLine.of(skip)),
-    refusals: projection.refusals(script, game, board).map(day => RefusalLine.of(day)),
-    unshot_scenes: outcome.unshot_scenes,
-  }
+  Findings { problems, refusals, outcome, .. } = Findings.of(script, game, board, [])
+  BoardSummary { total: outcome.total, problems, refusals, unshot_scenes: outcome.unshot_scenes }
 }

@@ -7,10 +7,11 @@ import ./refusal { Refusal }
 import ./schedule { QuotedDays, Rejected }
 import ./script { DayNumber, SceneNumber, Script, shooting_days }
 
-pub data Skip { day: DayNumber, scene: SceneNumber, refusal: Refusal }
+// A scene that the projection skips on this day, and why.
+pub data Problem { day: DayNumber, scene: SceneNumber, refusal: Refusal }
 
 // `ended` has the days that were really shot, and then the projected ones.
-pub data Projection { ended: Diary, skips: List<Skip> }
+pub data Projection { ended: Diary, problems: List<Problem> }
 
 // Every day but `wet_days` is supposed dry.
 pub fn Projection.of(
@@ -46,13 +47,13 @@ pub fn Projection.of(
 
   // And it keeps to the board.
   claim every at in first_drafted..result.ended.days.size {
-    keeps_to(board, result.ended.days[..at], result.ended.days[at], result.skips)
+    keeps_to(board, result.ended.days[..at], result.ended.days[at], result.problems)
   }
 
-  var diary = copy game.diary, skips = List<Skip>()
+  var diary = copy game.diary, problems = List<Problem>()
   if diary.tomorrow(script) is some(day)
       and game.posted_day(script, sky_on(day, wet_days)) is some(quoted) {
-    skips = rained_off(script, game, quoted)
+    problems = rained_off(script, game, quoted)
     diary.add(quoted)
   }
 
@@ -76,26 +77,26 @@ pub fn Projection.of(
     }
 
     invariant every at in first_drafted..diary.days.size {
-      keeps_to(board, diary.days[..at], diary.days[at], skips)
+      keeps_to(board, diary.days[..at], diary.days[at], problems)
     }
 
     sky = sky_on(day, wet_days)
     drafted = board.entry_or_day_off(day).sheet_to_try(sky)
-    kept = keep_what_fits(script, diary, drafted, sky, edit skips)
+    kept = keep_what_fits(script, diary, drafted, sky, edit problems)
     diary.shoot(script, kept, sky) catch _ { panic("what's kept has been rehearsed") }
 
     // What's kept has no repeats, so the new day has just its restorations.
     prove diary.days[day - 1].restored == kept.restore
-    prove keeps_to(board, diary.days[..day - 1], diary.days[day - 1], skips)
+    prove keeps_to(board, diary.days[..day - 1], diary.days[day - 1], problems)
   }
 
-  Projection { ended: diary, skips }
+  Projection { ended: diary, problems }
 }
 
 pub data RefusedDay { day: DayNumber, rejected: Rejected }
 
 // The projected days that would be refused, if each were posted from the board on its morning.
-// Posting tries both weathers and skips no scene, so these needn't be the days that have skips.
+// Posting tries both weathers and skips no scene, so these needn't be the days that have problems.
 pub fn Projection.refusals(
   self,
   script: Script,
@@ -146,8 +147,8 @@ spec fn sheet_of(day: Day) -> CallSheet {
 }
 
 // Whether the day has the call of the board's sheet for its weather, and adds no scene or
-// restoration to it. Each scene that it leaves out has been shot, or is one of the `skips`.
-spec fn keeps_to(board: Board, days_before: [Day], day: Day, skips: [Skip]) -> Bool {
+// restoration to it. Each scene that it leaves out has been shot, or is one of the `problems`.
+spec fn keeps_to(board: Board, days_before: [Day], day: Day, problems: [Problem]) -> Bool {
   entry = board.entries.get(days_before.size + 1) else return day.scenes.is_empty()
   drafted = if day.weather is :dry { entry.plan } else { entry.fallback else entry.plan }
   (day.work?.call else drafted.call) == drafted.call
@@ -156,7 +157,7 @@ spec fn keeps_to(board: Board, days_before: [Day], day: Day, skips: [Skip]) -> B
     and every scene in drafted.scenes {
       days_before.any(earlier => earlier.scenes.has(scene))
         or day.scenes.has(scene)
-        or skips.any(skip => skip.day == days_before.size + 1 and skip.scene == scene)
+        or problems.any(problem => problem.day == days_before.size + 1 and problem.scene == scene)
     }
 }
 
@@ -166,15 +167,15 @@ fn sky_on(day: Int, wet_days: [Int]) -> Weather {
 
 // What rain costs a posted plan that has no fallback. The quote says which scenes are lost, and
 // trying the plan as a board's entry says why.
-fn rained_off(script: Script, game: Production, quoted: Day) -> List<Skip> {
+fn rained_off(script: Script, game: Production, quoted: Day) -> List<Problem> {
   require game.diary.days.size < shooting_days
 
-  var skips = List<Skip>()
+  var problems = List<Problem>()
   if quoted.weather is :rain and game.posted is some(posted) and posted.fallback is none {
-    _ = keep_what_fits(script, game.diary, posted.plan, :rain, edit skips)
+    _ = keep_what_fits(script, game.diary, posted.plan, :rain, edit problems)
   }
 
-  skips.filter(skip => not quoted.scenes.has(skip.scene))
+  problems.filter(problem => not quoted.scenes.has(problem.scene))
 }
 
 // Tries each new scene after those kept so far, and returns a sheet that can be shot tomorrow.
@@ -183,7 +184,7 @@ fn keep_what_fits(
   diary: Diary,
   drafted: CallSheet,
   sky: Weather,
-  edit skips: List<Skip>,
+  edit problems: List<Problem>,
 ) -> CallSheet {
   require diary.days.size < shooting_days
 
@@ -195,11 +196,11 @@ fn keep_what_fits(
   }
 
   // No scene is left out in silence, unless it has been shot.
-  claim skips.starts_with(old skips)
+  claim problems.starts_with(old problems)
   claim every scene in drafted.scenes {
     diary.shot_scenes().has(scene)
       or result.scenes.has(scene)
-      or skips.any(skip => skip.day == diary.days.size + 1 and skip.scene == scene)
+      or problems.any(problem => problem.day == diary.days.size + 1 and problem.scene == scene)
   }
 
   shot = diary.shot_scenes()
@@ -208,7 +209,7 @@ fn keep_what_fits(
     if shot.has(scene) or kept.scenes.has(scene) { continue }
     fuller = drafted.cut_to(script, diary, copy kept.scenes + [scene])
     _ = diary.rehearse(script, fuller, sky) catch refusal {
-      skips.push(Skip { day: diary.days.size + 1, scene, refusal })
+      problems.push(Problem { day: diary.days.size + 1, scene, refusal })
       continue
     }
 

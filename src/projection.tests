@@ -23,27 +23,27 @@ fn project(plans: [CallSheet], wet_days: [Int] = []) -> Projection {
   Projection.of(short(), Production("short", short()), board_of(plans), wet_days)
 }
 
-fn Projection.problems(self) -> List<Text> {
-  @skips.map(skip => "{skip.day} {skip.scene} {skip.refusal.code()}")
+fn Projection.listed(self) -> List<Text> {
+  @problems.map(problem => "{problem.day} {problem.scene} {problem.refusal.code()}")
 }
 
 test "a scene that can't follow those kept is skipped, and the day goes on without it" {
   projected = project([sheet("12:00", [1, 99, 7, 2, 3, 5])])
   expect projected.ended.days[0].scenes == [1, 2, 5]
-  expect projected.problems() == ["1 99 no_such_scene", "1 7 actor_away", "1 3 misses_light"]
+  expect projected.listed() == ["1 99 no_such_scene", "1 7 actor_away", "1 3 misses_light"]
 }
 
 test "a scene that's listed twice is tried again, unless it was kept" {
   projected = project([day_off, day_off, sheet("04:00", [1, 1, 7, 7]), sheet("08:00", [1])])
   expect projected.ended.shot_scenes() == [1]
-  expect projected.problems() == ["3 7 not_changed_yet", "3 7 not_changed_yet"]
+  expect projected.listed() == ["3 7 not_changed_yet", "3 7 not_changed_yet"]
 }
 
 test "with no fallback, rain costs a plan just its outdoor scenes" {
   plans = [sheet("08:00", [3, 1])]
-  expect project(plans).ended.shot_scenes() == [3, 1] and project(plans).skips.is_empty()
+  expect project(plans).ended.shot_scenes() == [3, 1] and project(plans).problems.is_empty()
   expect project(plans, [1]).ended.shot_scenes() == [1]
-  expect project(plans, [1]).problems() == ["1 3 outdoors_in_rain"]
+  expect project(plans, [1]).listed() == ["1 3 outdoors_in_rain"]
 }
 
 test "a restoration goes with the scene that needed it, even on the day of the change" {
@@ -73,11 +73,12 @@ test "a posted plan's rained-off scenes are problems, unless it has a fallback" 
   script.changes[1].scene = 3  // Bo shaves in the field, so scene 5 waits for that.
   plan = sheet("08:00", [3, 5, 1])
   game = with_posted(Production("short", script), plan, fallback, script: script)
-  expect Projection.of(script, game, board_of([]), wet_days).problems() == problems
+  expect Projection.of(script, game, board_of([]), wet_days).listed() == problems
 
   // Scene 1 was quoted, so it's no problem even if it would no longer fit.
   script.places[0].closed = [1]
-  expect Projection.of(script, game, board_of([]), wet_days).skips.all(skip => skip.scene != 1)
+  expect Projection.of(script, game, board_of([]), wet_days).problems
+    .all(problem => problem.scene != 1)
 }
 
 fn invent_wet_days(edit rng: Rng) -> List<Int> {
@@ -92,7 +93,7 @@ test "a projection keeps, skips and charges just what a plain model does" (seed:
   played = Model {}.play_out(script, board, wet_days)
 
   expect projected.ended.days.map(day => (day.scenes, Set.of(day.restored))) == played.days
-  expect projected.skips.map(skip => (Int(skip.day), Int(skip.scene))) == played.skipped
+  expect projected.problems.map(problem => (Int(problem.day), Int(problem.scene))) == played.skipped
   expect projected.ended.spent().total() == played.end.spent(script)
   for actor in script.actors {
     expect payroll.paid_days(projected.ended.days, actor.id) == played.end.paid_days(actor.id)
@@ -129,7 +130,7 @@ test "a day with no problems is posted from the board just as it was projected" 
   for at, day in projected.ended.days {
     morning = projected.ended.as_of(at)
     posted = board.ready_to_post(script, morning).sheet_to_try(day.weather)
-    if projected.skips.any(skip => skip.day == at + 1) {
+    if projected.problems.any(problem => problem.day == at + 1) {
       expect morning.rehearse(script, posted, day.weather) fails _
     } else {
       expect morning.rehearse(script, posted, day.weather) == day
@@ -142,7 +143,7 @@ test "posting an entry with no fallback changes neither the projected days nor t
 ) {
   var rng = random.new(seed)
   script = invent_script(edit rng)
-  var game = Production("id", script), ignored = List<Skip>()
+  var game = Production("id", script), ignored = List<Problem>()
   while game.diary.tomorrow(script) is some(day) {
     draft = invent_draft(edit rng, script)
     plan = keep_what_fits(script, game.diary, draft, :dry, edit ignored)
