@@ -8,8 +8,8 @@ import ./daylight
 import ./diary { Diary }
 import ./forecast { Forecast }
 import ./production { Production }
+import ./scene_dates { SceneDates }
 import ./script { DayNumber, Light, Percent, SceneNumber, Script, shooting_days }
-import ./stripboard { Strip }
 
 pub type Status = shooting | wrapped | out_of_days
 
@@ -108,7 +108,7 @@ pub data Briefing is Json {
   last_day: DayReport?,
   forecast: Forecast,
   previous_forecast_total: Int?,
-  warnings: List<Strip>,
+  warnings: List<SceneDates>,
   tomorrow: Tomorrow?,
   board: BoardSummary?,
 }
@@ -122,7 +122,7 @@ pub fn Briefing.of(id: Str, script: Script, game: Production) -> Briefing {
     last_day: yesterday.map(at => DayReport.at(script, days, at)),
     forecast: game.forecast_after(script, days.size),
     previous_forecast_total: yesterday.map(count => game.forecast_after(script, count).total),
-    warnings: stripboard.warnings(script, game.diary),
+    warnings: scene_dates.warnings(script, game.diary),
     tomorrow: game.diary.tomorrow(script).map(day => Tomorrow {
       day,
       earliest_call: ClockTime(game.diary.earliest_call_on(day)),

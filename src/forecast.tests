@@ -3,8 +3,8 @@ import ./diary { CallSheet, day_off }
 import ./invented { invent_open_script, invent_script, invent_sheet }
 import ./model { Model }
 import ./samples { days_after, diary_after, low_water, sheet, short, small_script }
+import ./scene_dates
 import ./script { Actor, Change, Light, Place, Scene, SceneNumber }
-import ./stripboard
 import ./timetable
 
 test "the forecast for a production that has ended is its final account" {
@@ -57,8 +57,8 @@ test "a forecast is never below what's been spent and what has to be" (seed: u32
   forecast = Forecast.of(script, diary, List.filled_by(20, _ => rng.below(70)))
   expect forecast.total
     >= diary.spent().total() + (forecast.last_day - diary.days.size) * script.rates.crew_day
-  for strip in stripboard.strips(script, diary) {
-    if strip.dates.is_empty() { expect forecast.unshot_scenes.has(strip.scene) }
+  for line in scene_dates.list(script, diary) {
+    if line.dates.is_empty() { expect forecast.unshot_scenes.has(line.scene) }
   }
 }
 

@@ -4,8 +4,8 @@
 import ./clock_time { minutes_per_day }
 import ./continuity
 import ./diary as diaries { CallSheet, Diary, Weather, day_off, rest_minutes }
+import ./scene_dates
 import ./script { Change, DayNumber, Light, SceneNumber, Script }
-import ./stripboard
 import ./timetable { first_call, longest_minutes }
 
 // Only for a scene that can't wait does a day run past `usual_minutes`, or so late that another
@@ -33,17 +33,17 @@ pub fn finish(script: Script, take diary: Diary, wet_days: [DayNumber], habits: 
 data Dates { dry: Map<SceneNumber, List<DayNumber>>, useful: Map<SceneNumber, List<DayNumber>> }
 
 fn Dates.of(script: Script, diary: Diary, wet_days: [DayNumber], margin: Size) -> Dates {
-  strips = stripboard.strips(script, diary)
-  dry = Map.of(strips, strip => {
-    (strip.scene, strip.dates.filter(day => not (strip.is_outdoors and wet_days.has(day))))
+  lines = scene_dates.list(script, diary)
+  dry = Map.of(lines, line => {
+    (line.scene, line.dates.filter(day => not (line.is_outdoors and wet_days.has(day))))
   })
 
   var useful = copy dry
-  for _, strip in reverse strips {
-    last = useful[strip.scene].last() else continue
-    for earlier in strip.waits_for { useful[earlier].retain(day => day <= last - margin) }
-    for other in strips {
-      if is_stranded_by(script, other.scene, strip.scene)
+  for _, line in reverse lines {
+    last = useful[line.scene].last() else continue
+    for earlier in line.waits_for { useful[earlier].retain(day => day <= last - margin) }
+    for other in lines {
+      if is_stranded_by(script, other.scene, line.scene)
           and useful[other.scene].any(day => day <= last) {
         useful[other.scene].retain(day => day <= last)
       }

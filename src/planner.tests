@@ -51,7 +51,7 @@ test "it shoots a run of changes in one day, in the story's order" {
   expect done.days.size == 1 and done.shot_scenes() == [1, 2, 3, 4, 5, 6]
 }
 
-// Without changes, the board's dates are exact, so a trainee could always shoot this scene.
+// Without changes, a scene's possible dates are exact, so a trainee could always shoot this scene.
 test "it never gives up the scene whose dry dates run out first" (seed: u32) {
   var rng = random.new(seed)
   var script = Script { ..invent_script(edit rng), changes: [] }
@@ -62,9 +62,9 @@ test "it never gives up the scene whose dry dates run out first" (seed: u32) {
   script.scenes[rng.below(script.scenes.size)].cast.push("guest")
   wet_days = all_days.filter(_ => rng.chance(0.3))
 
-  last_dates = stripboard.strips(script, Diary()).filter_map(strip => {
-    last = try strip.dates.last_where(day => not (strip.is_outdoors and wet_days.has(day)))
-    (last, strip.scene)
+  last_dates = scene_dates.list(script, Diary()).filter_map(line => {
+    last = try line.dates.last_where(day => not (line.is_outdoors and wet_days.has(day)))
+    (last, line.scene)
   })
 
   (soonest, pressed) = last_dates.min() else return

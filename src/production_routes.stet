@@ -8,9 +8,9 @@ import ./briefing { Briefing, Summary }
 import ./cast_report { CastReport }
 import ./day_report { DayReport }
 import ./production { Production }
+import ./scene_dates { SceneDates }
 import ./script { Script }
 import ./stored/state { database }
-import ./stripboard { Strip }
 
 pub fn add_routes(edit router: http.Router<Text>) {
   router.write("POST /productions", start)
@@ -79,11 +79,11 @@ fn show_cast(caller: SignedIn<Text>, request: Request, id: Str) -> CastReport {
   report(caller, request, id, (script, game) => CastReport.of(script, game.diary))
 }
 
-data Stripboard is Json { scenes: List<Strip> }
+data ScenesLeft is Json { scenes: List<SceneDates> }
 
-fn list_scenes(caller: SignedIn<Text>, request: Request, id: Str) -> Stripboard {
-  report(caller, request, id, (script, game) => Stripboard {
-    scenes: stripboard.strips(script, game.diary),
+fn list_scenes(caller: SignedIn<Text>, request: Request, id: Str) -> ScenesLeft {
+  report(caller, request, id, (script, game) => ScenesLeft {
+    scenes: scene_dates.list(script, game.diary),
   })
 }
 

@@ -1,6 +1,6 @@
-// Why the board never leaves out a date on which a scene could be shot. `strips` offers the
-// date of each take in any possible list of them, and the rest of a real diary is such a list.
-part of stripboard
+// Why `list` never leaves out a date on which a scene could be shot. It offers the date
+// of each take in any possible list of them, and the rest of a real diary is such a list.
+part of scene_dates
 
 // A scene that's shot on some later day.
 data Take { day: DayNumber, call: Call, slot: Slot }
@@ -41,10 +41,10 @@ spec fn is_possible(script: Script, diary: Diary, takes: [Take], shoot: Take) ->
   }
 }
 
-spec fn are_offered(board: [Strip], takes: [Take]) -> Bool {
-  every strip in board {
+spec fn are_offered(lines: [SceneDates], takes: [Take]) -> Bool {
+  every line in lines {
     every shoot in takes {
-      if shoot.slot.scene == strip.scene { strip.dates.has(shoot.day) }
+      if shoot.slot.scene == line.scene { line.dates.has(shoot.day) }
     }
   }
 }
@@ -211,9 +211,9 @@ proof fn take_is_possible(script: Script, diary: Diary, ended: Diary, shoot: Tak
 
 proof fn takes_are_offered(script: Script, diary: Diary, ended: Diary) {
   require script.flaw() is none, ended.is_of(script), goes_on_from(ended, diary)
-  claim every strip in strips(script, diary) {
+  claim every line in list(script, diary) {
     every at, day in ended.days {
-      if day.scenes.has(strip.scene) { strip.dates.has(at + 1) }
+      if day.scenes.has(line.scene) { line.dates.has(at + 1) }
     }
   }
 
@@ -222,13 +222,13 @@ proof fn takes_are_offered(script: Script, diary: Diary, ended: Diary) {
     take_is_possible(script, diary, ended, shoot)
   }
 
-  // The days to come are a possible list of takes, so the board has all of their dates.
-  prove are_offered(strips(script, diary), takes)
-  prove every strip in strips(script, diary) {
+  // The days to come are a possible list of takes, so `list` has all of their dates.
+  prove are_offered(list(script, diary), takes)
+  prove every line in list(script, diary) {
     every at, day in ended.days {
-      if day.scenes.has(strip.scene) { strip.dates.has(at + 1) }
+      if day.scenes.has(line.scene) { line.dates.has(at + 1) }
     }
   } by {
-    scene_has_take(script, ended, diary.days.size, at, strip.scene)
+    scene_has_take(script, ended, diary.days.size, at, line.scene)
   }
 }

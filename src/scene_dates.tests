@@ -5,37 +5,37 @@ import ./planner
 import ./script { Change }
 import ./samples { diary_after, sheet, short }
 
-fn strip_of(diary: Diary, scene: SceneNumber) -> Strip {
-  strips(short(), diary).first_where(strip => strip.scene == scene) else panic("it's been shot")
+fn line_of(diary: Diary, scene: SceneNumber) -> SceneDates {
+  list(short(), diary).first_where(line => line.scene == scene) else panic("it's been shot")
 }
 
 fn after_days_off(count: Size) -> Diary { diary_after(List.filled(count, day_off)) }
 
 test "a scene's dates leave out the days when its actors are away or its place is closed" {
-  expect strip_of(Diary(), 6).dates == [3, 4, 5]
-  expect strip_of(after_days_off(4), 2).dates.first_items(3) == [5, 6, 8]
+  expect line_of(Diary(), 6).dates == [3, 4, 5]
+  expect line_of(after_days_off(4), 2).dates.first_items(3) == [5, 6, 8]
 }
 
 test "the warning grows as the dates run out" {
-  expect [0, 3, 4, 5].map(days => strip_of(after_days_off(days), 6).warning)
+  expect [0, 3, 4, 5].map(days => line_of(after_days_off(days), 6).warning)
     == [some(Warning.few_dates), some(:few_dates), some(:last_date), some(:no_dates_left)]
 }
 
 test "an outdoor scene is warned of at five dates, and an indoor one at three" {
-  expect strip_of(after_days_off(14), 3).warning is none
-  expect strip_of(after_days_off(15), 3).warning == :few_dates
-  expect strip_of(after_days_off(16), 1).warning is none
-  expect strip_of(after_days_off(17), 1).warning == :few_dates
+  expect line_of(after_days_off(14), 3).warning is none
+  expect line_of(after_days_off(15), 3).warning == :few_dates
+  expect line_of(after_days_off(16), 1).warning is none
+  expect line_of(after_days_off(17), 1).warning == :few_dates
 }
 
 test "a late wrap takes away the next dawn" {
-  expect strip_of(diary_after([day_off, sheet("18:00", [4])]), 6).dates == [4, 5]
+  expect line_of(diary_after([day_off, sheet("18:00", [4])]), 6).dates == [4, 5]
 }
 
 test "the ashes can't be shot by day before the night of the fire" {
-  ashes = strip_of(after_days_off(3), 7)
+  ashes = line_of(after_days_off(3), 7)
   expect ashes.dates == [5] and ashes.waits_for == [4, 5]
-  expect strip_of(after_days_off(4), 7).warning == :no_dates_left
+  expect line_of(after_days_off(4), 7).warning == :no_dates_left
 }
 
 // Daylight scenes of these lengths, each of which waits for a change in the one before.
@@ -62,30 +62,30 @@ test "a day on which a scene just fits after its changes is offered, and not if 
     expect Diary().rehearse(script, all_at_once, :dry) fails :misses_light(..)
   }
 
-  expect strips(script, Diary()).last()?.dates.first() == 1 + over
+  expect list(script, Diary()).last()?.dates.first() == 1 + over
 }
 
 test "a scene isn't offered before the first date of a change that it waits for" {
   var script = run_of_changes([60, 60])
   script.scenes[0].cast.push("cy")
-  expect strips(script, Diary())[1].dates.first() == 3
+  expect list(script, Diary())[1].dates.first() == 3
 }
 
 test "a stranded scene keeps its dates, and says what to restore" {
-  stranded = strip_of(diary_after([sheet("08:00", [5])]), 2)
+  stranded = line_of(diary_after([sheet("08:00", [5])]), 2)
   expect stranded.restore == ["shave"] and stranded.dates.size == 18
 }
 
 test "the most pressing warning comes first" {
-  expect warnings(short(), after_days_off(3)).map(strip => strip.scene) == [7, 6]
+  expect warnings(short(), after_days_off(3)).map(line => line.scene) == [7, 6]
 }
 
-// Each scene has to have been shot on a date that every earlier morning's board offered for it.
-fn expect_boards_foresaw(script: Script, ended: Diary) {
+// Each scene has to have been shot on a date that every earlier morning offered for it.
+fn expect_dates_were_offered(script: Script, ended: Diary) {
   for days_shot in 0..ended.days.size {
-    for strip in strips(script, ended.as_of(days_shot)) {
-      at = ended.days.find_where(day => day.scenes.has(strip.scene)) else continue
-      expect strip.dates.has(at + 1)
+    for line in list(script, ended.as_of(days_shot)) {
+      at = ended.days.find_where(day => day.scenes.has(line.scene)) else continue
+      expect line.dates.has(at + 1)
     }
   }
 }
@@ -98,9 +98,9 @@ test "no date is called impossible when the scene can be shot on it" (seed: u32)
     diary.shoot(script, sheet_today, :dry) catch _ {}
   }
 
-  expect_boards_foresaw(script, diary)
+  expect_dates_were_offered(script, diary)
   habits = planner.Habits { usual_minutes: 14 * 60, cuts_it_fine: each(false, true) }
-  expect_boards_foresaw(script, planner.finish(script, Diary(), [], habits))
+  expect_dates_were_offered(script, planner.finish(script, Diary(), [], habits))
 }
 
 test "a scene that waits for nothing is offered tomorrow just if some call would do" (seed: u32) {
@@ -111,15 +111,15 @@ test "a scene that waits for nothing is offered tomorrow just if some call would
   }
 
   tomorrow = diary.tomorrow(script) else return
-  strip = rng.choice(strips(script, diary).filter(each_strip => each_strip.waits_for.is_empty()))
-    else return
+  line =
+    rng.choice(list(script, diary).filter(each_line => each_line.waits_for.is_empty())) else return
   var can_be_shot = false
   for call in 4 * 60..24 * 60 {
-    alone = CallSheet { call, scenes: [strip.scene], restore: strip.restore }
+    alone = CallSheet { call, scenes: [line.scene], restore: line.restore }
     _ = diary.rehearse(script, alone, :dry) catch _ { continue }
     can_be_shot = true
     break
   }
 
-  expect strip.dates.has(tomorrow) == can_be_shot
+  expect line.dates.has(tomorrow) == can_be_shot
 }

@@ -10,8 +10,9 @@ import ./timetable { Call, Slot }
 
 pub type Warning = no_dates_left | last_date | few_dates
 
-// `dates` supposes dry weather, and that nothing else competes for the day.
-pub data Strip is Json {
+// One scene's line in the list. `dates` supposes dry weather, and that nothing else competes for
+// the day.
+pub data SceneDates is Json {
   scene: SceneNumber,
   warning: Warning?,
   dates: List<DayNumber>,
@@ -32,26 +33,26 @@ table warning_for(dates: Int, is_outdoors: Bool) -> Warning? {
 // A day on which a scene could be shot, and the soonest that it could end then.
 data Chance { day: DayNumber, end: Int }
 
-pub fn strips(script: Script, diary: Diary) -> List<Strip> {
+pub fn list(script: Script, diary: Diary) -> List<SceneDates> {
   claim every takes: [Take] {
     if are_possible(script, diary, takes) { are_offered(result, takes) }
   }
 
-  claim result.map(strip => strip.scene) == diary.scenes_left(script)
-  claim every strip in result {
-    (strip.warning == :no_dates_left) == strip.dates.is_empty()
-      and (strip.warning == :last_date) == (strip.dates.size == 1)
+  claim result.map(line => line.scene) == diary.scenes_left(script)
+  claim every line in result {
+    (line.warning == :no_dates_left) == line.dates.is_empty()
+      and (line.warning == :last_date) == (line.dates.size == 1)
   }
 
   shot = diary.shot_scenes()
   left = diary.scenes_left(script)
-  var board = List<Strip>(), first_chances = Map<SceneNumber, Chance>()
+  var lines = List<SceneDates>(), first_chances = Map<SceneNumber, Chance>()
 
   // A scene only waits for earlier ones, so their chances are known by the time that it's reached.
   for at, number in left {
     invariant every takes: [Take] {
       if are_possible(script, diary, takes) {
-        are_offered(board, takes) and are_foreseen(first_chances, left[..at], takes)
+        are_offered(lines, takes) and are_foreseen(first_chances, left[..at], takes)
       }
     }
 
@@ -63,7 +64,7 @@ pub fn strips(script: Script, diary: Diary) -> List<Strip> {
 
     dates = chances.map(chance => chance.day)
     is_outdoors = not script.place(scene.place).is_indoors
-    board.push(Strip {
+    lines.push(SceneDates {
       scene: number,
       warning: warning_for(dates.size, is_outdoors),
       dates,
@@ -73,15 +74,15 @@ pub fn strips(script: Script, diary: Diary) -> List<Strip> {
     })
   }
 
-  board
+  lines
 }
 
-// However the production goes on from here, each scene is shot on a date that the board offered.
+// However the production goes on from here, each scene is shot on a date that its line offered.
 pub proof fn no_date_is_missed(script: Script, diary: Diary, ended: Diary) {
   require script.flaw() is none, ended.is_of(script), goes_on_from(ended, diary)
-  claim every strip in strips(script, diary) {
+  claim every line in list(script, diary) {
     every at, day in ended.days {
-      if day.scenes.has(strip.scene) { strip.dates.has(at + 1) }
+      if day.scenes.has(line.scene) { line.dates.has(at + 1) }
     }
   }
 
@@ -92,13 +93,13 @@ spec fn goes_on_from(ended: Diary, diary: Diary) -> Bool {
   diary.days.size <= ended.days.size and identical(ended.days[..diary.days.size], diary.days)
 }
 
-// The strips that have a warning, with the most pressing first.
-pub fn warnings(script: Script, diary: Diary) -> List<Strip> {
-  claim every strip in result { strips(script, diary).has(strip) }
+// The lines that have a warning, with the most pressing first.
+pub fn warnings(script: Script, diary: Diary) -> List<SceneDates> {
+  claim every line in result { list(script, diary).has(line) }
 
-  strips(script, diary)
-    .filter(strip => strip.warning is not none)
-    .sorted_by(strip => (strip.dates.size, strip.dates.last() else 0))
+  list(script, diary)
+    .filter(line => line.warning is not none)
+    .sorted_by(line => (line.dates.size, line.dates.last() else 0))
 }
 
 fn chances_for(
