@@ -2,6 +2,8 @@
 import ./refusal { Refusal }
 import ./script { Change, Label, Scene, SceneNumber, Script }
 
+// These two compare numbers before they search a cast, for speed. The forecast asks them of every
+// scene and change, for each day that it tries.
 pub fn needs_old_look(scene: Scene, change: Change) -> Bool {
   scene.number < change.scene and scene.shows(change.subject)
 }
@@ -126,9 +128,6 @@ pub spec fn price_of(script: Script, restore: [Label]) -> Int {
 // A restoration is paid for once a day, however many scenes use it.
 pub fn cost_of(script: Script, restore: [Label]) -> Int {
   claim result == price_of(script, restore)
-  claim every change in script.changes {
-    if restore.has(change.id) { result >= change.restore_cost }
-  }
 
   script.changes.sum(change => if restore.has(change.id) { Int(change.restore_cost) } else { 0 })
 }

@@ -273,6 +273,8 @@ fn Diary.rested_timetable(self, script: Script, sheet: CallSheet) -> Timetable? 
 // Works out what tomorrow would be with this call sheet and weather, or fails with a Refusal.
 pub fn Diary.rehearse(self, script: Script, sheet: CallSheet, weather: Weather) -> Day {
   require @days.size < shooting_days
+
+  // The day is the one on the sheet. On a day off, the unit isn't called at all.
   claim if succeeds {
     result.scenes == sheet.scenes
       and result.restored == each_once(sheet.restore)
@@ -280,26 +282,24 @@ pub fn Diary.rehearse(self, script: Script, sheet: CallSheet, weather: Weather) 
   }
 
   claim if succeeds {
-    every number in result.scenes { has_its_needs(script, number, @days.size + 1, weather) }
+    result.work?.call == if sheet.scenes.is_empty() { none } else { some(sheet.call) }
   }
 
-  claim if succeeds {
-    timetable.holds(script, @days.size + 1, result.scenes, result.work)
-  }
+  // Each scene has its actors, its place, its hours and its look.
+  claim if succeeds { keeps_rules(script, @days, result) }
 
-  claim if succeeds {
-    continuity.is_kept(script, @shot_scenes(), result.scenes, result.restored)
-  }
+  // No scene is shot twice, the unit has rested, and the diary can take the day.
+  claim if succeeds { @are_new(result.scenes) }
+  claim if succeeds and result.work is some(work) { @is_rested_by(work.call) }
+  claim if succeeds { @has_room_for(result) }
 
-  claim if succeeds {
-    every change in script.changes {
-      if result.restored.has(change.id) { result.costs.restoration >= change.restore_cost }
-    }
-  }
-
-  // Nobody pays for a restoration that they didn't ask for, or that no scene needs.
+  // Each restoration that was asked for is paid for once and named once, and a scene needs it.
   claim if succeeds {
     result.costs.restoration == continuity.price_of(script, sheet.restore)
+  }
+
+  claim if succeeds {
+    every at, id in result.restored { not result.restored[..at].has(id) }
   }
 
   claim if succeeds {
@@ -308,14 +308,7 @@ pub fn Diary.rehearse(self, script: Script, sheet: CallSheet, weather: Weather) 
     }
   }
 
-  // A day names each restoration once, as it pays for it.
-  claim if succeeds {
-    every at, id in result.restored { not result.restored[..at].has(id) }
-  }
-
-  claim if succeeds { @are_new(result.scenes) }
-  claim if succeeds { @has_room_for(result) }
-  claim if succeeds and result.work is some(work) { @is_rested_by(work.call) }
+  // The actors get what they're due, and the bill has that and the day's other costs.
   claim if succeeds { payroll.are_due(script, @days, result.scenes, result.wages) }
   claim if succeeds {
     result.costs.cast_working + result.costs.cast_idle
@@ -323,12 +316,6 @@ pub fn Diary.rehearse(self, script: Script, sheet: CallSheet, weather: Weather) 
   }
 
   claim if succeeds { is_billed_in_full(script, result) }
-  claim if succeeds { keeps_rules(script, @days, result) }
-
-  // The unit is called when the sheet says, and on a day off it isn't called at all.
-  claim if succeeds {
-    result.work?.call == if sheet.scenes.is_empty() { none } else { some(sheet.call) }
-  }
 
   // No sheet that keeps the rules is refused, and none wraps later than it has to.
   claim if sheet.scenes.is_empty() and sheet.restore.is_empty() { succeeds }

@@ -1,4 +1,4 @@
-// Turns a call time and a list of scenes into the day's hours and miles.
+// Turns a call time and a list of scenes into the day's hours and kilometers.
 part proofs/driving
 
 import ./clock_time { Minute, minutes_per_day }
