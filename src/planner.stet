@@ -8,8 +8,7 @@ import ./scene_dates
 import ./script { Change, DayNumber, Light, SceneNumber, Script }
 import ./timetable { first_call, longest_minutes }
 
-// Only for a scene that can't wait does a day run past `usual_minutes`, or so late that another
-// scene loses its last date.
+// A day runs past `usual_minutes` only for its first scene, or for one that can't wait.
 //
 // A careful director leaves a day between a story event and the last date of a scene that waits for
 // it, since the two may not fit in one. They only put a day in story order for a scene that can't
@@ -118,8 +117,7 @@ fn DayPlan.with_urgent_scene(self, number: SceneNumber) -> CallSheet? {
   })
 }
 
-// A scene that can wait goes in only if that does no harm. It may run past the usual hours only if
-// it's the day's first.
+// A scene that can wait goes in only if that costs no other scene its look or its last date.
 fn DayPlan.with_unhurried_scene(self, number: SceneNumber) -> CallSheet? {
   if @would_strand_a_scene(number) { return none }
   limit = if @sheet.scenes.is_empty() { longest_minutes } else { @habits.usual_minutes }
